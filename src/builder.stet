@@ -1,0 +1,38 @@
+// Collects a manual's words and blocks as they're read.
+import ./manual { Block, Manual, Span, Word }
+import ./wrap
+
+pub const no_break_space = '\u{a0}'
+
+pub type Builder { manual: Manual = Manual {} }
+
+pub fn Builder.new() -> Builder { Builder {} }
+
+// Adds the words of this text to the block that's being read, and returns their span.
+pub fn Builder.add_words(edit self, text: Str) -> Span {
+  first = @manual.words.size
+  for word in text.words() { @add_word(word, 1) }
+  Span { start: first, end: @manual.words.size }
+}
+
+fn Builder.add_word(edit self, word: Str, gap: Size) {
+  edit text = @manual.text
+  if not text.is_empty() and not text.ends_with("\n") { text.push(' ') }
+  start = text.size
+
+  // A no-break space has done its job once it's inside a word, and a search is for a plain one.
+  for char in word.chars {
+    text.push_char(if char == no_break_space { ' ' } else { char })
+  }
+
+  @manual.words.push(Word { start, end: text.size, width: wrap.text_width(text[start..]), gap })
+}
+
+// Ends a block. One that has no words is left out.
+pub fn Builder.add_block(edit self, words: Span) {
+  if words.start == words.end { return }
+  @manual.text.push('\n')
+  @manual.blocks.push(Block { words })
+}
+
+pub fn Builder.finish(take self) -> Manual { take @manual }

@@ -1,0 +1,50 @@
+// reflow FILE
+//
+// Shows a manual on the terminal until the user quits.
+import cli
+import io
+import screen_io { ScreenIo }
+import terminal
+import extra/term_ui as ui
+import ./manual { Manual }
+import ./parse { parse }
+import ./view
+
+// Shows the manual in FILE, laid out for the window's width.
+data Options { file: cli.File }
+
+Options is cli.Cli { file as "FILE" }
+
+// How long the program has to finish after a signal such as SIGTERM.
+const time_to_stop = 5s
+
+// Takes over the terminal, runs the view until it ends, and then puts the terminal back.
+fn run_on_screen(edit manual: Manual) -> ui.Ending {
+  // With the mouse left to the terminal, an example can be selected and copied.
+  options = ui.Options { uses_mouse: false, uses_alt: false }
+  (ending, received) = terminal.full_screen(time_to_stop, screen => with ScreenIo = screen.io() {
+    ui.run(edit manual, options, (edit draft, edit provider) => with ui.View = edit provider {
+      view.show(draft)
+    })
+  })
+
+  // If a signal stopped the program, it exits by that signal once main has returned.
+  if received is some(signal) { Signals.exit_with_signal(signal) }
+  ending
+}
+
+fn main() -> u8 {
+  options = cli.read<Options>("reflow") catch e { return cli.report(e) }
+  source = io.read(options.file.path()) catch e { return io.report(1, "reflow: {e}") }
+  var manual = parse(source.utf8_lossy())
+  if manual.words.is_empty() { return io.report(1, "reflow: there's no text in that file") }
+
+  ending = run_on_screen(edit manual) catch e {
+    return io.report(1, "reflow: can't use the terminal: {e}")
+  }
+
+  match ending {
+    :quit => 0
+    :interrupted => 130  // as a shell reports Ctrl-C
+  }
+}

@@ -1,0 +1,23 @@
+// A manual with its marks taken out. Nothing here depends on the window's size.
+
+// The positions from `start` up to but not including `end`, in a text or a list.
+pub data Span { start: Size, end: Size }
+
+pub fn Span.has(self, at: Int) -> Bool { @start <= at < @end }
+
+// `start` and `end` are offsets in the manual's text. `width` is in columns, and so is `gap`, which
+// is the space before the word when it doesn't begin a line.
+pub data Word { start: Size, end: Size, width: Size, gap: Size }
+
+// `words` is a span of the manual's words, and is never empty.
+pub data Block { words: Span }
+
+pub data Manual {
+  // Every word in order, with one space between words and a line break between blocks. An offset in
+  // this text names the same place at any width.
+  text: Text = "",
+  words: List<Word> = [],
+  blocks: List<Block> = [],
+}
+
+pub fn Manual.words_in(self, span: Span) -> [Word] { @words[span.start..span.end] }
