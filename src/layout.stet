@@ -4,11 +4,12 @@ import ./page { Line, Page, flow }
 import ./wrap { Width }
 
 pub fn lay_out(manual: Manual, width: Width) -> Page {
-  var lines = List<Line>()
+  var page = Page {}
   for index, block in manual.blocks {
-    if index > 0 { lines.push(Line {}) }
-    lines.append(flow(manual, block.words, width))
+    if index > 0 { page.lines.push(Line {}) }
+    page.block_starts.push(page.lines.size)
+    page.lines.append(flow(manual, block.words, width))
   }
 
-  Page { lines }
+  page
 }

@@ -6,8 +6,8 @@ import io
 import screen_io { ScreenIo }
 import terminal
 import extra/term_ui as ui
-import ./manual { Manual }
 import ./parse { parse }
+import ./reader { Reader }
 import ./view
 
 // Shows the manual in FILE, laid out for the window's width.
@@ -19,12 +19,12 @@ Options is cli.Cli { file as "FILE" }
 const time_to_stop = 5s
 
 // Takes over the terminal, runs the view until it ends, and then puts the terminal back.
-fn run_on_screen(edit manual: Manual) -> ui.Ending {
+fn run_on_screen(edit reader: Reader) -> ui.Ending {
   // With the mouse left to the terminal, an example can be selected and copied.
   options = ui.Options { uses_mouse: false, uses_alt: false }
   (ending, received) = terminal.full_screen(time_to_stop, screen => with ScreenIo = screen.io() {
-    ui.run(edit manual, options, (edit draft, edit provider) => with ui.View = edit provider {
-      view.show(draft)
+    ui.run(edit reader, options, (edit draft, edit provider) => with ui.View = edit provider {
+      view.show(edit draft)
     })
   })
 
@@ -36,10 +36,12 @@ fn run_on_screen(edit manual: Manual) -> ui.Ending {
 fn main() -> u8 {
   options = cli.read<Options>("reflow") catch e { return cli.report(e) }
   source = io.read(options.file.path()) catch e { return io.report(1, "reflow: {e}") }
-  var manual = parse(source.utf8_lossy())
+  manual = parse(source.utf8_lossy())
   if manual.words.is_empty() { return io.report(1, "reflow: there's no text in that file") }
 
-  ending = run_on_screen(edit manual) catch e {
+  // The view gives it the window's real size.
+  var reader = Reader.new(manual, 80, 24)
+  ending = run_on_screen(edit reader) catch e {
     return io.report(1, "reflow: can't use the terminal: {e}")
   }
 

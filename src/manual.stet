@@ -21,3 +21,14 @@ pub data Manual {
 }
 
 pub fn Manual.words_in(self, span: Span) -> [Word] { @words[span.start..span.end] }
+
+// A *place* is an offset in the text. These return the index of the word or the block that has it.
+pub fn Manual.word_at(self, place: Size) -> Size {
+  @words.partition_point(word => word.start <= place) - 1
+}
+
+pub fn Manual.block_at(self, place: Size) -> Size {
+  @blocks.partition_point(block => @start_of(block) <= place) - 1
+}
+
+pub fn Manual.start_of(self, block: Block) -> Size { @words[block.words.start].start }

@@ -7,7 +7,37 @@ pub data Piece { column: Size, span: Span }
 
 pub data Line { pieces: List<Piece> = [] }
 
-pub data Page { lines: List<Line> = [] }
+pub fn Line.shows(self, place: Size) -> Bool { @pieces.any(piece => piece.span.has(place)) }
+
+// The first place that the line shows. A line that has one is a *stop* for the reading position.
+fn Line.place(self) -> Size? { @pieces.first()?.span.start }
+
+// `block_starts` has the first line of each of the manual's blocks.
+pub data Page { lines: List<Line> = [], block_starts: List<Size> = [] }
+
+// Returns the line that shows a place in this block.
+pub fn Page.line_of(self, block: Size, place: Size) -> Size {
+  claim result < @lines.size and @lines[result].shows(place)
+
+  first = @block_starts[block]
+  first + (@lines[first..].find_where(line => line.shows(place)) else panic("a word has no line"))
+}
+
+pub fn Page.first_stop_from(self, start: Size) -> Size? {
+  for index in start..@lines.size {
+    if @lines[index].place() is not none { return index }
+  }
+
+  none
+}
+
+pub fn Page.last_stop_before(self, end: Size) -> Size? {
+  @lines[..end].find_last_where(line => line.place() is not none)
+}
+
+pub fn Page.place_on(self, stop: Size) -> Size {
+  @lines[stop].place() else panic("the line isn't a stop")
+}
 
 // Wraps a span of the manual's words to a width.
 pub fn flow(manual: Manual, words: Span, width: Width) -> List<Line> {

@@ -1,21 +1,37 @@
-// What the screen shows, and what each key does.
+// What each key does, and how the screen is divided.
 import extra/term_ui as ui
-import extra/tui { Frame, Style }
-import ./layout
-import ./manual { Manual }
+import extra/tui { Key }
+import ./paint
+import ./reader { Reader }
+import ./viewport { Height }
 import ./wrap { Width }
 
-// This runs again after every key, so it changes the state only inside a handler.
-pub fn show(manual: Manual) {
-  ui.canvas((edit frame) => draw(edit frame, manual))
-  if ui.is_pressed(:char('q')) { ui.quit() }
+// This runs again after every key and resize, so a key's effect belongs inside its handler.
+pub fn show(edit reader: Reader) {
+  ui.with_size((columns, rows) => {
+    if Width.of(columns) is some(width) and Height.of(rows) is some(height) {
+      reader.resize(width, height)
+      ui.canvas((edit frame) => paint.page(edit frame, reader))
+    }
+  })
+
+  ui.on_event(event => event is :key(key, :plain) and press(edit reader, key))
 }
 
-fn draw(edit frame: Frame, manual: Manual) {
-  width = Width.of(frame.columns) else return
-  for row, line in layout.lay_out(manual, width).lines.first_items(frame.rows) {
-    for piece in line.pieces {
-      frame.put(piece.column, row, manual.text[piece.span.start..piece.span.end], Style {})
-    }
+// Returns false if the key does nothing.
+fn press(edit reader: Reader, key: Key) -> Bool {
+  match key {
+    :down | :char('j') => reader.move_by_line(:forward)
+    :up | :char('k') => reader.move_by_line(:backward)
+    :right | :char('l') => reader.move_by_word(:forward)
+    :left | :char('h') => reader.move_by_word(:backward)
+    :page_down | :char(' ') => reader.move_by_page(:forward)
+    :page_up | :char('b') => reader.move_by_page(:backward)
+    :home | :char('g') => reader.jump_to_start()
+    :end | :char('G') => reader.jump_to_end()
+    :char('q') => ui.quit()
+    else => return false
   }
+
+  true
 }

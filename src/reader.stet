@@ -1,0 +1,116 @@
+// The reading position, and what the user can do to it. This module knows nothing about keys or
+// the terminal.
+import ./layout { lay_out }
+import ./manual { Manual, Span, Word }
+import ./page { Line, Page }
+import ./viewport { Height }
+import ./wrap { Width }
+
+// How many lines stay in sight beyond the reading position as it moves.
+const scroll_margin = 2
+
+// Where the user is. `place` is an offset in the manual's text, inside a word. `row` is the screen
+// row that it's on when the window allows, so a window that shrinks and grows again looks as it
+// did.
+pub data Spot { place: Size = 0, row: Size = 0 }
+
+pub type Direction = forward | backward
+
+// The large fields are Frozen because the state is copied for each key.
+pub type Reader {
+  pub readonly manual: Frozen<Manual>,
+  pub readonly spot: Spot = Spot {},
+  pub readonly width: Width,
+  pub readonly height: Height,
+  page: Frozen<Page>,
+}
+
+pub fn Reader.new(take manual: Manual, width: Width, height: Height) -> Reader {
+  require manual.words.size > 0
+
+  page = Frozen.of(lay_out(manual, width))
+  Reader { manual: Frozen.of(manual), width, height, page }
+}
+
+pub fn Reader.resize(edit self, width: Width, height: Height) {
+  claim @spot == old @spot and @width == width and @height == height
+
+  if width != @width { @page = Frozen.of(lay_out(@manual.value, width)) }
+  @width = width
+  @height = height
+}
+
+// The word at the reading position.
+pub fn Reader.word(self) -> Word { @manual.words[@manual.word_at(@spot.place)] }
+
+fn Reader.line_of(self, place: Size) -> Size { @page.line_of(@manual.block_at(place), place) }
+
+fn Reader.line(self) -> Size { @line_of(@spot.place) }
+
+fn Reader.visible(self) -> Span {
+  word = @word()
+  word_lines = Span { start: @line_of(word.start), end: @line_of(word.end - 1) + 1 }
+  viewport.visible_lines(@page.lines.size, @height, @line(), @spot.row, word_lines)
+}
+
+// The lines to draw, from the top of the window.
+pub fn Reader.screen(self) -> [Line] {
+  // The reading position is on the screen, whatever the window's size.
+  claim result.size <= @height and result.any(line => line.shows(@spot.place))
+
+  visible = @visible()
+  @page.lines[visible.start..visible.end]
+}
+
+pub fn Reader.move_by_word(edit self, direction: Direction) {
+  index = @manual.word_at(@spot.place) + if direction is :forward { 1 } else { -1 }
+  if @manual.words.get(index) is some(word) { @step_to(word.start) }
+}
+
+pub fn Reader.move_by_line(edit self, direction: Direction) {
+  line = match direction {
+    :forward => @page.first_stop_from(@line() + 1)
+    :backward => @page.last_stop_before(@line())
+  }
+
+  if line is some(stop) { @step_to(@page.place_on(stop)) }
+}
+
+// Moves to a place nearby, and scrolls as little as it can.
+fn Reader.step_to(edit self, place: Size) {
+  margin = min(scroll_margin, (@height - 1) / 2)
+  line = @line_of(place)
+  row = line - @visible().start
+  @spot.row = if line > @line() {
+    min(row, @height - 1 - margin)
+  } else if line < @line() {
+    max(row, margin)
+  } else {
+    row
+  }
+
+  @spot.place = place
+}
+
+// Turns the page, with a line of overlap. The reading position goes to where reading continues.
+pub fn Reader.move_by_page(edit self, direction: Direction) {
+  step = max(@height - 1, 1)
+  top = @visible().start + if direction is :forward { step } else { -step }
+  line = match direction {
+    :forward => @page.first_stop_from(max(top, @line() + 1))
+    :backward => @page.last_stop_before(min(top + @height, @line()))
+  }
+
+  if line is some(stop) {
+    @spot.place = @page.place_on(stop)
+    @spot.row = max(stop - top, 0)
+  } else {
+    @move_by_line(direction)
+  }
+}
+
+pub fn Reader.jump_to_start(edit self) { @spot = Spot {} }
+
+pub fn Reader.jump_to_end(edit self) {
+  @spot = Spot { place: @manual.words[@manual.words.size - 1].start, row: @height - 1 }
+}

@@ -1,26 +1,0 @@
-// A Session runs the view with no terminal.
-import ./parse { parse }
-
-fn screen(source: Str, columns: Int) -> Text {
-  var session = ui.Session.new((columns, 10))
-  frame = session.render((edit provider) => with ui.View = edit provider { show(parse(source)) })
-  frame.text().trim_end()
-}
-
-test "paragraphs are rewrapped to the window" {
-  source = "Close the\ninlet   valve.\n\n\nOpen the drain."
-  expect screen(source, 40) == "Close the inlet valve.\n\nOpen the drain."
-  expect screen(source, 15) == "Close the inlet\nvalve.\n\nOpen the drain."
-}
-
-test "a word that's wider than the window is broken, and none of it is lost" {
-  expect screen("see centrifugal of", 5) == "see\ncentr\nifuga\nl of"
-  expect screen("日本語です", 5) == "日本\n語で\nす"
-  expect screen("cafe\u{301}s", 4) == "cafe\u{301}\ns"
-}
-
-test "a line doesn't break at a no-break space" { expect screen("to 10\u{a0}Nm", 6) == "to\n10 Nm" }
-
-test "control characters in the file don't reach the terminal" {
-  expect screen("\u{feff}a\x1b[2J\tb\r\nc\r\rd", 20) == "a\u{fffd}[2J b c\n\nd"
-}

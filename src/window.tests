@@ -1,0 +1,46 @@
+// A helper for tests: the whole program in a window, with no terminal.
+import extra/term_ui as ui
+import extra/tui { Frame }
+import ./parse { parse }
+import ./reader { Reader }
+import ./view
+
+pub type Window { pub readonly reader: Reader, session: ui.Session, pub readonly frame: Frame }
+
+pub fn Window.new(source: Str, columns: Int, rows: Int) -> Window {
+  var window = Window {
+    reader: Reader.new(parse(source), 80, 24),
+    session: ui.Session.new((columns, rows)),
+    frame: Frame.new((columns, rows)),
+  }
+
+  window.render()
+  window
+}
+
+fn Window.render(edit self) {
+  edit reader = @reader
+  @frame =
+    @session.render((edit provider) => with ui.View = edit provider { view.show(edit reader) })
+}
+
+pub fn Window.press(edit self, keys: Str) {
+  @session.send_keys(keys, uses_alt: false)
+  @render()
+}
+
+pub fn Window.resize(edit self, columns: Int, rows: Int) {
+  @session.resize((columns, rows))
+  @render()
+}
+
+pub fn Window.text(self) -> Text { @frame.text().trim_end() }
+
+// The highlighted word, joined up again if it's broken across lines.
+pub fn Window.word(self) -> Text { ui.highlighted_text(@frame).replace("\n", "") }
+
+// The whole manual as it looks at this width.
+pub fn shown(source: Str, columns: Int) -> Text { Window.new(source, columns, 100).text() }
+
+// A paragraph of the words w1, w2 and so on.
+pub fn numbered_words(count: Size) -> Text { List.filled_by(count, i => "w{i + 1}").join(" ") }
