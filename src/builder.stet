@@ -1,5 +1,5 @@
 // Collects a manual's words and blocks as they're read.
-import ./manual { Block, Manual, Span, Word }
+import ./manual { Block, Manual, Shape, Span, Word }
 import ./wrap
 
 pub const no_break_space = '\u{a0}'
@@ -29,10 +29,16 @@ fn Builder.add_word(edit self, word: Str, gap: Size) {
 }
 
 // Ends a block. One that has no words is left out.
-pub fn Builder.add_block(edit self, words: Span) {
+pub fn Builder.add_block(edit self, shape: Shape, words: Span) {
   if words.start == words.end { return }
   @manual.text.push('\n')
-  @manual.blocks.push(Block { words })
+  section = if shape is not :heading(_) and @manual.blocks.last() is some(previous) {
+    previous.section
+  } else {
+    @manual.blocks.size
+  }
+
+  @manual.blocks.push(Block { shape, words, section })
 }
 
 pub fn Builder.finish(take self) -> Manual { take @manual }

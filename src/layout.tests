@@ -17,3 +17,13 @@ test "a line doesn't break at a no-break space" { expect shown("to 10\u{a0}Nm", 
 test "control characters in the file don't reach the terminal" {
   expect shown("\u{feff}a\x1b[2J\tb\r\nc\r\rd", 20) == "a\u{fffd}[2J b c\n\nd"
 }
+
+test "headings wrap, and the top two levels are underlined" {
+  source = "# Pump care\nOil it.\n## Seals\n### Lip seals"
+  expect shown(source, 20) == "Pump care\n━━━━━━━━━\n\nOil it.\n\nSeals\n─────\n\nLip seals"
+  expect shown(source, 5).starts_with("Pump\ncare\n━━━━━\n")
+}
+
+test "a # that has no space or no title after it is ordinary text" {
+  expect shown("#4 screw\n#\n####### x", 30) == "#4 screw # ####### x"
+}

@@ -9,8 +9,14 @@ pub fn Span.has(self, at: Int) -> Bool { @start <= at < @end }
 // is the space before the word when it doesn't begin a line.
 pub data Word { start: Size, end: Size, width: Size, gap: Size }
 
-// `words` is a span of the manual's words, and is never empty.
-pub data Block { words: Span }
+pub type Level = Int where 1 <= it <= 6
+
+pub type Shape = heading(Level) | paragraph
+
+// `words` is a span of the manual's words, and is never empty. A *section* runs from one heading to
+// the next of any level, and is known by the index of its first block. Text before the first
+// heading is a section too.
+pub data Block { shape: Shape, words: Span, section: Size }
 
 pub data Manual {
   // Every word in order, with one space between words and a line break between blocks. An offset in
@@ -32,3 +38,23 @@ pub fn Manual.block_at(self, place: Size) -> Size {
 }
 
 pub fn Manual.start_of(self, block: Block) -> Size { @words[block.words.start].start }
+
+pub fn Manual.section_at(self, place: Size) -> Size { @blocks[@block_at(place)].section }
+
+pub fn Manual.text_of(self, words: Span) -> Str {
+  @text[@words[words.start].start..@words[words.end - 1].end]
+}
+
+// Returns the titles of the headings that a place is under, from the outermost.
+pub fn Manual.trail(self, place: Size) -> List<Text> {
+  var titles = List<Text>(), inner: Level? = none, end = @block_at(place) + 1
+  while end > 0 {
+    end = @blocks[end - 1].section
+    if @blocks[end].shape is :heading(level) and (inner.map(last => level < last) else true) {
+      titles.insert(0, @text_of(@blocks[end].words))
+      inner = level
+    }
+  }
+
+  titles
+}

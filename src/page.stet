@@ -2,15 +2,33 @@
 import ./manual { Manual, Span }
 import ./wrap { Width }
 
-// `span` is the part of the manual's text that's drawn at `column`.
-pub data Piece { column: Size, span: Span }
+// What a piece is for, which decides its style.
+pub type Role = body | heading | rule
+
+pub type Content =
+  | text(Span)      // a part of the manual's text
+  | ornament(Text)  // something that the layout adds, such as a rule
+
+pub data Piece { column: Size, content: Content, role: Role }
+
+pub fn ornament(column: Size, take text: Text, role: Role) -> Piece {
+  Piece { column, content: :ornament(text), role }
+}
+
+fn Piece.span(self) -> Span? {
+  if @content is :text(span) { span } else { none }
+}
 
 pub data Line { pieces: List<Piece> = [] }
 
-pub fn Line.shows(self, place: Size) -> Bool { @pieces.any(piece => piece.span.has(place)) }
+pub fn Line.shows(self, place: Size) -> Bool {
+  @pieces.any(piece => piece.span() is some(span) and span.has(place))
+}
 
 // The first place that the line shows. A line that has one is a *stop* for the reading position.
-fn Line.place(self) -> Size? { @pieces.first()?.span.start }
+fn Line.place(self) -> Size? {
+  @pieces.first_where(piece => piece.span() is not none)?.span()?.start
+}
 
 // `block_starts` has the first line of each of the manual's blocks.
 pub data Page { lines: List<Line> = [], block_starts: List<Size> = [] }
@@ -40,10 +58,10 @@ pub fn Page.place_on(self, stop: Size) -> Size {
 }
 
 // Wraps a span of the manual's words to a width.
-pub fn flow(manual: Manual, words: Span, width: Width) -> List<Line> {
+pub fn flow(manual: Manual, words: Span, width: Width, role: Role) -> List<Line> {
   parts = wrap.break_long_words(manual.text, manual.words_in(words), width)
   wrap.into_lines(parts, width).map(line => {
     span = Span { start: parts[line.start].start, end: parts[line.end - 1].end }
-    Line { pieces: [Piece { column: 0, span }] }
+    Line { pieces: [Piece { column: 0, content: :text(span), role }] }
   })
 }

@@ -1,19 +1,54 @@
-// Draws the reader's lines, and chooses their styles.
+// Draws the reader's lines and its status line, and chooses their styles.
 import unicode
 import extra/tui { Frame, Style }
+import ./page { Piece, Role }
 import ./reader { Reader }
 import ./wrap
 
-pub fn page(edit frame: Frame, reader: Reader) {
-  word = reader.word()
+table role_style(role: Role) -> Style {
+  :body    => Style {}
+  :heading => Style { bold: true, color: :cyan }
+  :rule    => Style { dim: true }
+}
+
+pub fn text(edit frame: Frame, reader: Reader) {
   for row, line in reader.screen() {
-    for piece in line.pieces {
-      var column = piece.column, place = piece.span.start
-      for grapheme in unicode.graphemes(reader.manual.text[piece.span.start..piece.span.end]) {
-        frame.put(column, row, grapheme, Style { reverse: word.start <= place < word.end })
+    for piece in line.pieces { put_piece(edit frame, reader, row, piece) }
+  }
+}
+
+fn put_piece(edit frame: Frame, reader: Reader, row: Size, piece: Piece) {
+  match piece.content {
+    :ornament(ornament) => frame.put(piece.column, row, ornament, role_style(piece.role))
+    :text(span) => {
+      word = reader.word()
+      var column = piece.column, place = span.start
+      for grapheme in unicode.graphemes(reader.manual.text[span.start..span.end]) {
+        style = Style { ..role_style(piece.role), reverse: word.start <= place < word.end }
+        frame.put(column, row, grapheme, style)
         column += wrap.text_width(grapheme)
         place += grapheme.size
       }
     }
   }
+}
+
+// A rule that has the headings above the reading position, and how far through the manual that is.
+pub fn status(edit frame: Frame, reader: Reader) {
+  frame.put(0, 0, "─".repeat(frame.columns), role_style(:rule))
+  progress = " {reader.percent()}% "
+  room = frame.columns - wrap.text_width(progress)
+  frame.put(room, 0, progress, role_style(:rule))
+  trail = fitted_trail(reader.manual.trail(reader.spot.place), room - 2)
+  if not trail.is_empty() { frame.put(0, 0, "{trail} ", Style { bold: true }) }
+}
+
+// The nearest heading says most, so the outer ones are left out first.
+fn fitted_trail(titles: [Text], room: Int) -> Text {
+  for first in 0..titles.size {
+    trail = titles[first..].join(" › ")
+    if wrap.text_width(trail) <= room { return trail }
+  }
+
+  if titles.last() is some(nearest) { unicode.truncate(nearest, room) } else { "" }
 }

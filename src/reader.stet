@@ -43,6 +43,11 @@ pub fn Reader.resize(edit self, width: Width, height: Height) {
 // The word at the reading position.
 pub fn Reader.word(self) -> Word { @manual.words[@manual.word_at(@spot.place)] }
 
+// How far through the manual's words the reading position is.
+pub fn Reader.percent(self) -> Int {
+  100 * (@manual.word_at(@spot.place) + 1) / @manual.words.size
+}
+
 fn Reader.line_of(self, place: Size) -> Size { @page.line_of(@manual.block_at(place), place) }
 
 fn Reader.line(self) -> Size { @line_of(@spot.place) }

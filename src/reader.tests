@@ -18,7 +18,7 @@ test "the keys move by words and lines, and stop at the ends" {
 }
 
 test "the text scrolls before the reading position reaches the edge" {
-  var window = Window.new(numbered_words(20), 3, 6)
+  var window = Window.new(numbered_words(20), 3, 7)
   window.press("jjj")
   expect window.text() == "w1\nw2\nw3\nw4\nw5\nw6"
   window.press("j")
@@ -28,7 +28,7 @@ test "the text scrolls before the reading position reaches the edge" {
 }
 
 test "pages overlap by a line" {
-  var window = Window.new(numbered_words(9), 3, 4)
+  var window = Window.new(numbered_words(9), 3, 5)
   window.press(" ")
   expect window.text() == "w4\nw5\nw6\nw7" and window.word() == "w4"
   window.press("b")
@@ -59,7 +59,7 @@ test "a window with no room doesn't lose the place" {
 }
 
 test "a word that's taller than the window can be read to its end" {
-  var window = Window.new("abcdefghij", 2, 2)
+  var window = Window.new("abcdefghij", 2, 3)
   window.press("jjjj")
   expect window.text() == "gh\nij"
 }

@@ -9,9 +9,15 @@ import ./wrap { Width }
 // This runs again after every key and resize, so a key's effect belongs inside its handler.
 pub fn show(edit reader: Reader) {
   ui.with_size((columns, rows) => {
-    if Width.of(columns) is some(width) and Height.of(rows) is some(height) {
+    // A window of one row gives it to the text.
+    status_rows = if rows > 1 { 1 } else { 0 }
+    if Width.of(columns) is some(width) and Height.of(rows - status_rows) is some(height) {
       reader.resize(width, height)
-      ui.canvas((edit frame) => paint.page(edit frame, reader))
+      ui.canvas((edit frame) => paint.text(edit frame, reader))
+    }
+
+    if status_rows > 0 {
+      ui.canvas(height: :fixed(1), (edit frame) => paint.status(edit frame, reader))
     }
   })
 

@@ -34,7 +34,12 @@ pub fn Window.resize(edit self, columns: Int, rows: Int) {
   @render()
 }
 
-pub fn Window.text(self) -> Text { @frame.text().trim_end() }
+// The screen above the status line.
+pub fn Window.text(self) -> Text {
+  @frame.text().lines().first_items(@reader.height).join("\n").trim_end()
+}
+
+pub fn Window.status(self) -> Text { @frame.text().lines().last() else panic("it has no rows") }
 
 // The highlighted word, joined up again if it's broken across lines.
 pub fn Window.word(self) -> Text { ui.highlighted_text(@frame).replace("\n", "") }

@@ -1,0 +1,12 @@
+import ./window { Window }
+
+test "the status line has as many of the headings above as fit, and the progress" {
+  var window = Window.new("# Pump\n## Motor\n### Fan\n## Seals\n### Lip seals\nOil them.", 34, 5)
+  expect window.status() == "Pump ──────────────────────── 12%"
+  window.press("G")
+  expect window.status() == "Pump › Seals › Lip seals ─── 100%"
+  window.resize(20, 5)
+  expect window.status() == "Lip seals ──── 100%"
+  window.resize(14, 5)
+  expect window.status() == "Lip s… ─ 100%"
+}
