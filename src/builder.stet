@@ -1,10 +1,10 @@
 // Collects a manual's words and blocks as they're read.
-import ./manual { Block, Manual, Shape, Span, Word }
+import ./manual { Block, Manual, Note, Shape, Span, Tone, Word }
 import ./wrap
 
 pub const no_break_space = '\u{a0}'
 
-pub type Builder { manual: Manual = Manual {} }
+pub type Builder { manual: Manual = Manual {}, note: Note? = none }
 
 pub fn Builder.new() -> Builder { Builder {} }
 
@@ -38,7 +38,16 @@ pub fn Builder.add_block(edit self, shape: Shape, words: Span) {
     @manual.blocks.size
   }
 
-  @manual.blocks.push(Block { shape, words, section })
+  @manual.blocks.push(Block { shape, words, section, note: @note })
 }
+
+// The blocks that are added from here until `end_note` make one note.
+pub fn Builder.begin_note(edit self, tone: Tone) {
+  @note = Note { first: @manual.blocks.size, tone }
+}
+
+pub fn Builder.end_note(edit self) { @note = none }
+
+pub fn Builder.is_in_note(self) -> Bool { @note is not none }
 
 pub fn Builder.finish(take self) -> Manual { take @manual }

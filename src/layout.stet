@@ -1,12 +1,15 @@
 // Decides how each kind of block looks at a given width.
-import ./manual { Block, Level, Manual }
-import ./page { Line, Page, flow, ornament }
+import ./manual { Block, Level, Manual, Marker, Note, Span }
+import ./page { Line, Page, Piece, affordable_margin, flow, indent, ornament }
 import ./wrap { Width }
 
 pub fn lay_out(manual: Manual, width: Width) -> Page {
   var page = Page {}
   for index, block in manual.blocks {
-    if index > 0 { page.lines.push(Line {}) }
+    if index > 0 and line_between(manual.blocks[index - 1], block, width) is some(line) {
+      page.lines.push(line)
+    }
+
     page.block_starts.push(page.lines.size)
     page.lines.append(block_lines(manual, block, width))
   }
@@ -14,10 +17,38 @@ pub fn lay_out(manual: Manual, width: Width) -> Page {
   page
 }
 
+fn line_between(above: Block, below: Block, width: Width) -> Line? {
+  if above.note != below.note { return Line {} }
+  if above.shape is :item(..) and below.shape is :item(..) { return none }
+  if below.note is some(note) and has_room_for_bar(width) { return Line { pieces: [bar(note)] } }
+  Line {}
+}
+
+// The bar down the side of a note, and the space after it.
+const bar_columns = 2
+
+fn has_room_for_bar(width: Width) -> Bool { affordable_margin(bar_columns, width) == bar_columns }
+
+fn bar(note: Note) -> Piece { ornament(0, "▌", :note_bar(note.tone)) }
+
 fn block_lines(manual: Manual, block: Block, width: Width) -> List<Line> {
+  if block.note is some(note) and has_room_for_bar(width) {
+    var lines = indent(shape_lines(manual, block, width - bar_columns), bar_columns)
+    for edit line in lines { line.pieces.insert(0, bar(note)) }
+    return lines
+  }
+
+  shape_lines(manual, block, width)
+}
+
+fn shape_lines(manual: Manual, block: Block, width: Width) -> List<Line> {
   match block.shape {
     :heading(level) => heading_lines(manual, block, level, width)
-    :paragraph => flow(manual, block.words, width, :body)
+    :paragraph(wanted) => {
+      margin = affordable_margin(wanted, width)
+      indent(flow(manual, block.words, width - margin, :body), margin)
+    }
+    :item(wanted, marker) => item_lines(manual, block.words, wanted, marker, width)
   }
 }
 
@@ -34,5 +65,30 @@ fn heading_lines(manual: Manual, block: Block, level: Level, width: Width) -> Li
     lines.push(Line { pieces: [ornament(0, stroke.repeat(length), :rule)] })
   }
 
+  lines
+}
+
+// An item's text hangs beside its marker. A narrow window takes back the indent first, and then the
+// marker's column.
+fn item_lines(
+  manual: Manual,
+  words: Span,
+  wanted: Size,
+  marker: Marker,
+  width: Width,
+) -> List<Line> {
+  first = manual.words[words.start]
+  hang = 1 + if marker is :bullet { 1 } else { first.width }
+  margin = affordable_margin(wanted + hang, width)
+  if margin < hang { return flow(manual, words, width, :body) }
+
+  (content, text): (page.Content, Span) = match marker {
+    :bullet => (:ornament("•"), words)
+    :number =>
+      (:text(Span { start: first.start, end: first.end }), Span { ..words, start: words.start + 1 })
+  }
+
+  var lines = indent(flow(manual, text, width - margin, :body), margin)
+  lines[0].pieces.insert(0, Piece { column: margin - hang, content, role: :marker })
   lines
 }

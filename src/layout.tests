@@ -1,4 +1,4 @@
-import ./window { shown }
+import ./window { Window, shown }
 
 test "paragraphs are rewrapped to the window" {
   source = "Close the\ninlet   valve.\n\n\nOpen the drain."
@@ -26,4 +26,64 @@ test "headings wrap, and the top two levels are underlined" {
 
 test "a # that has no space or no title after it is ordinary text" {
   expect shown("#4 screw\n#\n####### x", 30) == "#4 screw # ####### x"
+}
+
+test "list items hang beside their markers, and nest" {
+  source = """
+    9. Drain the pump
+    casing.
+       - Use a tray
+         under it.
+
+       Let it drip dry.
+    10) Refit the plug.
+
+    Done.
+    """
+  expect shown(source, 16) == """
+    9. Drain the
+       pump casing.
+       • Use a tray
+         under it.
+
+       Let it drip
+       dry.
+
+    10) Refit the
+        plug.
+
+    Done.
+    """
+}
+
+test "a narrow window takes back a list's indent, but keeps its numbers" {
+  expect shown("- a\n  - b\n    - c d", 8) == "• a\n  • b\n  • c d"
+  expect shown("100. Go on", 5) == "100.\nGo on"
+}
+
+test "a number that ends a wrapped sentence doesn't begin a list" {
+  expect shown("Set it to\n10. Then wait.", 30) == "Set it to 10. Then wait."
+  expect shown("Steps:\n1. Wait.", 30) == "Steps:\n\n1. Wait."
+  expect shown("-5 is cold\n1.5 mm", 30) == "-5 is cold 1.5 mm"
+}
+
+test "a note has a bar down its side, and can hold paragraphs and lists" {
+  source = "> Warning: the casing\n> is hot.\n>\n> - Wear thick gloves.\n\n> Another."
+  expect shown(source, 16) == """
+    ▌ Warning: the
+    ▌ casing is hot.
+    ▌
+    ▌ • Wear thick
+    ▌   gloves.
+
+    ▌ Another.
+    """
+}
+
+test "a note's first word gives its bar a color" {
+  colors = ["> WARNING! a", "> Caution: a", "> Warnings are red"].map(source => {
+    Window.new(source, 20, 3).frame.runs()[0][0].style.color
+  })
+
+  expect colors == [:red, :yellow, :blue]
 }

@@ -11,12 +11,21 @@ pub data Word { start: Size, end: Size, width: Size, gap: Size }
 
 pub type Level = Int where 1 <= it <= 6
 
-pub type Shape = heading(Level) | paragraph
+// A numbered item's first word is its number, so that it can be searched for and is never left out.
+pub type Marker = bullet | number
+
+// `indent` is the columns that the list items around the block take.
+pub type Shape = heading(Level) | paragraph(indent: Size) | item(indent: Size, marker: Marker)
+
+pub type Tone = plain | caution | warning
+
+// A note can hold several blocks. `first` is the index of its first, which tells it from the next.
+pub data Note { first: Size, tone: Tone }
 
 // `words` is a span of the manual's words, and is never empty. A *section* runs from one heading to
 // the next of any level, and is known by the index of its first block. Text before the first
 // heading is a section too.
-pub data Block { shape: Shape, words: Span, section: Size }
+pub data Block { shape: Shape, words: Span, section: Size, note: Note? }
 
 pub data Manual {
   // Every word in order, with one space between words and a line break between blocks. An offset in

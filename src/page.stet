@@ -1,9 +1,9 @@
 // A manual that has been laid out for one width.
-import ./manual { Manual, Span }
+import ./manual { Manual, Span, Tone }
 import ./wrap { Width }
 
 // What a piece is for, which decides its style.
-pub type Role = body | heading | rule
+pub type Role = body | heading | rule | marker | note_bar(Tone)
 
 pub type Content =
   | text(Span)      // a part of the manual's text
@@ -64,4 +64,20 @@ pub fn flow(manual: Manual, words: Span, width: Width, role: Role) -> List<Line>
     span = Span { start: parts[line.start].start, end: parts[line.end - 1].end }
     Line { pieces: [Piece { column: 0, content: :text(span), role }] }
   })
+}
+
+// Moves the lines to the right.
+pub fn indent(take lines: List<Line>, columns: Size) -> List<Line> {
+  for edit line in lines {
+    for edit piece in line.pieces { piece.column += columns }
+  }
+
+  lines
+}
+
+// Returns how much of a margin a window can spare. The text always gets at least half.
+pub fn affordable_margin(wanted: Size, width: Width) -> Size {
+  claim result <= wanted and result < width
+
+  min(wanted, width / 2)
 }

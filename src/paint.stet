@@ -6,9 +6,13 @@ import ./reader { Reader }
 import ./wrap
 
 table role_style(role: Role) -> Style {
-  :body    => Style {}
-  :heading => Style { bold: true, color: :cyan }
-  :rule    => Style { dim: true }
+  :body               => Style {}
+  :heading            => Style { bold: true, color: :cyan }
+  :rule               => Style { dim: true }
+  :marker             => Style { color: :cyan }
+  :note_bar(:plain)   => Style { color: :blue }
+  :note_bar(:caution) => Style { color: :yellow }
+  :note_bar(:warning) => Style { color: :red }
 }
 
 pub fn text(edit frame: Frame, reader: Reader) {

@@ -1,13 +1,12 @@
 // Reads a manual's marks. Any text is a valid manual: what isn't a mark is shown as it's written.
 import ./builder { Builder, no_break_space }
-import ./manual { Level, Manual }
+import ./manual { Level, Manual, Marker, Shape, Tone }
 
 pub fn parse(source: Str) -> Manual {
   cleaned = clean(source)
-  lines = cleaned.lines()
-  var builder = Builder.new(), at = 0
-  while at < lines.size { at += read_block(edit builder, lines[at..]) }
-  builder.finish()
+  var parser = Parser { builder: Builder.new() }
+  parser.read_blocks(cleaned.lines())
+  parser.builder.finish()
 }
 
 const tab_columns = 4
@@ -42,14 +41,29 @@ fn printable(char: Char) -> Char {
   if char is '\u{0}'..='\u{1f}' | '\u{7f}'..='\u{9f}' { '\u{fffd}' } else { char }
 }
 
-// What a line begins, judged by that line alone. The text is what follows the mark.
-type Opening = blank | heading(Level, Str) | text
+// What a line begins, judged by that line alone. The text is what follows the mark, and for a
+// numbered item it includes the number.
+type Opening = blank | heading(Level, Str) | item(Marker, Str) | note(Str) | text
+
+const digits = ascii_set("0123456789")
 
 fn opening(line: Str) -> Opening {
-  if line.is_blank() { return :blank }
+  trimmed = line.trim()
+  if trimmed.is_empty() { return :blank }
+  if line.trim_start().strip_prefix(">") is some(rest) { return :note(rest.trim_prefix(" ")) }
+
   hashes = line.bytes.skip(0, "#")
   if Level.of(hashes) is some(level) and after_space(line[hashes..]) is some(title) {
     return :heading(level, title)
+  }
+
+  if trimmed[0] is '-' | '*' | '+' and after_space(trimmed[1..]) is some(rest) {
+    return :item(:bullet, rest)
+  }
+
+  number_end = trimmed.bytes.skip(0, digits)
+  if number_end > 0 and trimmed.get(number_end) is some('.' | ')') {
+    if after_space(trimmed[number_end + 1..]) is not none { return :item(:number, trimmed) }
   }
 
   :text
@@ -60,21 +74,99 @@ fn after_space(rest: Str) -> Str? {
   if rest.starts_with(" ") and not rest.is_blank() { rest.trim() } else { none }
 }
 
-// Each function that reads a block is given the lines from the block's first to the end of the
-// file, and returns how many of them it has used.
-fn read_block(edit builder: Builder, lines: [Str]) -> Size {
-  match opening(lines[0]) {
+fn indentation(line: Str) -> Size { line.bytes.skip(0, " ") }
+
+// A list item that later blocks may belong to. Its marker is at `source_indent` in the file, and
+// its text is at `text_indent` on the screen.
+type OpenItem { source_indent: Size, text_indent: Size }
+
+// `items` goes from the outermost to the innermost.
+type Parser { builder: Builder, items: List<OpenItem> = [] }
+
+// A note can't hold a heading or another note.
+fn Parser.opening(self, line: Str) -> Opening {
+  from line
+
+  found = opening(line)
+  if @builder.is_in_note() and found is :heading(..) | :note(_) { :text } else { found }
+}
+
+fn Parser.read_blocks(edit self, lines: [Str]) {
+  var at = 0
+  while at < lines.size { at += @read_block(lines[at..]) }
+}
+
+// Each method that reads a block is given the lines from the block's first onward, and returns how
+// many of them it has used.
+fn Parser.read_block(edit self, lines: [Str]) -> Size {
+  match @opening(lines[0]) {
     :blank => 1
     :heading(level, title) => {
-      builder.add_block(:heading(level), builder.add_words(title))
+      @items.clear()
+      @builder.add_block(:heading(level), @builder.add_words(title))
       1
     }
-    :text => read_paragraph(edit builder, lines)
+    :item(marker, text) => {
+      indent = @close_items(lines[0])
+      marker_width = if marker is :bullet { 1 } else { text.find_or_end(' ') }
+      source_indent = indentation(lines[0])
+      @items.push(OpenItem { source_indent, text_indent: indent + marker_width + 1 })
+      @read_prose(:item(indent, marker), text, lines)
+    }
+    :note(text) => @read_note(tone(text), lines)
+    :text => @read_prose(:paragraph(@close_items(lines[0])), lines[0], lines)
   }
 }
 
-fn read_paragraph(edit builder: Builder, lines: [Str]) -> Size {
-  count = lines.find_where(line => opening(line) is not :text) else lines.size
-  builder.add_block(:paragraph, builder.add_words(lines[..count].join(" ")))
-  count
+// Closes the items that this line isn't indented under, and returns the indent of what's left.
+fn Parser.close_items(edit self, line: Str) -> Size {
+  while @items.last() is some(item) and indentation(line) < item.source_indent + 2 {
+    _ = @items.pop()
+  }
+
+  @items.last()?.text_indent else 0
+}
+
+// `first` is the first line without its mark.
+fn Parser.read_prose(edit self, shape: Shape, first: Str, lines: [Str]) -> Size {
+  more = lines[1..].find_where(line => not @continues_prose(line)) else lines.size - 1
+  text = "{first} {lines[1..1 + more].join(" ")}"
+  @builder.add_block(shape, @builder.add_words(text))
+  1 + more
+}
+
+fn Parser.continues_prose(self, line: Str) -> Bool {
+  match @opening(line) {
+    :text => true
+
+    // A sentence that ends in a number may have been wrapped just before it. So outside a list,
+    // only the number 1 can interrupt a paragraph.
+    :item(:number, text) => @items.is_empty() and text[..text.bytes.skip(0, digits)] != "1"
+    else => false
+  }
+}
+
+fn Parser.read_note(edit self, tone: Tone, lines: [Str]) -> Size {
+  var inside = List<Str>()
+  for line in lines {
+    :note(text) = opening(line) else break
+    inside.push(text)
+  }
+
+  outer_items = replace(edit @items, [])
+  @builder.begin_note(tone)
+  @read_blocks(inside)
+  @builder.end_note()
+  @items = outer_items
+  inside.size
+}
+
+// A note's first word says how serious it is.
+fn tone(first_line: Str) -> Tone {
+  word = first_line.trim().cut(' ').0.lower_ascii()
+  match word.trim_chars(ascii_set("*[]!:.")) {
+    "danger" | "warning" => :warning
+    "caution" | "important" => :caution
+    else => :plain
+  }
 }
