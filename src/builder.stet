@@ -15,6 +15,27 @@ pub fn Builder.add_words(edit self, text: Str) -> Span {
   Span { start: first, end: @manual.words.size }
 }
 
+// Like `add_words`, but each word keeps the spaces before it.
+pub fn Builder.add_spaced_words(edit self, line: Str) -> Span {
+  first = @manual.words.size
+  var gap: Size = 0
+  for word in line.split(' ') {
+    if not word.is_empty() {
+      @add_word(word, gap)
+      gap = 0
+    }
+
+    gap += 1
+  }
+
+  Span { start: first, end: @manual.words.size }
+}
+
+// The words that have been added since the last block ended.
+fn Builder.pending_words(self) -> Span {
+  Span { start: @manual.blocks.last()?.words.end else 0, end: @manual.words.size }
+}
+
 fn Builder.add_word(edit self, word: Str, gap: Size) {
   edit text = @manual.text
   if not text.is_empty() and not text.ends_with("\n") { text.push(' ') }
@@ -28,9 +49,10 @@ fn Builder.add_word(edit self, word: Str, gap: Size) {
   @manual.words.push(Word { start, end: text.size, width: wrap.text_width(text[start..]), gap })
 }
 
-// Ends a block. One that has no words is left out.
-pub fn Builder.add_block(edit self, shape: Shape, words: Span) {
-  if words.start == words.end { return }
+// Makes a block of the words that have been added since the last one. One with none is left out.
+pub fn Builder.end_block(edit self, take shape: Shape) {
+  words = @pending_words()
+  if words.size() == 0 { return }
   @manual.text.push('\n')
   section = if shape is not :heading(_) and @manual.blocks.last() is some(previous) {
     previous.section

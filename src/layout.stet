@@ -49,6 +49,7 @@ fn shape_lines(manual: Manual, block: Block, width: Width) -> List<Line> {
       indent(flow(manual, block.words, width - margin, :body), margin)
     }
     :item(wanted, marker) => item_lines(manual, block.words, wanted, marker, width)
+    :example(lines) => lines.flat_map(words => example_lines(manual, words, width))
   }
 }
 
@@ -90,5 +91,23 @@ fn item_lines(
 
   var lines = indent(flow(manual, text, width - margin, :body), margin)
   lines[0].pieces.insert(0, Piece { column: margin - hang, content, role: :marker })
+  lines
+}
+
+const example_margin = 2
+
+// Lays out one line of an example. If it has to wrap, arrows show that it's still one line.
+fn example_lines(manual: Manual, words: Span, width: Width) -> List<Line> {
+  first = manual.words_in(words).first() else return [Line {}]
+  spare = width - example_margin - manual.words_in(words).sum(word => word.gap + word.width)
+  wanted = example_margin + first.gap
+  margin = if spare >= 0 and wanted < width { wanted } else { affordable_margin(wanted, width) }
+  var lines = indent(flow(manual, words, width - margin, :example), margin)
+  if margin >= example_margin {
+    for edit line in lines[1..] {
+      line.pieces.insert(0, ornament(margin - example_margin, "↪", :rule))
+    }
+  }
+
   lines
 }

@@ -87,3 +87,18 @@ test "a note's first word gives its bar a color" {
 
   expect colors == [:red, :yellow, :blue]
 }
+
+test "an example keeps its lines and spacing, and its marks mean nothing" {
+  source = "Run:\n```sh\n\n# set  it\n\n\t- up\n```\nDone."
+  expect shown(source, 20) == "Run:\n\n  # set  it\n\n      - up\n\nDone."
+}
+
+test "a line of an example that's too long goes on after an arrow" {
+  expect shown("```\npumpctl --rate 40 --ramp\n```", 14) == "  pumpctl\n↪ --rate 40\n↪ --ramp"
+}
+
+test "an example ends at a fence as long as its first, or at the end of the file" {
+  expect shown("````\n```\n````\na", 20) == "  ```\n\na"
+  expect shown("  ```\n   a\n b", 20) == "   a\n  b"
+  expect shown("a\n```\n\n```\nb\n```", 20) == "a\n\nb"
+}

@@ -5,6 +5,8 @@ pub data Span { start: Size, end: Size }
 
 pub fn Span.has(self, at: Int) -> Bool { @start <= at < @end }
 
+pub fn Span.size(self) -> Size { @end - @start }
+
 // `start` and `end` are offsets in the manual's text. `width` is in columns, and so is `gap`, which
 // is the space before the word when it doesn't begin a line.
 pub data Word { start: Size, end: Size, width: Size, gap: Size }
@@ -14,8 +16,13 @@ pub type Level = Int where 1 <= it <= 6
 // A numbered item's first word is its number, so that it can be searched for and is never left out.
 pub type Marker = bullet | number
 
-// `indent` is the columns that the list items around the block take.
-pub type Shape = heading(Level) | paragraph(indent: Size) | item(indent: Size, marker: Marker)
+// `indent` is the columns that the list items around the block take. An example has the words of
+// each of its lines, and the first word's gap is that line's indentation.
+pub type Shape =
+  | heading(Level)
+  | paragraph(indent: Size)
+  | item(indent: Size, marker: Marker)
+  | example(lines: List<Span>)
 
 pub type Tone = plain | caution | warning
 

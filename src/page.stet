@@ -1,9 +1,9 @@
 // A manual that has been laid out for one width.
-import ./manual { Manual, Span, Tone }
+import ./manual { Manual, Span, Tone, Word }
 import ./wrap { Width }
 
 // What a piece is for, which decides its style.
-pub type Role = body | heading | rule | marker | note_bar(Tone)
+pub type Role = body | heading | example | rule | marker | note_bar(Tone)
 
 pub type Content =
   | text(Span)      // a part of the manual's text
@@ -60,10 +60,30 @@ pub fn Page.place_on(self, stop: Size) -> Size {
 // Wraps a span of the manual's words to a width.
 pub fn flow(manual: Manual, words: Span, width: Width, role: Role) -> List<Line> {
   parts = wrap.break_long_words(manual.text, manual.words_in(words), width)
-  wrap.into_lines(parts, width).map(line => {
-    span = Span { start: parts[line.start].start, end: parts[line.end - 1].end }
-    Line { pieces: [Piece { column: 0, content: :text(span), role }] }
-  })
+  wrap.into_lines(parts, width).map(line => set_line(parts[line.start..line.end], role))
+}
+
+// Words that are spaced as they are in the manual's text share a piece.
+fn set_line(words: [Word], role: Role) -> Line {
+  var line = Line {}, column: Size = 0
+  for index, word in words {
+    if index > 0 { column += word.gap }
+    if index > 0
+        and word.start == words[index - 1].end + word.gap
+        and edit line.pieces[line.pieces.size - 1].content is :text(span) {
+      span.end = word.end
+    } else {
+      line.pieces.push(Piece {
+        column,
+        content: :text(Span { start: word.start, end: word.end }),
+        role,
+      })
+    }
+
+    column += word.width
+  }
+
+  line
 }
 
 // Moves the lines to the right.

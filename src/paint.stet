@@ -8,6 +8,7 @@ import ./wrap
 table role_style(role: Role) -> Style {
   :body               => Style {}
   :heading            => Style { bold: true, color: :cyan }
+  :example            => Style { color: :green }
   :rule               => Style { dim: true }
   :marker             => Style { color: :cyan }
   :note_bar(:plain)   => Style { color: :blue }

@@ -1,6 +1,6 @@
 // Reads a manual's marks. Any text is a valid manual: what isn't a mark is shown as it's written.
 import ./builder { Builder, no_break_space }
-import ./manual { Level, Manual, Marker, Shape, Tone }
+import ./manual { Level, Manual, Marker, Shape, Span, Tone }
 
 pub fn parse(source: Str) -> Manual {
   cleaned = clean(source)
@@ -42,8 +42,8 @@ fn printable(char: Char) -> Char {
 }
 
 // What a line begins, judged by that line alone. The text is what follows the mark, and for a
-// numbered item it includes the number.
-type Opening = blank | heading(Level, Str) | item(Marker, Str) | note(Str) | text
+// numbered item it includes the number. A fence has its backticks.
+type Opening = blank | heading(Level, Str) | item(Marker, Str) | note(Str) | fence(Str) | text
 
 const digits = ascii_set("0123456789")
 
@@ -51,6 +51,9 @@ fn opening(line: Str) -> Opening {
   trimmed = line.trim()
   if trimmed.is_empty() { return :blank }
   if line.trim_start().strip_prefix(">") is some(rest) { return :note(rest.trim_prefix(" ")) }
+
+  ticks = trimmed.bytes.skip(0, "`")
+  if ticks >= 3 and not trimmed[ticks..].has('`') { return :fence(trimmed[..ticks]) }
 
   hashes = line.bytes.skip(0, "#")
   if Level.of(hashes) is some(level) and after_space(line[hashes..]) is some(title) {
@@ -103,7 +106,8 @@ fn Parser.read_block(edit self, lines: [Str]) -> Size {
     :blank => 1
     :heading(level, title) => {
       @items.clear()
-      @builder.add_block(:heading(level), @builder.add_words(title))
+      _ = @builder.add_words(title)
+      @builder.end_block(:heading(level))
       1
     }
     :item(marker, text) => {
@@ -114,6 +118,7 @@ fn Parser.read_block(edit self, lines: [Str]) -> Size {
       @read_prose(:item(indent, marker), text, lines)
     }
     :note(text) => @read_note(tone(text), lines)
+    :fence(ticks) => @read_example(ticks, lines)
     :text => @read_prose(:paragraph(@close_items(lines[0])), lines[0], lines)
   }
 }
@@ -131,7 +136,8 @@ fn Parser.close_items(edit self, line: Str) -> Size {
 fn Parser.read_prose(edit self, shape: Shape, first: Str, lines: [Str]) -> Size {
   more = lines[1..].find_where(line => not @continues_prose(line)) else lines.size - 1
   text = "{first} {lines[1..1 + more].join(" ")}"
-  @builder.add_block(shape, @builder.add_words(text))
+  _ = @builder.add_words(text)
+  @builder.end_block(shape)
   1 + more
 }
 
@@ -144,6 +150,26 @@ fn Parser.continues_prose(self, line: Str) -> Bool {
     :item(:number, text) => @items.is_empty() and text[..text.bytes.skip(0, digits)] != "1"
     else => false
   }
+}
+
+// An example ends at a line of as many backticks as began it, or more, or else where the lines do.
+fn Parser.read_example(edit self, ticks: Str, lines: [Str]) -> Size {
+  closing = lines[1..].find_where(
+    line => opening(line) is :fence(found) and found == line.trim() and found.size >= ticks.size
+  )
+  inside = if closing is some(count) { lines[1..1 + count] } else { lines[1..] }
+  if inside.find_where(line => not line.is_blank()) is some(first)
+      and inside.find_last_where(line => not line.is_blank()) is some(last) {
+    fence_indent = indentation(lines[0])
+    var spans = List<Span>()
+    for line in inside[first..last + 1] {
+      spans.push(@builder.add_spaced_words(line[min(fence_indent, indentation(line))..]))
+    }
+
+    @builder.end_block(:example(spans))
+  }
+
+  inside.size + if closing is none { 1 } else { 2 }
 }
 
 fn Parser.read_note(edit self, tone: Tone, lines: [Str]) -> Size {
