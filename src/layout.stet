@@ -1,20 +1,22 @@
 // Decides how each kind of block looks at a given width.
+import ./columns
 import ./manual { Block, Level, Manual, Marker, Note, Span }
 import ./page { Line, Page, Piece, affordable_margin, flow, indent, ornament }
+import ./tables
 import ./wrap { Width }
 
 pub fn lay_out(manual: Manual, width: Width) -> Page {
-  var page = Page {}
+  var result = Page {}
   for index, block in manual.blocks {
     if index > 0 and line_between(manual.blocks[index - 1], block, width) is some(line) {
-      page.lines.push(line)
+      result.lines.push(line)
     }
 
-    page.block_starts.push(page.lines.size)
-    page.lines.append(block_lines(manual, block, width))
+    result.block_starts.push(result.lines.size)
+    result.lines.append(block_lines(manual, block, width))
   }
 
-  page
+  result
 }
 
 fn line_between(above: Block, below: Block, width: Width) -> Line? {
@@ -31,8 +33,17 @@ fn has_room_for_bar(width: Width) -> Bool { affordable_margin(bar_columns, width
 
 fn bar(note: Note) -> Piece { ornament(0, "▌", :note_bar(note.tone)) }
 
+// A table in a note does without the bar if that's all that stops its columns from fitting.
+fn bar_would_stack(manual: Manual, block: Block, width: Width) -> Bool {
+  block.shape is :tabular(contents)
+    and columns.fit(manual.words, contents, width - bar_columns) is none
+    and columns.fit(manual.words, contents, width) is not none
+}
+
 fn block_lines(manual: Manual, block: Block, width: Width) -> List<Line> {
-  if block.note is some(note) and has_room_for_bar(width) {
+  if block.note is some(note)
+      and has_room_for_bar(width)
+      and not bar_would_stack(manual, block, width) {
     var lines = indent(shape_lines(manual, block, width - bar_columns), bar_columns)
     for edit line in lines { line.pieces.insert(0, bar(note)) }
     return lines
@@ -50,6 +61,7 @@ fn shape_lines(manual: Manual, block: Block, width: Width) -> List<Line> {
     }
     :item(wanted, marker) => item_lines(manual, block.words, wanted, marker, width)
     :example(lines) => lines.flat_map(words => example_lines(manual, words, width))
+    :tabular(contents) => tables.table_lines(manual, contents, width)
   }
 }
 
@@ -63,7 +75,7 @@ fn heading_lines(manual: Manual, block: Block, level: Level, width: Width) -> Li
   var lines = flow(manual, block.words, width, :heading)
   if underline(level) is some(stroke) {
     length = min(wrap.text_width(manual.text_of(block.words)), width)
-    lines.push(Line { pieces: [ornament(0, stroke.repeat(length), :rule)] })
+    lines.push(page.rule(stroke.repeat(length)))
   }
 
   lines

@@ -16,6 +16,12 @@ pub type Level = Int where 1 <= it <= 6
 // A numbered item's first word is its number, so that it can be searched for and is never left out.
 pub type Marker = bullet | number
 
+pub type Align = left | center | right
+
+// `aligns` has an item for each column. The first row is the header. A row has the words of each of
+// its cells, and may stop short of the last columns.
+pub data Table { aligns: List<Align>, rows: List<List<Span>> }
+
 // `indent` is the columns that the list items around the block take. An example has the words of
 // each of its lines, and the first word's gap is that line's indentation.
 pub type Shape =
@@ -23,6 +29,7 @@ pub type Shape =
   | paragraph(indent: Size)
   | item(indent: Size, marker: Marker)
   | example(lines: List<Span>)
+  | tabular(Table)
 
 pub type Tone = plain | caution | warning
 

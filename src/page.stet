@@ -3,7 +3,7 @@ import ./manual { Manual, Span, Tone, Word }
 import ./wrap { Width }
 
 // What a piece is for, which decides its style.
-pub type Role = body | heading | example | rule | marker | note_bar(Tone)
+pub type Role = body | heading | label | example | rule | marker | note_bar(Tone)
 
 pub type Content =
   | text(Span)      // a part of the manual's text
@@ -23,6 +23,33 @@ pub data Line { pieces: List<Piece> = [] }
 
 pub fn Line.shows(self, place: Size) -> Bool {
   @pieces.any(piece => piece.span() is some(span) and span.has(place))
+}
+
+pub fn rule(take strokes: Text) -> Line { Line { pieces: [ornament(0, strokes, :rule)] } }
+
+fn Piece.text(self, manual: Manual) -> Str {
+  match @content {
+    :text(span) => manual.text[span.start..span.end]
+    :ornament(text) => text
+  }
+}
+
+// The columns up to the end of the line's last piece.
+pub fn Line.width(self, manual: Manual) -> Size {
+  last = @pieces.last() else return 0
+  last.column + wrap.text_width(last.text(manual))
+}
+
+// Adds another line's pieces to this one, starting at a column.
+pub fn Line.add(edit self, other: Line, column: Size) {
+  for piece in other.pieces {
+    @pieces.push(Piece { ..piece, column: column + piece.column })
+  }
+}
+
+// Returns a line that looks the same, but which the reading position can't be on.
+pub fn Line.echo(self, manual: Manual) -> Line {
+  Line { pieces: @pieces.map(piece => ornament(piece.column, piece.text(manual), piece.role)) }
 }
 
 // The first place that the line shows. A line that has one is a *stop* for the reading position.

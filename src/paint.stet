@@ -8,6 +8,7 @@ import ./wrap
 table role_style(role: Role) -> Style {
   :body               => Style {}
   :heading            => Style { bold: true, color: :cyan }
+  :label              => Style { bold: true }
   :example            => Style { color: :green }
   :rule               => Style { dim: true }
   :marker             => Style { color: :cyan }

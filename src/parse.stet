@@ -1,5 +1,6 @@
 // Reads a manual's marks. Any text is a valid manual: what isn't a mark is shown as it's written.
 import ./builder { Builder, no_break_space }
+import ./cells
 import ./manual { Level, Manual, Marker, Shape, Span, Tone }
 
 pub fn parse(source: Str) -> Manual {
@@ -43,7 +44,14 @@ fn printable(char: Char) -> Char {
 
 // What a line begins, judged by that line alone. The text is what follows the mark, and for a
 // numbered item it includes the number. A fence has its backticks.
-type Opening = blank | heading(Level, Str) | item(Marker, Str) | note(Str) | fence(Str) | text
+type Opening =
+  | blank
+  | heading(Level, Str)
+  | item(Marker, Str)
+  | note(Str)
+  | fence(Str)
+  | table_row
+  | text
 
 const digits = ascii_set("0123456789")
 
@@ -51,6 +59,8 @@ fn opening(line: Str) -> Opening {
   trimmed = line.trim()
   if trimmed.is_empty() { return :blank }
   if line.trim_start().strip_prefix(">") is some(rest) { return :note(rest.trim_prefix(" ")) }
+
+  if trimmed[0] == '|' { return :table_row }
 
   ticks = trimmed.bytes.skip(0, "`")
   if ticks >= 3 and not trimmed[ticks..].has('`') { return :fence(trimmed[..ticks]) }
@@ -119,6 +129,12 @@ fn Parser.read_block(edit self, lines: [Str]) -> Size {
     }
     :note(text) => @read_note(tone(text), lines)
     :fence(ticks) => @read_example(ticks, lines)
+    :table_row => {
+      count = lines.find_where(line => opening(line) is not :table_row) else lines.size
+      found = cells.read_table(edit @builder, lines[..count])
+      @builder.end_block(:tabular(found))
+      count
+    }
     :text => @read_prose(:paragraph(@close_items(lines[0])), lines[0], lines)
   }
 }

@@ -1,0 +1,61 @@
+// Decides whether a table's columns fit side by side, and how wide each is.
+import ./manual { Span, Table, Word }
+import ./wrap { Width }
+
+// `gap` is the columns between one cell and the next: a bar, with a space each side if there's
+// room.
+pub data Grid { widths: List<Size>, gap: Size }
+
+const tight_gap = 1
+const roomy_gap = 3
+
+// Returns none if the table has to be stacked. `words` is all of the manual's words.
+pub fn fit(words: [Word], contents: Table, width: Width) -> Grid? {
+  count = contents.aligns.size
+  narrowest = List.filled_by(count, column => longest_word(words, contents.rows, column))
+  spare = width - narrowest.sum()
+  gap = if roomy_gap * (count - 1) <= spare { roomy_gap } else { tight_gap }
+  if gap * (count - 1) > spare { return none }
+
+  unwrapped = List.filled_by(count, column => longest_cell(words, contents.rows, column))
+  Grid { widths: widen(narrowest, unwrapped, spare - gap * (count - 1)), gap }
+}
+
+pub fn longest_word(words: [Word], rows: [List<Span>], column: Size) -> Size {
+  var longest: Size = 0
+  for row in rows {
+    cell = row.get(column) else continue
+    for at in cell.start..cell.end { longest = max(longest, words[at].width) }
+  }
+
+  longest
+}
+
+// The width at which none of a column's cells would wrap.
+pub fn longest_cell(words: [Word], rows: [List<Span>], column: Size) -> Size {
+  var longest: Size = 0
+  for row in rows {
+    cell = row.get(column) else continue
+    longest = max(longest, words[cell.start..cell.end].sum(word => word.width + 1) - 1)
+  }
+
+  longest
+}
+
+// Shares out the spare room. The narrowest column that still wraps goes first, so that short values
+// such as "12 Nm" stay on one line and long descriptions do the wrapping.
+fn widen(narrowest: [Size], unwrapped: [Size], spare: Size) -> List<Size> {
+  var widths = copy narrowest
+  for _ in 0..spare {
+    var neediest: Size? = none
+    for column, width in widths {
+      if width < unwrapped[column] and (neediest.map(other => width < widths[other]) else true) {
+        neediest = column
+      }
+    }
+
+    widths[neediest else break] += 1
+  }
+
+  widths
+}

@@ -1,0 +1,64 @@
+import ./window { Window, shown }
+
+// The longest words are 4, 6 and 7 columns wide, so with two bars the columns need 19.
+const bolts = """
+  | Bolt | Torque | Where it goes |
+  |------|-------:|---------------|
+  | M6   | 9 Nm   | Fan housing   |
+  | M10  | 45 Nm  | Feet          |
+  """
+
+test "a table that fits is a grid" {
+  expect shown(bolts, 80) == """
+    Bolt │ Torque │ Where it goes
+    ─────┼────────┼──────────────
+    M6   │   9 Nm │ Fan housing
+    M10  │  45 Nm │ Feet
+    """
+}
+
+test "cells wrap, and then lose their padding, before the table is stacked" {
+  expect shown(bolts, 24) == """
+    Bolt │ Torque │ Where it
+         │        │ goes
+    ─────┼────────┼─────────
+    M6   │   9 Nm │ Fan
+         │        │ housing
+    ─────┼────────┼─────────
+    M10  │  45 Nm │ Feet
+    """
+  expect shown(bolts, 19).starts_with("Bolt│Torque│Where\n")
+  expect not shown(bolts, 18).contains("│")
+}
+
+test "a stack has its labels beside the values if there's room, and else above them" {
+  source = "| Part | Code |\n| impeller | 4471-A |\n| O ring | 12 |"
+  expect shown(source, 14) == "Part  impeller\nCode  4471-A\n──────────────\nPart  O ring\nCode  12"
+  expect shown(source, 10)
+    == "Part\n  impeller\nCode\n  4471-A\n──────────\nPart\n  O ring\nCode\n  12"
+  expect shown(source, 8).starts_with("Part\nimpeller\n")
+}
+
+test "the reading position stays on a header's word when the table is stacked" {
+  var window = Window.new(bolts, 80, 3)
+  window.press("lll")
+  window.resize(12, 3)
+  expect window.word() == "it"
+}
+
+test "rows may be ragged, and cells may be empty or hold a bar" {
+  expect shown("| a | b\n| :-: |\n| x\\|y | | z |\n| c", 20) == """
+     a  │ b │
+    ────┼───┼──
+    x|y │   │ z
+     c  │   │
+    """
+  expect shown("| alpha | beta |", 6) == "alpha\nbeta"
+  expect shown("| | |\n|-|-|\na", 6) == "a"
+}
+
+test "a note's bar never makes a table stack" {
+  expect shown("> | ab | cd |", 7) == "▌ ab│cd"
+  expect shown("> | ab | cd |", 6) == "ab│cd"
+  expect shown("> | ab | cd |", 4) == "▌ ab\n▌ cd"
+}
