@@ -1,25 +1,52 @@
 // Decides how each kind of block looks at a given width.
 import ./columns
 import ./manual { Block, Level, Manual, Marker, Note, Span }
-import ./page { Line, Page, Piece, affordable_margin, flow, indent, ornament }
+import ./page { Content, Line, Page, Piece, Role, affordable_margin, flow, indent, ornament }
 import ./tables
 import ./wrap { Width }
+import ./zoom { Detail, Zoom }
 
-pub fn lay_out(manual: Manual, width: Width) -> Page {
-  var result = Page {}
+pub fn lay_out(manual: Manual, width: Width, detail: Detail) -> Page {
+  var lines = List<Line>(), block_starts = List<Size>(), last_shown: Size? = none
   for index, block in manual.blocks {
-    if index > 0 and line_between(manual.blocks[index - 1], block, width) is some(line) {
-      result.lines.push(line)
+    shown = detail.shown_words(manual, index)
+    if shown.size() > 0 and last_shown is some(above) {
+      if line_between(manual.blocks[above], block, width, detail.zoom) is some(line) {
+        lines.push(line)
+      }
     }
 
-    result.block_starts.push(result.lines.size)
-    result.lines.append(block_lines(manual, block, width))
+    block_starts.push(lines.size)
+    if shown.size() == 0 { continue }
+    last_shown = index
+    if detail.zoom is :headings and block.shape is :heading(level) {
+      lines.append(outline_lines(manual, index, level, width, detail))
+    } else if shown == block.words {
+      lines.append(block_lines(manual, block, width))
+    } else {
+      lines.append(block_lines(manual, zoom.shortened(block, shown.end), width))
+      add_ellipsis(edit lines, manual, width)
+    }
   }
 
-  result
+  Page { lines, block_starts }
 }
 
-fn line_between(above: Block, below: Block, width: Width) -> Line? {
+// Shows that a block goes on beyond its last line here.
+fn add_ellipsis(edit lines: List<Line>, manual: Manual, width: Width) {
+  end = lines[lines.size - 1].width(manual)
+  if end < width {
+    lines[lines.size - 1].pieces.push(ornament(min(end + 1, width - 1), "…", :rule))
+  } else {
+    lines.push(Line { pieces: [ornament(width - 1, "…", :rule)] })
+  }
+}
+
+fn line_between(above: Block, below: Block, width: Width, scale: Zoom) -> Line? {
+  if scale is :headings and above.shape is :heading(_) and below.shape is :heading(_) {
+    return none
+  }
+
   if above.note != below.note { return Line {} }
   if above.shape is :item(..) and below.shape is :item(..) { return none }
   if below.note is some(note) and has_room_for_bar(width) { return Line { pieces: [bar(note)] } }
@@ -81,8 +108,21 @@ fn heading_lines(manual: Manual, block: Block, level: Level, width: Width) -> Li
   lines
 }
 
-// An item's text hangs beside its marker. A narrow window takes back the indent first, and then the
-// marker's column.
+// In the outline, a heading is indented by its level, and an arrow says that it has text to open.
+fn outline_lines(
+  manual: Manual,
+  section: Size,
+  level: Level,
+  width: Width,
+  detail: Detail,
+) -> List<Line> {
+  has_text = manual.blocks.get(section + 1)?.section == section
+  arrow = if not has_text { " " } else if detail.is_in_full(section) { "▾" } else { "▸" }
+  words = manual.blocks[section].words
+  hanging(manual, :ornament(arrow), words, 2 * (level - 1), width, :heading)
+    else flow(manual, words, width, :heading)
+}
+
 fn item_lines(
   manual: Manual,
   words: Span,
@@ -91,18 +131,32 @@ fn item_lines(
   width: Width,
 ) -> List<Line> {
   first = manual.words[words.start]
-  hang = 1 + if marker is :bullet { 1 } else { first.width }
-  margin = affordable_margin(wanted + hang, width)
-  if margin < hang { return flow(manual, words, width, :body) }
-
-  (content, text): (page.Content, Span) = match marker {
+  (content, text): (Content, Span) = match marker {
     :bullet => (:ornament("•"), words)
     :number =>
       (:text(Span { start: first.start, end: first.end }), Span { ..words, start: words.start + 1 })
   }
 
-  var lines = indent(flow(manual, text, width - margin, :body), margin)
-  lines[0].pieces.insert(0, Piece { column: margin - hang, content, role: :marker })
+  hanging(manual, content, text, wanted, width, :body) else flow(manual, words, width, :body)
+}
+
+// Hangs words beside a marker that's indented by `wanted`, or by less in a narrow window. Returns
+// none if the window can't even spare the marker's columns.
+fn hanging(
+  manual: Manual,
+  take content: Content,
+  words: Span,
+  wanted: Size,
+  width: Width,
+  role: Role,
+) -> List<Line>? {
+  marker = Line { pieces: [Piece { column: 0, content, role: :marker }] }
+  hang = marker.width(manual) + 1
+  margin = affordable_margin(wanted + hang, width)
+  if margin < hang { return none }
+
+  var lines = indent(flow(manual, words, width - margin, role), margin)
+  lines[0].pieces.insert(0, Piece { ..marker.pieces[0], column: margin - hang })
   lines
 }
 

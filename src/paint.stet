@@ -42,7 +42,13 @@ fn put_piece(edit frame: Frame, reader: Reader, row: Size, piece: Piece) {
 // A rule that has the headings above the reading position, and how far through the manual that is.
 pub fn status(edit frame: Frame, reader: Reader) {
   frame.put(0, 0, "─".repeat(frame.columns), role_style(:rule))
-  progress = " {reader.percent()}% "
+  zoom = reader.spot.detail.zoom
+  progress = if zoom is :full {
+    " {reader.percent()}% "
+  } else {
+    " {zoom.name} · {reader.percent()}% "
+  }
+
   room = frame.columns - wrap.text_width(progress)
   frame.put(room, 0, progress, role_style(:rule))
   trail = fitted_trail(reader.manual.trail(reader.spot.place), room - 2)

@@ -35,6 +35,9 @@ fn press(edit reader: Reader, key: Key) -> Bool {
     :page_up | :char('b') => reader.move_by_page(:backward)
     :home | :char('g') => reader.jump_to_start()
     :end | :char('G') => reader.jump_to_end()
+    :char('-') => reader.set_zoom(reader.spot.detail.zoom.further)
+    :char('+' | '=') => reader.set_zoom(reader.spot.detail.zoom.closer)
+    :enter => reader.toggle_section()
     :char('q') => ui.quit()
     else => return false
   }

@@ -1,0 +1,112 @@
+import ./window { Window }
+
+const pump = """
+  # Pump
+  ## Draining
+  Close the valve. Wait for the gauge to fall.
+
+  1. Open the drain. Stand clear.
+
+  > Warning! It's hot. Wear gloves.
+
+  ## Bolts
+  | Bolt | Torque |
+  | M6 | 9 Nm |
+
+  ```
+  torque --all
+  torque --check
+  ```
+  """
+
+test "zooming out leaves opening sentences, and then headings" {
+  var window = Window.new(pump, 30, 30)
+  window.press("-")
+  expect window.text() == """
+    Pump
+    ━━━━
+
+    Draining
+    ────────
+
+    Close the valve. …
+
+    1. Open the drain. …
+
+    ▌ Warning! It's hot. …
+
+    Bolts
+    ─────
+
+    Bolt │ Torque …
+
+      torque --all …
+    """
+  window.press("--")
+  expect window.text() == "  Pump\n  ▸ Draining\n  ▸ Bolts"
+  expect window.status().contains("headings")
+}
+
+test "zooming out and back in returns to the same word and the same screen" {
+  var window = Window.new(pump, 20, 6)
+  window.press("jjjll")
+  before = window.text()
+  for (key, word) in [
+    ("", "the"),
+    ("-", "Close"),
+    ("-", "Draining"),
+    ("+", "Close"),
+    ("+", "the"),
+  ] {
+    window.press(key)
+    expect window.word() == word
+  }
+
+  expect window.text() == before
+}
+
+test "a heading that's chosen in the outline is where zooming in goes" {
+  var window = Window.new(pump, 20, 6)
+  window.press("--jj++")
+  expect window.word() == "Bolts" and window.text().contains("Torque")
+}
+
+test "moving by words passes over hidden ones" {
+  var window = Window.new(pump, 30, 30)
+  window.press("-jjlll")
+  expect window.word() == "1."
+  window.press("h")
+  expect window.word() == "valve."
+  window.press("G")
+  expect window.word() == "--all"
+}
+
+test "Enter opens one section at a time, and closes it" {
+  var window = Window.new("# A\nOne. Two.\n# B\nThree.", 20, 10)
+  window.press("--\r")
+  expect window.text() == "▾ A\n\nOne. Two.\n\n▸ B"
+  window.press("jj\r")
+  expect window.text() == "▸ A\n▾ B\n\nThree."
+  window.press("j\r")
+  expect window.text() == "▸ A\n▸ B" and window.word() == "B"
+}
+
+test "text that has no heading keeps its opening sentence in the outline" {
+  var window = Window.new("Read this. All of it.\n\nAnd this.", 20, 10)
+  window.press("G--")
+  expect window.text() == "Read this. …" and window.word() == "Read"
+}
+
+test "an abbreviation or a number doesn't end a sentence" {
+  for (opening, rest) in [
+    ("See Fig. A for it.", "Go."),
+    ("Use oil, e.g. SAE 30.", "Go."),
+    ("Set 1.5 in. or less!", "Go."),
+    ("See p. 4 (the \"chart.\")", "Go."),
+    ("Is it hot?", "(Go.)"),
+  ] {
+    var window = Window.new("{opening} {rest}", 40, 10)
+    window.press("-")
+    expect window.text() == "{opening} …"
+  }
+}
