@@ -6,6 +6,7 @@ import io
 import screen_io { ScreenIo }
 import terminal
 import extra/term_ui as ui
+import ./app { App }
 import ./parse { parse }
 import ./reader { Reader }
 import ./view
@@ -19,11 +20,11 @@ Options is cli.Cli { file as "FILE" }
 const time_to_stop = 5s
 
 // Takes over the terminal, runs the view until it ends, and then puts the terminal back.
-fn run_on_screen(edit reader: Reader) -> ui.Ending {
+fn run_on_screen(edit app: App) -> ui.Ending {
   // With the mouse left to the terminal, an example can be selected and copied.
   options = ui.Options { uses_mouse: false, uses_alt: false }
   (ending, received) = terminal.full_screen(time_to_stop, screen => with ScreenIo = screen.io() {
-    ui.run(edit reader, options, (edit draft, edit provider) => with ui.View = edit provider {
+    ui.run(edit app, options, (edit draft, edit provider) => with ui.View = edit provider {
       view.show(edit draft)
     })
   })
@@ -40,8 +41,8 @@ fn main() -> u8 {
   if manual.words.is_empty() { return io.report(1, "reflow: there's no text in that file") }
 
   // The view gives it the window's real size.
-  var reader = Reader.new(manual, 80, 24)
-  ending = run_on_screen(edit reader) catch e {
+  var app = App { reader: Reader.new(manual, 80, 24) }
+  ending = run_on_screen(edit app) catch e {
     return io.report(1, "reflow: can't use the terminal: {e}")
   }
 

@@ -7,6 +7,14 @@ pub fn Span.has(self, at: Int) -> Bool { @start <= at < @end }
 
 pub fn Span.size(self) -> Size { @end - @start }
 
+// Returns the index of the span that has this position. The spans are in order and don't overlap.
+pub fn span_at(spans: [Span], at: Size) -> Size? {
+  index = spans.partition_point(span => span.end <= at)
+  if spans.get(index) is some(span) and span.has(at) { index } else { none }
+}
+
+pub type Direction = forward | backward
+
 // `start` and `end` are offsets in the manual's text. `width` is in columns, and so is `gap`, which
 // is the space before the word when it doesn't begin a line.
 pub data Word { start: Size, end: Size, width: Size, gap: Size }

@@ -1,6 +1,7 @@
 // Draws the reader's lines and its status line, and chooses their styles.
 import unicode
 import extra/tui { Frame, Style }
+import ./manual { span_at }
 import ./page { Piece, Role }
 import ./reader { Reader }
 import ./wrap
@@ -30,7 +31,11 @@ fn put_piece(edit frame: Frame, reader: Reader, row: Size, piece: Piece) {
       word = reader.word()
       var column = piece.column, place = span.start
       for grapheme in unicode.graphemes(reader.manual.text[span.start..span.end]) {
-        style = Style { ..role_style(piece.role), reverse: word.start <= place < word.end }
+        style = Style {
+          ..text_style(reader, piece.role, place),
+          reverse: word.start <= place < word.end,
+        }
+
         frame.put(column, row, grapheme, style)
         column += wrap.text_width(grapheme)
         place += grapheme.size
@@ -39,9 +44,26 @@ fn put_piece(edit frame: Frame, reader: Reader, row: Size, piece: Piece) {
   }
 }
 
+fn text_style(reader: Reader, role: Role, place: Size) -> Style {
+  // The underline is for terminals that have no color.
+  if span_at(reader.matches.value, place) is not none {
+    return Style { color: :black, background: :yellow, underline: true }
+  }
+
+  role_style(role)
+}
+
 // A rule that has the headings above the reading position, and how far through the manual that is.
-pub fn status(edit frame: Frame, reader: Reader) {
+// A notice takes their place.
+pub fn status(edit frame: Frame, reader: Reader, notice: Str) {
   frame.put(0, 0, "─".repeat(frame.columns), role_style(:rule))
+  if not notice.is_empty() {
+    return frame.put(0, 0, "{tui.truncate(notice, frame.columns)} ", Style {
+      color: :yellow,
+      bold: true,
+    })
+  }
+
   zoom = reader.spot.detail.zoom
   progress = if zoom is :full {
     " {reader.percent()}% "

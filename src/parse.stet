@@ -1,4 +1,5 @@
 // Reads a manual's marks. Any text is a valid manual: what isn't a mark is shown as it's written.
+import unicode
 import ./builder { Builder, no_break_space }
 import ./cells
 import ./manual { Level, Manual, Marker, Shape, Span, Tone }
@@ -151,10 +152,33 @@ fn Parser.close_items(edit self, line: Str) -> Size {
 // `first` is the first line without its mark.
 fn Parser.read_prose(edit self, shape: Shape, first: Str, lines: [Str]) -> Size {
   more = lines[1..].find_where(line => not @continues_prose(line)) else lines.size - 1
-  text = "{first} {lines[1..1 + more].join(" ")}"
+  var text: Text = first.trim()
+  for line in lines[1..1 + more] {
+    if not is_split_word(text, line.trim()) { text.push(' ') }
+    text.add(line.trim())
+  }
+
   _ = @builder.add_words(text)
   @builder.end_block(shape)
   1 + more
+}
+
+// A file may be wrapped after the hyphen in "anti-seize", or anywhere in Chinese or Japanese. A
+// space there would keep a search from finding the phrase. But "pre- and post-wash" does need its
+// space.
+fn is_split_word(before: Str, after: Str) -> Bool {
+  last = before.last_bytes(4).chars.last() else return false
+  next = after.chars.first() else return false
+  if last != '-' { return is_unspaced(last) and is_unspaced(next) }
+  before.last_bytes(5).trim_suffix("-").chars.last() is some(letter)
+    and unicode.is_letter(letter)
+    and unicode.is_letter(next)
+    and after.cut(' ').0 is not "and" | "or" | "to"
+}
+
+// Korean is wide too, but has spaces between its words.
+fn is_unspaced(char: Char) -> Bool {
+  unicode.char_width(char) == 2 and unicode.script(char) is not :hangul
 }
 
 fn Parser.continues_prose(self, line: Str) -> Bool {

@@ -1,8 +1,9 @@
 // The reading position, and what the user can do to it. This module knows nothing about keys or
 // the terminal.
 import ./layout { lay_out }
-import ./manual { Manual, Span, Word }
+import ./manual { Direction, Manual, Span, Word }
 import ./page { Line, Page }
+import ./search
 import ./viewport { Height }
 import ./wrap { Width }
 import ./zoom { Detail, Zoom }
@@ -15,14 +16,13 @@ const scroll_margin = 2
 // did.
 pub data Spot { place: Size = 0, row: Size = 0, detail: Detail = Detail {} }
 
-pub type Direction = forward | backward
-
 // The large fields are Frozen because the state is copied for each key.
 pub type Reader {
   pub readonly manual: Frozen<Manual>,
   pub readonly spot: Spot = Spot {},
   pub readonly width: Width,
   pub readonly height: Height,
+  pub readonly matches: Frozen<List<Span>> = Frozen.of([]),  // of the last search
   page: Frozen<Page>,
 }
   // The layout is never out of date.
@@ -165,3 +165,53 @@ pub fn Reader.toggle_section(edit self) {
 
 // A row that shows a little of what comes before a place, and more of what follows.
 fn Reader.landing_row(self) -> Size { @height / 3 }
+
+// Goes to the first match at or after the reading position. Returns its index, if there's any.
+pub fn Reader.search(edit self, phrase: Str) -> Size? {
+  @matches = Frozen.of(search.find(@manual.value, phrase))
+  @go_to_match(@spot.place - 1, :forward)
+}
+
+pub fn Reader.next_match(edit self, direction: Direction) -> Size? {
+  @go_to_match(@spot.place, direction)
+}
+
+pub fn Reader.clear_search(edit self) { @matches = Frozen.of([]) }
+
+fn Reader.go_to_match(edit self, beyond: Int, direction: Direction) -> Size? {
+  claim (result is none) == @matches.is_empty() and @matches == old @matches
+  claim if result is some(index) {
+    @spot.place == @matches[index].start and @exposes(@matches[index])
+  }
+
+  claim if result is none { @spot == old @spot }
+
+  index = try search.next(@matches.value, beyond, direction)
+  @bring_into_view(@matches[index])
+  index
+}
+
+// The zoom hides neither end of this part of a block, and so none of it.
+fn Reader.exposes(self, text: Span) -> Bool {
+  @spot.detail.is_in_full(@manual.section_at(text.start))
+    or (@spot.detail.shows(@manual.value, text.start)
+      and @spot.detail.shows(@manual.value, text.end - 1))
+}
+
+// Moves to the start of this part of a block. It opens the section and scrolls only if it has to.
+fn Reader.bring_into_view(edit self, text: Span) {
+  claim @spot.place == text.start and @exposes(text) and @matches == old @matches
+
+  var spot = Spot { ..@spot, place: text.start }
+  if not @exposes(text) { spot.detail.opened = @manual.section_at(text.start) }
+  was_visible = if spot.detail == @spot.detail { @visible() } else { Span { start: 0, end: 0 } }
+  @go_to(spot)
+
+  first = @line_of(text.start)
+  last = @line_of(text.end - 1)
+  @spot.row = if was_visible.has(first) and was_visible.has(last) {
+    first - was_visible.start
+  } else {
+    (@height - 1 - (last - first)).clamp(0, @landing_row())
+  }
+}

@@ -1,31 +1,46 @@
 // What each key does, and how the screen is divided.
 import extra/term_ui as ui
 import extra/tui { Key }
+import ./app { App }
 import ./paint
-import ./reader { Reader }
 import ./viewport { Height }
 import ./wrap { Width }
 
 // This runs again after every key and resize, so a key's effect belongs inside its handler.
-pub fn show(edit reader: Reader) {
+pub fn show(edit app: App) {
   ui.with_size((columns, rows) => {
-    // A window of one row gives it to the text.
-    status_rows = if rows > 1 { 1 } else { 0 }
+    // A window of one row gives it to the text, except while a search is being typed.
+    status_rows = if rows > 1 or app.query is not none { 1 } else { 0 }
     if Width.of(columns) is some(width) and Height.of(rows - status_rows) is some(height) {
-      reader.resize(width, height)
-      ui.canvas((edit frame) => paint.text(edit frame, reader))
+      app.reader.resize(width, height)
+      ui.canvas((edit frame) => paint.text(edit frame, app.reader))
     }
 
-    if status_rows > 0 {
-      ui.canvas(height: :fixed(1), (edit frame) => paint.status(edit frame, reader))
+    if app.query is not none {
+      search_prompt(edit app)
+    } else if status_rows > 0 {
+      ui.canvas(height: :fixed(1), (edit frame) => paint.status(edit frame, app.reader, app.notice))
     }
   })
 
-  ui.on_event(event => event is :key(key, :plain) and press(edit reader, key))
+  if app.query is none {
+    ui.on_event(event => event is :key(key, :plain) and press(edit app, key))
+  }
+}
+
+fn search_prompt(edit app: App) {
+  ui.row(height: :fixed(1), () => {
+    ui.label("/")
+    if edit app.query is some(query) and ui.text_input("query", edit query) { app.submit_search() }
+  })
+
+  if ui.is_pressed(:escape) { app.query = none }
 }
 
 // Returns false if the key does nothing.
-fn press(edit reader: Reader, key: Key) -> Bool {
+fn press(edit app: App, key: Key) -> Bool {
+  app.notice.clear()
+  edit reader = app.reader
   match key {
     :down | :char('j') => reader.move_by_line(:forward)
     :up | :char('k') => reader.move_by_line(:backward)
@@ -38,6 +53,10 @@ fn press(edit reader: Reader, key: Key) -> Bool {
     :char('-') => reader.set_zoom(reader.spot.detail.zoom.further)
     :char('+' | '=') => reader.set_zoom(reader.spot.detail.zoom.closer)
     :enter => reader.toggle_section()
+    :char('/') => app.query = ""
+    :char('n') => app.next_match(:forward)
+    :char('N') => app.next_match(:backward)
+    :escape => reader.clear_search()
     :char('q') => ui.quit()
     else => return false
   }

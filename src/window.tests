@@ -1,15 +1,16 @@
 // A helper for tests: the whole program in a window, with no terminal.
 import extra/term_ui as ui
 import extra/tui { Frame }
+import ./app { App }
 import ./parse { parse }
 import ./reader { Reader }
 import ./view
 
-pub type Window { pub readonly reader: Reader, session: ui.Session, pub readonly frame: Frame }
+pub type Window { pub readonly app: App, session: ui.Session, pub readonly frame: Frame }
 
 pub fn Window.new(source: Str, columns: Int, rows: Int) -> Window {
   var window = Window {
-    reader: Reader.new(parse(source), 80, 24),
+    app: App { reader: Reader.new(parse(source), 80, 24) },
     session: ui.Session.new((columns, rows)),
     frame: Frame.new((columns, rows)),
   }
@@ -19,9 +20,8 @@ pub fn Window.new(source: Str, columns: Int, rows: Int) -> Window {
 }
 
 fn Window.render(edit self) {
-  edit reader = @reader
-  @frame =
-    @session.render((edit provider) => with ui.View = edit provider { view.show(edit reader) })
+  edit app = @app
+  @frame = @session.render((edit provider) => with ui.View = edit provider { view.show(edit app) })
 }
 
 pub fn Window.press(edit self, keys: Str) {
@@ -36,13 +36,20 @@ pub fn Window.resize(edit self, columns: Int, rows: Int) {
 
 // The screen above the status line.
 pub fn Window.text(self) -> Text {
-  @frame.text().lines().first_items(@reader.height).join("\n").trim_end()
+  @frame.text().lines().first_items(@app.reader.height).join("\n").trim_end()
 }
 
 pub fn Window.status(self) -> Text { @frame.text().lines().last() else panic("it has no rows") }
 
 // The highlighted word, joined up again if it's broken across lines.
 pub fn Window.word(self) -> Text { ui.highlighted_text(@frame).replace("\n", "") }
+
+// The underlined text, with a bar between the parts that are on different lines.
+pub fn Window.underlined(self) -> Text {
+  rows =
+    @frame.runs().map(row => row.filter(run => run.style.underline).map(run => run.text).join(""))
+  rows.filter(row => not row.is_empty()).join("|")
+}
 
 // The whole manual as it looks at this width.
 pub fn shown(source: Str, columns: Int) -> Text { Window.new(source, columns, 100).text() }

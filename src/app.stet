@@ -1,0 +1,25 @@
+// The state of the interface around the reader, and what it tells the user.
+import ./manual { Direction }
+import ./reader { Reader }
+
+pub data App {
+  reader: Reader,
+  // What has been typed after the slash, while a search is being entered.
+  query: Text? = none,
+  // Shown on the status line until the next key.
+  notice: Text = "",
+}
+
+pub fn App.submit_search(edit self) {
+  phrase = @query.take() else return
+  if phrase.is_blank() { return }
+  found = @reader.search(phrase)
+  @notice = if found is some(index) { @match_notice(index) } else { "Not found: {phrase}" }
+}
+
+pub fn App.next_match(edit self, direction: Direction) {
+  found = @reader.next_match(direction)
+  @notice = if found is some(index) { @match_notice(index) } else { "No matches. / searches" }
+}
+
+fn App.match_notice(self, index: Size) -> Text { "Match {index + 1} of {@reader.matches.size}" }
