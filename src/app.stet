@@ -23,3 +23,17 @@ pub fn App.next_match(edit self, direction: Direction) {
 }
 
 fn App.match_notice(self, index: Size) -> Text { "Match {index + 1} of {@reader.matches.size}" }
+
+pub fn App.next_reference(edit self, direction: Direction) {
+  if not @reader.next_reference(direction) { @notice = "No references at this zoom" }
+}
+
+// Follows the reference at the cursor. If there's none, it opens or closes the section.
+pub fn App.activate(edit self) {
+  target = @reader.reference() else return @reader.toggle_section()
+  if @reader.manual.targets.find(target) is some(section) {
+    @reader.jump_to_section(section)
+  } else {
+    @notice = "No such heading: {target}"
+  }
+}

@@ -1,5 +1,6 @@
 // Collects a manual's words and blocks as they're read.
-import ./manual { Block, Manual, Note, Shape, Span, Tone, Word }
+import ./inline
+import ./manual { Block, Level, Manual, Mark, Note, Shape, Span, Tone, Word }
 import ./wrap
 
 pub const no_break_space = '\u{a0}'
@@ -8,45 +9,85 @@ pub type Builder { manual: Manual = Manual {}, note: Note? = none }
 
 pub fn Builder.new() -> Builder { Builder {} }
 
-// Adds the words of this text to the block that's being read, and returns their span.
+// Adds the words and marks of this text to the block that's being read, and returns the words'
+// span.
 pub fn Builder.add_words(edit self, text: Str) -> Span {
   first = @manual.words.size
-  for word in text.words() { @add_word(word, 1) }
-  Span { start: first, end: @manual.words.size }
+
+  // A mark can begin or end inside a word, as it does before a comma.
+  var is_mid_word = false
+  for run in inline.runs(text) {
+    var start: Size? = none
+    for index, part in run.text.split(' ') {
+      if index > 0 { is_mid_word = false }
+      if part.is_empty() { continue }
+      if not is_mid_word { @begin_word(1) }
+      if start is none { start = @manual.text.size }
+      @extend_word(part)
+      is_mid_word = true
+    }
+
+    if run.kind is some(kind) {
+      span = Span { start: start else panic("a mark has text"), end: @manual.text.size }
+      @manual.marks.push(Mark { span, kind })
+    }
+  }
+
+  @measure_from(first)
 }
 
-// Like `add_words`, but each word keeps the spaces before it.
+// Like `add_words`, but it reads no marks, and each word keeps the spaces before it.
 pub fn Builder.add_spaced_words(edit self, line: Str) -> Span {
   first = @manual.words.size
   var gap: Size = 0
   for word in line.split(' ') {
     if not word.is_empty() {
-      @add_word(word, gap)
+      @begin_word(gap)
+      @extend_word(word)
       gap = 0
     }
 
     gap += 1
   }
 
+  @measure_from(first)
+}
+
+fn Builder.begin_word(edit self, gap: Size) {
+  edit text = @manual.text
+  if not text.is_empty() and not text.ends_with("\n") { text.push(' ') }
+  @manual.words.push(Word { start: text.size, end: text.size, width: 0, gap })
+}
+
+fn Builder.extend_word(edit self, part: Str) {
+  // A no-break space has done its job once it's inside a word, and a search is for a plain one.
+  for char in part.chars {
+    @manual.text.push_char(if char == no_break_space { ' ' } else { char })
+  }
+
+  @manual.words[@manual.words.size - 1].end = @manual.text.size
+}
+
+// Sets the widths of the words from this one on, and returns their span.
+fn Builder.measure_from(edit self, first: Size) -> Span {
+  for edit word in @manual.words[first..] {
+    word.width = wrap.text_width(@manual.text[word.start..word.end])
+  }
+
   Span { start: first, end: @manual.words.size }
+}
+
+pub fn Builder.add_heading(edit self, level: Level, heading: Str) {
+  (title, name) = inline.split_name(heading)
+  words = @add_words(title)
+  shown: Text = @manual.text_of(words)
+  @manual.targets.add(@manual.blocks.size, shown, name)
+  @end_block(:heading(level))
 }
 
 // The words that have been added since the last block ended.
 fn Builder.pending_words(self) -> Span {
   Span { start: @manual.blocks.last()?.words.end else 0, end: @manual.words.size }
-}
-
-fn Builder.add_word(edit self, word: Str, gap: Size) {
-  edit text = @manual.text
-  if not text.is_empty() and not text.ends_with("\n") { text.push(' ') }
-  start = text.size
-
-  // A no-break space has done its job once it's inside a word, and a search is for a plain one.
-  for char in word.chars {
-    text.push_char(if char == no_break_space { ' ' } else { char })
-  }
-
-  @manual.words.push(Word { start, end: text.size, width: wrap.text_width(text[start..]), gap })
 }
 
 // Makes a block of the words that have been added since the last one. One with none is left out.

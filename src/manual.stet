@@ -1,4 +1,5 @@
 // A manual with its marks taken out. Nothing here depends on the window's size.
+import ./targets { Targets }
 
 // The positions from `start` up to but not including `end`, in a text or a list.
 pub data Span { start: Size, end: Size }
@@ -49,12 +50,20 @@ pub data Note { first: Size, tone: Tone }
 // heading is a section too.
 pub data Block { shape: Shape, words: Span, section: Size, note: Note? }
 
+// A reference holds its target as it was written.
+pub type MarkKind = code | reference(Text)
+
+// `span` is a part of the manual's text.
+pub data Mark { span: Span, kind: MarkKind }
+
 pub data Manual {
   // Every word in order, with one space between words and a line break between blocks. An offset in
   // this text names the same place at any width.
   text: Text = "",
   words: List<Word> = [],
   blocks: List<Block> = [],
+  marks: List<Mark> = [],  // in order
+  targets: Targets = Targets.new(),
 }
 
 pub fn Manual.words_in(self, span: Span) -> [Word] { @words[span.start..span.end] }
@@ -88,4 +97,14 @@ pub fn Manual.trail(self, place: Size) -> List<Text> {
   }
 
   titles
+}
+
+// Returns the marks that overlap this part of the text.
+pub fn Manual.marks_in(self, text: Span) -> [Mark] {
+  later = @marks[@marks.partition_point(mark => mark.span.end <= text.start)..]
+  later[..later.partition_point(mark => mark.span.start < text.end)]
+}
+
+pub fn Manual.mark_at(self, place: Size) -> read Mark? {
+  @marks_in(Span { start: place, end: place + 1 }).first()
 }

@@ -50,7 +50,15 @@ fn text_style(reader: Reader, role: Role, place: Size) -> Style {
     return Style { color: :black, background: :yellow, underline: true }
   }
 
-  role_style(role)
+  plain = role_style(role)
+  mark = reader.manual.mark_at(place) else return plain
+  match mark.kind {
+    :code => Style { ..plain, color: role_style(:example).color }
+    :reference(target) => {
+      is_broken = reader.manual.targets.find(target) is none
+      Style { ..plain, color: if is_broken { :red } else { :magenta }, underline: true }
+    }
+  }
 }
 
 // A rule that has the headings above the reading position, and how far through the manual that is.

@@ -117,8 +117,7 @@ fn Parser.read_block(edit self, lines: [Str]) -> Size {
     :blank => 1
     :heading(level, title) => {
       @items.clear()
-      _ = @builder.add_words(title)
-      @builder.end_block(:heading(level))
+      @builder.add_heading(level, title)
       1
     }
     :item(marker, text) => {

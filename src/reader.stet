@@ -215,3 +215,32 @@ fn Reader.bring_into_view(edit self, text: Span) {
     (@height - 1 - (last - first)).clamp(0, @landing_row())
   }
 }
+
+// Goes to the next reference that the zoom shows. Returns false if it shows none.
+pub fn Reader.next_reference(edit self, direction: Direction) -> Bool {
+  shown = @manual.marks
+    .filter(mark => mark.kind is :reference(_) and @exposes(mark.span))
+    .map(mark => mark.span)
+  index = search.next(shown, @cursor(), direction) else return false
+  @bring_into_view(shown[index])
+  true
+}
+
+// Returns the target of the reference at the cursor, or else of the first in the cursor's word.
+pub fn Reader.reference(self) -> Text? {
+  word = @word()
+  for start in [@cursor(), word.start] {
+    for mark in @manual.marks_in(Span { start, end: word.end }) {
+      if mark.kind is :reference(target) { return target }
+    }
+  }
+
+  none
+}
+
+// Puts a section's heading at the top of the screen, and opens the section if it's collapsed.
+pub fn Reader.jump_to_section(edit self, section: Size) {
+  var spot = Spot { ..@spot, place: @manual.start_of(@manual.blocks[section]), row: 0 }
+  if not spot.detail.is_in_full(section) { spot.detail.opened = section }
+  @go_to(spot)
+}

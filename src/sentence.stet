@@ -8,13 +8,12 @@ pub fn first(manual: Manual, words: Span) -> Span {
   claim result.start == words.start and result.end <= words.end
 
   for next in words.start + 1..words.end {
-    word = manual.text_of(Span { start: next - 1, end: next })
-    is_label = next == words.start + 1 and labels.has(bare(word))
-    if can_end(word)
-        and not is_label
-        and can_begin(manual.text_of(Span { start: next, end: next + 1 })) {
-      return Span { start: words.start, end: next }
-    }
+    word = manual.words[next - 1]
+    text = manual.text[word.start..word.end]
+    if not can_end(text) or not can_begin(manual.text[manual.words[next].start..]) { continue }
+    is_label = next == words.start + 1 and labels.has(bare(text))
+    is_inside_mark = manual.mark_at(word.end) is not none
+    if not is_label and not is_inside_mark { return Span { start: words.start, end: next } }
   }
 
   words
@@ -37,6 +36,6 @@ fn can_end(word: Str) -> Bool {
     or (unquoted.ends_with(".") and not abbreviations.has(bare(word)))
 }
 
-fn can_begin(word: Str) -> Bool {
-  word.chars.first() is some(char) and not unicode.is_lower(char) and not char.is_digit()
+fn can_begin(text: Str) -> Bool {
+  text.chars.first() is some(char) and not unicode.is_lower(char) and not char.is_digit()
 }

@@ -1,6 +1,6 @@
 // What each key does, and how the screen is divided.
 import extra/term_ui as ui
-import extra/tui { Key }
+import extra/tui { Key, Mods }
 import ./app { App }
 import ./paint
 import ./viewport { Height }
@@ -24,7 +24,7 @@ pub fn show(edit app: App) {
   })
 
   if app.query is none {
-    ui.on_event(event => event is :key(key, :plain) and press(edit app, key))
+    ui.on_event(event => event is :key(key, mods) and press(edit app, key, mods))
   }
 }
 
@@ -38,7 +38,8 @@ fn search_prompt(edit app: App) {
 }
 
 // Returns false if the key does nothing.
-fn press(edit app: App, key: Key) -> Bool {
+fn press(edit app: App, key: Key, mods: Mods) -> Bool {
+  if mods is not :plain | :shift { return false }
   app.notice.clear()
   edit reader = app.reader
   match key {
@@ -52,7 +53,8 @@ fn press(edit app: App, key: Key) -> Bool {
     :end | :char('G') => reader.jump_to_end()
     :char('-') => reader.set_zoom(reader.spot.detail.zoom.further)
     :char('+' | '=') => reader.set_zoom(reader.spot.detail.zoom.closer)
-    :enter => reader.toggle_section()
+    :enter => app.activate()
+    :tab => app.next_reference(if mods.has_shift { :backward } else { :forward })
     :char('/') => app.query = ""
     :char('n') => app.next_match(:forward)
     :char('N') => app.next_match(:backward)

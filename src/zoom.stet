@@ -34,11 +34,10 @@ fn opening(manual: Manual, block: Block) -> Span {
     }
     :example(lines) => lines[0]
     :tabular(contents) => {
-      ends = contents.rows.map(row => row[row.size - 1].end)
-      Span {
-        ..words,
-        end: ends.first_where(end => end > words.start) else panic("a table has words"),
-      }
+      // This is the header, unless that's blank.
+      row = contents.rows.first_where(row => row[row.size - 1].end > words.start)
+        else panic("a table has words")
+      Span { ..words, end: row[row.size - 1].end }
     }
   }
 }
