@@ -37,3 +37,11 @@ pub fn App.activate(edit self) {
     @notice = "No such heading: {target}"
   }
 }
+
+pub fn App.go_back(edit self) {
+  if not @reader.go_back() { @notice = "Nothing to go back to" }
+}
+
+pub fn App.go_forward(edit self) {
+  if not @reader.go_forward() { @notice = "Nothing to go forward to" }
+}

@@ -57,3 +57,37 @@ test "an exact title beats a similar one, and the first of two equal ones wins" 
   window.press("\rj")
   expect window.word() == "first"
 }
+
+test "going back retraces each jump to the same screen, and going forward repeats it" {
+  var window = Window.new(linked, 24, 6), screens = List<(Text, Text)>()
+  for (steps, jump) in [("jl", "\r"), ("\t", "\r"), ("--", "/tighten\r"), ("", "g"), ("+", "G")] {
+    window.press(steps)
+    screens.push((window.text(), window.word()))
+    window.press(jump)
+  }
+
+  last = window.text()
+  for screen in screens.reversed() {
+    window.press("\x7f")
+    expect (window.text(), window.word()) == screen
+  }
+
+  window.press("[")
+  expect window.status().starts_with("Nothing to go back to")
+  window.press("]]]]]]")
+  expect window.text() == last
+}
+
+test "going back finds the same word after a resize" {
+  var window = Window.new(linked, 80, 20)
+  window.press("\t\tl\r")
+  window.resize(9, 3)
+  window.press("[")
+  expect window.word() == "chart)"
+}
+
+test "a new jump forgets the steps that were undone" {
+  var window = Window.new(linked, 30, 5)
+  window.press("G[/oil\r]")
+  expect window.word() == "Oil" and window.status().starts_with("Nothing to go forward to")
+}

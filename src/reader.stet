@@ -23,6 +23,9 @@ pub type Reader {
   pub readonly width: Width,
   pub readonly height: Height,
   pub readonly matches: Frozen<List<Span>> = Frozen.of([]),  // of the last search
+  // Where each jump began, and where going back has come from. The latest of each is last.
+  past: List<Spot> = [],
+  future: List<Spot> = [],
   page: Frozen<Page>,
 }
   // The layout is never out of date.
@@ -127,12 +130,69 @@ pub fn Reader.move_by_page(edit self, direction: Direction) {
   }
 }
 
-pub fn Reader.jump_to_start(edit self) { @go_to(Spot { ..@spot, place: 0, row: 0 }) }
+pub fn Reader.jump_to_start(edit self) {
+  claim @can_return(old @spot, old @past)
+
+  @jump(Spot { ..@spot, place: 0, row: 0 })
+}
 
 pub fn Reader.jump_to_end(edit self) {
+  claim @can_return(old @spot, old @past)
+
   last = @spot.detail.last_shown_before(@manual.value, @manual.words.size)
     else panic("the first word is always shown")
-  @go_to(Spot { ..@spot, place: @manual.words[last].start, row: @height - 1 })
+  @jump(Spot { ..@spot, place: @manual.words[last].start, row: @height - 1 })
+}
+
+fn Reader.jump(edit self, spot: Spot) {
+  origin = @spot
+  @go_to(spot)
+  @remember(origin)
+}
+
+// A jump that goes nowhere isn't a step to retrace.
+fn Reader.remember(edit self, origin: Spot) {
+  if origin.place == @spot.place and origin.detail == @spot.detail { return }
+  @past.push(origin)
+  @future.clear()
+}
+
+// After a jump from `origin`, going back leads there and then through the earlier steps.
+spec fn Reader.can_return(self, origin: Spot, earlier: [Spot]) -> Bool {
+  if @spot.place == origin.place and @spot.detail == origin.detail {
+    @past == earlier
+  } else {
+    @past == earlier + [origin]
+  }
+}
+
+// These return false if there's no step to retrace.
+pub fn Reader.go_back(edit self) -> Bool {
+  claim result == not (old @past).is_empty()
+  claim if result {
+    @past + [@spot] == old @past and @future == old @future + [old @spot]
+  }
+
+  claim result or @spot == old @spot
+
+  spot = @past.pop() else return false
+  @future.push(@spot)
+  @go_to(spot)
+  true
+}
+
+pub fn Reader.go_forward(edit self) -> Bool {
+  claim result == not (old @future).is_empty()
+  claim if result {
+    @future + [@spot] == old @future and @past == old @past + [old @spot]
+  }
+
+  claim result or @spot == old @spot
+
+  spot = @future.pop() else return false
+  @past.push(@spot)
+  @go_to(spot)
+  true
 }
 
 fn Reader.go_to(edit self, spot: Spot) {
@@ -185,9 +245,12 @@ fn Reader.go_to_match(edit self, beyond: Int, direction: Direction) -> Size? {
   }
 
   claim if result is none { @spot == old @spot }
+  claim @can_return(old @spot, old @past)
 
   index = try search.next(@matches.value, beyond, direction)
+  origin = @spot
   @bring_into_view(@matches[index])
+  @remember(origin)
   index
 }
 
@@ -222,7 +285,12 @@ pub fn Reader.next_reference(edit self, direction: Direction) -> Bool {
     .filter(mark => mark.kind is :reference(_) and @exposes(mark.span))
     .map(mark => mark.span)
   index = search.next(shown, @cursor(), direction) else return false
+  origin = @spot
+  was_visible = @visible()
   @bring_into_view(shown[index])
+
+  // Picking a reference on the screen is a step, like an arrow key's. Leaving the screen is a jump.
+  if @visible() != was_visible { @remember(origin) }
   true
 }
 
@@ -240,7 +308,9 @@ pub fn Reader.reference(self) -> Text? {
 
 // Puts a section's heading at the top of the screen, and opens the section if it's collapsed.
 pub fn Reader.jump_to_section(edit self, section: Size) {
+  claim @can_return(old @spot, old @past)
+
   var spot = Spot { ..@spot, place: @manual.start_of(@manual.blocks[section]), row: 0 }
   if not spot.detail.is_in_full(section) { spot.detail.opened = section }
-  @go_to(spot)
+  @jump(spot)
 }

@@ -55,6 +55,8 @@ fn press(edit app: App, key: Key, mods: Mods) -> Bool {
     :char('+' | '=') => reader.set_zoom(reader.spot.detail.zoom.closer)
     :enter => app.activate()
     :tab => app.next_reference(if mods.has_shift { :backward } else { :forward })
+    :backspace | :char('[') => app.go_back()
+    :char(']') => app.go_forward()
     :char('/') => app.query = ""
     :char('n') => app.next_match(:forward)
     :char('N') => app.next_match(:backward)
