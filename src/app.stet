@@ -1,13 +1,27 @@
 // The state of the interface around the reader, and what it tells the user.
 import ./manual { Direction }
+import ./parse { parse }
 import ./reader { Reader }
+
+const help: [u8] = embed "help.md"
 
 pub data App {
   reader: Reader,
+  // The help is a manual too, and takes the reader's place. Meanwhile the user's own waits here.
+  set_aside: Reader? = none,
   // What has been typed after the slash, while a search is being entered.
   query: Text? = none,
   // Shown on the status line until the next key.
   notice: Text = "",
+}
+
+pub fn App.toggle_help(edit self) {
+  if @set_aside.take() is some(own) {
+    @reader = own
+  } else {
+    help_reader = Reader.new(parse(help.utf8_lossy()), @reader.width, @reader.height)
+    @set_aside = replace(edit @reader, help_reader)
+  }
 }
 
 pub fn App.submit_search(edit self) {

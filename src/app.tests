@@ -91,3 +91,14 @@ test "a new jump forgets the steps that were undone" {
   window.press("G[/oil\r]")
   expect window.word() == "Oil" and window.status().starts_with("Nothing to go forward to")
 }
+
+test "the help opens over the manual, and closing it returns to the same word" {
+  var window = Window.new(linked, 60, 20)
+  window.press("\t?")
+  expect window.text().contains("Move by a line")
+  window.press("\t\r")
+  expect window.word() == "Zooming"
+  window.resize(20, 4)
+  window.press("q")
+  expect window.word() == "lip"
+}
