@@ -51,6 +51,14 @@ pub fn Window.underlined(self) -> Text {
   rows.filter(row => not row.is_empty()).join("|")
 }
 
+// The text that's highlighted as a match, joined up.
+pub fn Window.matched(self) -> Text {
+  @frame.runs()
+    .flat_map(row => row.filter(run => run.style.background is :yellow))
+    .map(run => run.text)
+    .join("")
+}
+
 // The whole manual as it looks at this width.
 pub fn shown(source: Str, columns: Int) -> Text { Window.new(source, columns, 100).text() }
 

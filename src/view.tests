@@ -1,0 +1,257 @@
+// The rules in NOTES.md, tried on generated manuals, windows and keys. They're judged by what's on
+// the screen.
+import ./drafts { Draft, Length, Part }
+import ./layout { lay_out }
+import ./parse { parse }
+import ./window { Window }
+import ./zoom { Detail, Zoom }
+
+type Columns = Int where 1 <= it <= 50
+type Rows = Int where 1 <= it <= 12
+
+table Press | key: Str {
+  down      | "j"
+  up        | "k"
+  right     | "l"
+  left      | "h"
+  page_down | " "
+  page_up   | "b"
+  start     | "g"
+  end       | "G"
+  zoom_out  | "-"
+  zoom_in   | "+"
+  tab       | "\t"
+  enter     | "\r"
+  search    | "/x;\r"
+  next      | "n"
+  previous  | "N"
+  back      | "["
+  forward   | "]"
+}
+
+fn after_pressing(source: Str, columns: Int, rows: Int, presses: [Press]) -> Window {
+  var window = Window.new(source, columns, rows)
+  for press in presses.first_items(15) { window.press(press.key) }
+  window
+}
+
+// The highlighted word in full, as a large window shows it.
+fn whole_word(edit window: Window) -> Text {
+  (columns, rows) = (window.frame.columns, window.frame.rows)
+  window.resize(100, 5)
+  word = window.word()
+  window.resize(columns, rows)
+  word
+}
+
+test "the word stays on screen through any resize" (
+  parts: List<Part>,
+  presses: List<Press>,
+  sizes: List<(Columns, Rows)>,
+) {
+  draft = Draft.of(parts)
+  var window = after_pressing(draft.source, 30, 8, presses)
+  word = whole_word(edit window)
+  expect draft.words().has(word)
+  for (columns, rows) in sizes.first_items(5) {
+    window.resize(columns, rows)
+    expect not window.word().is_empty() and word.contains(window.word())
+
+    // A margin takes at most half of the width, and a note's bar two columns more.
+    if word.size <= (columns - 2) / 2 * (rows - 1) { expect window.word() == word }
+  }
+}
+
+test "zooming out and back in returns to the same word" (
+  parts: List<Part>,
+  presses: List<Press>,
+  columns: Columns,
+  rows: Rows,
+) {
+  var window = after_pressing(Draft.of(parts).source, columns, rows, presses)
+  window.press("++")
+  word = whole_word(edit window)
+  window.press("--")
+  window.resize(rows, columns)
+  window.press("++")
+  expect whole_word(edit window) == word
+}
+
+test "moving right visits every word in order, and all of each is shown" (
+  parts: List<Part>,
+  columns: Columns,
+) {
+  draft = Draft.of(parts.first_items(5))
+  var window = Window.new(draft.source, columns, 20)
+  for word in draft.words() {
+    expect window.word() == word
+    window.press("l")
+  }
+}
+
+test "turning the pages passes over no line of text" (
+  parts: List<Part>,
+  columns: Columns,
+  rows: Rows,
+  is_forward: Bool,
+) {
+  source = Draft.of(parts.first_items(4)).source
+  var window = Window.new(source, columns, rows), seen = Set<Size>()
+  if not is_forward { window.press("G{"j".repeat(20)}") }
+  loop {
+    before = window.app.reader.spot
+    for line in window.app.reader.screen() {
+      for piece in line.pieces {
+        if piece.content is :text(span) {
+          seen.extend(List.filled_by(span.size(), i => span.start + i))
+        }
+      }
+    }
+
+    window.press(if is_forward { " " } else { "b" })
+    if window.app.reader.spot == before { break }
+  }
+
+  for word in parse(source).words {
+    for place in word.start..word.end { expect seen.has(place) }
+  }
+}
+
+test "nothing is drawn past the edge or over something else" (
+  parts: List<Part>,
+  columns: Columns,
+  scale: Zoom,
+) {
+  manual = parse(Draft.of(parts).source)
+  for line in lay_out(manual, columns, Detail { zoom: scale }).lines {
+    var end = 0
+    for piece in line.pieces {
+      expect piece.column >= end
+      end = piece.column + match piece.content {
+        :text(span) => span.size()
+        :ornament(text) => text.char_count()
+      }
+    }
+
+    expect end <= columns
+  }
+}
+
+test "any phrase is found and shown, at any width and zoom" (
+  parts: List<Part>,
+  presses: List<Press>,
+  columns: Columns,
+  choice: (u8, u8, u8),
+) {
+  draft = Draft.of(parts)
+  words = draft.phrases[choice.0 % draft.phrases.size]
+  phrase = words[choice.1 % words.size..].first_items(1 + choice.2 % 3)
+  var window = after_pressing(draft.source, columns, 60, presses)
+  window.press("/{phrase.join(" ").lower_ascii()}\r")
+  expect window.word() == phrase[0]
+  expect window.matched().replace(" ", "") == phrase.join("")
+}
+
+test "going back undoes any jump" (
+  parts: List<Part>,
+  presses: List<Press>,
+  columns: Columns,
+  rows: Rows,
+) {
+  var window = after_pressing(Draft.of(parts).source, columns, rows, presses)
+  for jump in ["g", "G", "/x;\r", "N"] {
+    before = (window.text(), window.word(), window.app.reader.spot)
+    window.press(jump)
+    if window.app.reader.spot.place == before.2.place { continue }
+    window.press("[")
+    expect (window.text(), window.word(), window.app.reader.spot) == before
+  }
+}
+
+test "a table is stacked exactly when its longest words and the bars don't fit" (
+  rows: List<[(Length, Length); 3]>,
+  columns: Columns,
+) {
+  var source = "| a | b | c |\n", longest = [1, 1, 1]
+  for row in rows.first_items(4) {
+    for column, (first, second) in row {
+      source.add("| {"x".repeat(first)} {"y".repeat(second)} ")
+      longest[column] = max(longest[column], max(first, second))
+    }
+
+    source.add("|\n")
+  }
+
+  text = Window.new(source, columns, 30).text()
+  expect text.contains("│") == (longest.sum() + 2 <= columns)
+  if text.contains("│") { expect letter_runs(text) == letter_runs(source) }
+}
+
+fn letter_runs(text: Str) -> List<Text> {
+  runs: List<Text> =
+    text.replace("│", " ").words().filter(word => word[0] is 'x' | 'y').map(word => "{word}")
+  runs.sorted()
+}
+
+const scraps: List<Text> = [
+  "\n",
+  "\n",
+  "\n\n",
+  " ",
+  "  ",
+  "\t",
+  "\r",
+  "# ",
+  "### ",
+  "- ",
+  "1. ",
+  "12) ",
+  "> ",
+  "|",
+  "| ",
+  "|-:|",
+  "\\",
+  "```",
+  "`",
+  "[[",
+  "]]",
+  "[",
+  "](#",
+  ")",
+  " \{#a}",
+  "a",
+  "A.",
+  "x;",
+  "-",
+  "日本",
+  "。",
+  "\u{301}",
+  "\u{200b}",
+  "\u{200d}",
+  "\u{a0}",
+  "\u{202e}",
+  "👍🏽",
+  "İ",
+  "\x1b",
+]
+
+test "no jumble of marks and odd characters stops the reader" (
+  picks: List<u8>,
+  presses: List<Press>,
+  columns: Columns,
+  rows: Rows,
+  phrase: (u8, u8),
+) {
+  source = picks.map(pick => scraps[pick % scraps.size]).join("")
+  if parse(source).words.is_empty() { return }
+  var window = after_pressing(source, columns, rows, presses)
+  var reader = copy window.app.reader
+  _ = reader.search(scraps[phrase.0 % scraps.size] + scraps[phrase.1 % scraps.size])
+  for scale in Zoom.all {
+    reader.set_zoom(scale)
+    _ = reader.next_match(:forward)
+    expect reader.screen().any(line => line.shows(reader.cursor()))
+  }
+
+  window.press("G--\r++g")
+}
