@@ -71,7 +71,8 @@ fn Builder.extend_word(edit self, part: Str) {
 // Sets the widths of the words from this one on, and returns their span.
 fn Builder.measure_from(edit self, first: Size) -> Span {
   for edit word in @manual.words[first..] {
-    word.width = wrap.text_width(@manual.text[word.start..word.end])
+    // A word of invisible characters still needs a column, or its cell in a table would have none.
+    word.width = max(wrap.text_width(@manual.text[word.start..word.end]), 1)
   }
 
   Span { start: first, end: @manual.words.size }

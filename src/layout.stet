@@ -1,7 +1,7 @@
 // Decides how each kind of block looks at a given width.
 import ./columns
 import ./manual { Block, Level, Manual, Marker, Note, Span }
-import ./page { Content, Line, Page, Piece, Role, affordable_margin, flow, indent, ornament }
+import ./page { Line, Page, Piece, Role, affordable_margin, flow, indent, ornament }
 import ./tables
 import ./wrap { Width }
 import ./zoom { Detail, Zoom }
@@ -25,7 +25,7 @@ pub fn lay_out(manual: Manual, width: Width, detail: Detail) -> Page {
       lines.append(block_lines(manual, block, width))
     } else {
       lines.append(block_lines(manual, zoom.shortened(block, shown.end), width))
-      add_ellipsis(edit lines, manual, width)
+      add_ellipsis(edit lines, width)
     }
   }
 
@@ -33,8 +33,8 @@ pub fn lay_out(manual: Manual, width: Width, detail: Detail) -> Page {
 }
 
 // Shows that a block goes on beyond its last line here.
-fn add_ellipsis(edit lines: List<Line>, manual: Manual, width: Width) {
-  end = lines[lines.size - 1].width(manual)
+fn add_ellipsis(edit lines: List<Line>, width: Width) {
+  end = lines[lines.size - 1].width()
   if end < width {
     lines[lines.size - 1].pieces.push(ornament(min(end + 1, width - 1), "…", :rule))
   } else {
@@ -119,7 +119,7 @@ fn outline_lines(
   has_text = manual.blocks.get(section + 1)?.section == section
   arrow = if not has_text { " " } else if detail.is_in_full(section) { "▾" } else { "▸" }
   words = manual.blocks[section].words
-  hanging(manual, :ornament(arrow), words, 2 * (level - 1), width, :heading)
+  hanging(manual, ornament(0, arrow, :marker), words, 2 * (level - 1), width, :heading)
     else flow(manual, words, width, :heading)
 }
 
@@ -130,33 +130,33 @@ fn item_lines(
   marker: Marker,
   width: Width,
 ) -> List<Line> {
-  first = manual.words[words.start]
-  (content, text): (Content, Span) = match marker {
-    :bullet => (:ornament("•"), words)
-    :number =>
-      (:text(Span { start: first.start, end: first.end }), Span { ..words, start: words.start + 1 })
+  (piece, text) = match marker {
+    :bullet => (ornament(0, "•", :marker), words)
+    :number => (
+      page.word_piece(0, manual.words[words.start], :marker),
+      Span { ..words, start: words.start + 1 },
+    )
   }
 
-  hanging(manual, content, text, wanted, width, :body) else flow(manual, words, width, :body)
+  hanging(manual, piece, text, wanted, width, :body) else flow(manual, words, width, :body)
 }
 
 // Hangs words beside a marker that's indented by `wanted`, or by less in a narrow window. Returns
 // none if the window can't even spare the marker's columns.
 fn hanging(
   manual: Manual,
-  take content: Content,
+  marker: Piece,
   words: Span,
   wanted: Size,
   width: Width,
   role: Role,
 ) -> List<Line>? {
-  marker = Line { pieces: [Piece { column: 0, content, role: :marker }] }
-  hang = marker.width(manual) + 1
+  hang = marker.width + 1
   margin = affordable_margin(wanted + hang, width)
   if margin < hang { return none }
 
   var lines = indent(flow(manual, words, width - margin, role), margin)
-  lines[0].pieces.insert(0, Piece { ..marker.pieces[0], column: margin - hang })
+  lines[0].pieces.insert(0, Piece { ..marker, column: margin - hang })
   lines
 }
 
@@ -167,7 +167,7 @@ fn example_lines(manual: Manual, words: Span, width: Width) -> List<Line> {
   first = manual.words_in(words).first() else return [Line {}]
   spare = width - example_margin - manual.words_in(words).sum(word => word.gap + word.width)
   wanted = example_margin + first.gap
-  margin = if spare >= 0 and wanted < width { wanted } else { affordable_margin(wanted, width) }
+  margin = if spare >= 0 { wanted } else { affordable_margin(wanted, width) }
   var lines = indent(flow(manual, words, width - margin, :example), margin)
   if margin >= example_margin {
     for edit line in lines[1..] {

@@ -102,3 +102,10 @@ test "an example ends at a fence as long as its first, or at the end of the file
   expect shown("  ```\n   a\n b", 20) == "   a\n  b"
   expect shown("a\n```\n\n```\nb\n```", 20) == "a\n\nb"
 }
+
+test "a margin always leaves room for a wide character" {
+  for columns in 2..=8 {
+    expect shown("```\n日\n```", columns).contains("日")
+    expect shown("> - a\n>\n>   日", columns).contains("日")
+  }
+}

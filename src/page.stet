@@ -9,10 +9,10 @@ pub type Content =
   | text(Span)      // a part of the manual's text
   | ornament(Text)  // something that the layout adds, such as a rule
 
-pub data Piece { column: Size, content: Content, role: Role }
+pub data Piece { column: Size, width: Size, content: Content, role: Role }
 
 pub fn ornament(column: Size, take text: Text, role: Role) -> Piece {
-  Piece { column, content: :ornament(text), role }
+  Piece { column, width: wrap.text_width(text), content: :ornament(text), role }
 }
 
 fn Piece.span(self) -> Span? {
@@ -35,9 +35,9 @@ fn Piece.text(self, manual: Manual) -> Str {
 }
 
 // The columns up to the end of the line's last piece.
-pub fn Line.width(self, manual: Manual) -> Size {
+pub fn Line.width(self) -> Size {
   last = @pieces.last() else return 0
-  last.column + wrap.text_width(last.text(manual))
+  last.column + last.width
 }
 
 // Adds another line's pieces to this one, starting at a column.
@@ -90,24 +90,26 @@ pub fn flow(manual: Manual, words: Span, width: Width, role: Role) -> List<Line>
   wrap.into_lines(parts, width).map(line => set_line(parts[line.start..line.end], role))
 }
 
+pub fn word_piece(column: Size, word: Word, role: Role) -> Piece {
+  Piece {
+    column,
+    width: word.width,
+    content: :text(Span { start: word.start, end: word.end }),
+    role,
+  }
+}
+
 // Words that are spaced as they are in the manual's text share a piece.
 fn set_line(words: [Word], role: Role) -> Line {
-  var line = Line {}, column: Size = 0
-  for index, word in words {
-    if index > 0 { column += word.gap }
-    if index > 0
-        and word.start == words[index - 1].end + word.gap
-        and edit line.pieces[line.pieces.size - 1].content is :text(span) {
+  var line = Line { pieces: [word_piece(0, words[0], role)] }
+  for word in words[1..] {
+    edit last = line.pieces[line.pieces.size - 1]
+    if edit last.content is :text(span) and word.start == span.end + word.gap {
       span.end = word.end
+      last.width += word.gap + word.width
     } else {
-      line.pieces.push(Piece {
-        column,
-        content: :text(Span { start: word.start, end: word.end }),
-        role,
-      })
+      line.pieces.push(word_piece(line.width() + word.gap, word, role))
     }
-
-    column += word.width
   }
 
   line
@@ -122,9 +124,10 @@ pub fn indent(take lines: List<Line>, columns: Size) -> List<Line> {
   lines
 }
 
-// Returns how much of a margin a window can spare. The text always gets at least half.
+// Returns how much of a margin a window can spare. The text always gets at least half, and room for
+// a wide character.
 pub fn affordable_margin(wanted: Size, width: Width) -> Size {
   claim result <= wanted and result < width
 
-  min(wanted, width / 2)
+  min(wanted, min(width / 2, max(width - 2, 0)))
 }

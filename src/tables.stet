@@ -14,8 +14,7 @@ pub fn table_lines(manual: Manual, contents: Table, width: Width) -> List<Line> 
 
 fn cell_lines(manual: Manual, row: [Span], column: Size, width: Size, role: Role) -> List<Line> {
   if row.get(column) is some(cell) and cell.size() > 0 {
-    // A column has no width if all that's in it is invisible characters.
-    flow(manual, cell, max(width, 1), role)
+    flow(manual, cell, width, role)
   } else {
     []
   }
@@ -50,7 +49,7 @@ fn row_lines(manual: Manual, row: [Span], aligns: [Align], grid: Grid, role: Rol
   for column, cell in cells {
     width = grid.widths[column]
     for index, part in cell {
-      lines[index].add(part, left + offset(aligns[column], width - part.width(manual)))
+      lines[index].add(part, left + offset(aligns[column], width - part.width()))
     }
 
     if column + 1 < cells.size {

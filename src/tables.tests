@@ -62,3 +62,9 @@ test "a note's bar never makes a table stack" {
   expect shown("> | ab | cd |", 6) == "ab│cd"
   expect shown("> | ab | cd |", 4) == "▌ ab\n▌ cd"
 }
+
+test "a cell of invisible characters takes a column like any other" {
+  for columns in 1..=6 {
+    expect shown("| \u{200b} \u{200b} | a |", columns).contains("a")
+  }
+}
