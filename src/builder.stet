@@ -1,6 +1,7 @@
 // Collects a manual's words and blocks as they're read.
 import ./inline
 import ./manual { Block, Level, Manual, Mark, Note, Shape, Span, Tone, Word }
+import ./opening
 import ./wrap
 
 pub const no_break_space = '\u{a0}'
@@ -102,7 +103,8 @@ pub fn Builder.end_block(edit self, take shape: Shape) {
     @manual.blocks.size
   }
 
-  @manual.blocks.push(Block { shape, words, section, note: @note })
+  opening_end = opening.end(@manual, shape, words)
+  @manual.blocks.push(Block { shape, words, opening_end, section, note: @note })
 }
 
 // The blocks that are added from here until `end_note` make one note.

@@ -48,7 +48,13 @@ pub data Note { first: Size, tone: Tone }
 // `words` is a span of the manual's words, and is never empty. A *section* runs from one heading to
 // the next of any level, and is known by the index of its first block. Text before the first
 // heading is a section too.
-pub data Block { shape: Shape, words: Span, section: Size, note: Note? }
+pub data Block {
+  shape: Shape,
+  words: Span,
+  opening_end: Size,  // the first word that's hidden by zooming out once
+  section: Size,
+  note: Note?,
+}
 
 // A reference holds its target as it was written.
 pub type MarkKind = code | reference(Text)

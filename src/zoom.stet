@@ -1,6 +1,5 @@
 // Decides which words are shown at each zoom. A block only ever loses words from its end.
 import ./manual { Block, Manual, Span, Table }
-import ./sentence
 
 pub table Zoom | closer: Zoom | further: Zoom {
   full         | :full        | :sentences
@@ -19,27 +18,8 @@ pub fn Detail.shown_words(self, manual: Manual, index: Size) -> Span {
   if @is_in_full(block.section) { return block.words }
 
   // A section's first block is its heading, or stands in for the one that it lacks.
-  if @zoom is :sentences or index == block.section { return opening(manual, block) }
-  Span { ..block.words, end: block.words.start }
-}
-
-fn opening(manual: Manual, block: Block) -> Span {
-  words = block.words
-  match block.shape {
-    :heading(_) => words
-    :paragraph(_) | :item(_, :bullet) => sentence.first(manual, words)
-    :item(_, :number) => Span {
-      ..words,
-      end: sentence.first(manual, Span { ..words, start: words.start + 1 }).end,
-    }
-    :example(lines) => lines[0]
-    :tabular(contents) => {
-      // This is the header, unless that's blank.
-      row = contents.rows.first_where(row => row[row.size - 1].end > words.start)
-        else panic("a table has words")
-      Span { ..words, end: row[row.size - 1].end }
-    }
-  }
+  is_shown = @zoom is :sentences or index == block.section
+  Span { ..block.words, end: if is_shown { block.opening_end } else { block.words.start } }
 }
 
 // Returns the block without the words from `end` on.
@@ -53,7 +33,7 @@ pub fn shortened(block: Block, end: Size) -> Block {
     })
   }
 
-  Block { shape, words: Span { ..block.words, end }, section: block.section, note: block.note }
+  Block { ..block, shape, words: Span { ..block.words, end } }
 }
 
 pub fn Detail.shows(self, manual: Manual, place: Size) -> Bool {

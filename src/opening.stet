@@ -1,22 +1,35 @@
-// Finds where a paragraph's first sentence ends. When in doubt it reads on, since a long opening
-// misleads less than half of one.
+// Finds a block's opening, which is what's left of it when the user zooms out once.
 import unicode
-import ./manual { Manual, Span }
+import ./manual { Manual, Shape, Span }
 
-// Returns the first sentence of these words, which is all of them if none ends before the last.
-pub fn first(manual: Manual, words: Span) -> Span {
-  claim result.start == words.start and result.end <= words.end
+// Returns the index of the word after the opening.
+pub fn end(manual: Manual, shape: Shape, words: Span) -> Size {
+  match shape {
+    :heading(_) => words.end
+    :paragraph(_) | :item(_, :bullet) => sentence_end(manual, words)
+    :item(_, :number) => sentence_end(manual, Span { ..words, start: words.start + 1 })
+    :example(lines) => lines[0].end
+    :tabular(contents) => {
+      // This is the header, unless that's blank.
+      row = contents.rows.first_where(row => row[row.size - 1].end > words.start)
+        else panic("a table has words")
+      row[row.size - 1].end
+    }
+  }
+}
 
+// When in doubt this reads on, since a long opening misleads less than half of one.
+fn sentence_end(manual: Manual, words: Span) -> Size {
   for next in words.start + 1..words.end {
     word = manual.words[next - 1]
     text = manual.text[word.start..word.end]
     if not can_end(text) or not can_begin(manual.text[manual.words[next].start..]) { continue }
     is_label = next == words.start + 1 and labels.has(bare(text))
     is_inside_mark = manual.mark_at(word.end) is not none
-    if not is_label and not is_inside_mark { return Span { start: words.start, end: next } }
+    if not is_label and not is_inside_mark { return next }
   }
 
-  words
+  words.end
 }
 
 // "Warning!" alone would say nothing about what to avoid.
