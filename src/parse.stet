@@ -45,7 +45,7 @@ fn printable(char: Char) -> Char {
 
 // What a line begins, judged by that line alone. The text is what follows the mark, and for a
 // numbered item it includes the number. A fence has its backticks.
-type Opening =
+type LineKind =
   | blank
   | heading(Level, Str)
   | item(Marker, Str)
@@ -56,7 +56,7 @@ type Opening =
 
 const digits = ascii_set("0123456789")
 
-fn opening(line: Str) -> Opening {
+fn kind_of(line: Str) -> LineKind {
   trimmed = line.trim()
   if trimmed.is_empty() { return :blank }
   if line.trim_start().strip_prefix(">") is some(rest) { return :note(rest.trim_prefix(" ")) }
@@ -98,10 +98,10 @@ type OpenItem { source_indent: Size, text_indent: Size }
 type Parser { builder: Builder, items: List<OpenItem> = [] }
 
 // A note can't hold a heading or another note.
-fn Parser.opening(self, line: Str) -> Opening {
+fn Parser.kind_of(self, line: Str) -> LineKind {
   from line
 
-  found = opening(line)
+  found = kind_of(line)
   if @builder.is_in_note() and found is :heading(..) | :note(_) { :text } else { found }
 }
 
@@ -113,7 +113,7 @@ fn Parser.read_blocks(edit self, lines: [Str]) {
 // Each method that reads a block is given the lines from the block's first onward, and returns how
 // many of them it has used.
 fn Parser.read_block(edit self, lines: [Str]) -> Size {
-  match @opening(lines[0]) {
+  match @kind_of(lines[0]) {
     :blank => 1
     :heading(level, title) => {
       @items.clear()
@@ -130,7 +130,7 @@ fn Parser.read_block(edit self, lines: [Str]) -> Size {
     :note(text) => @read_note(tone(text), lines)
     :fence(ticks) => @read_example(ticks, lines)
     :table_row => {
-      count = lines.find_where(line => opening(line) is not :table_row) else lines.size
+      count = lines.find_where(line => kind_of(line) is not :table_row) else lines.size
       found = cells.read_table(edit @builder, lines[..count])
       @builder.end_block(:tabular(found))
       count
@@ -181,7 +181,7 @@ fn is_unspaced(char: Char) -> Bool {
 }
 
 fn Parser.continues_prose(self, line: Str) -> Bool {
-  match @opening(line) {
+  match @kind_of(line) {
     :text => true
 
     // A sentence that ends in a number may have been wrapped just before it. So outside a list,
@@ -194,7 +194,7 @@ fn Parser.continues_prose(self, line: Str) -> Bool {
 // An example ends at a line of as many backticks as began it, or more, or else where the lines do.
 fn Parser.read_example(edit self, ticks: Str, lines: [Str]) -> Size {
   closing = lines[1..].find_where(
-    line => opening(line) is :fence(found) and found == line.trim() and found.size >= ticks.size
+    line => kind_of(line) is :fence(found) and found == line.trim() and found.size >= ticks.size
   )
   inside = if closing is some(count) { lines[1..1 + count] } else { lines[1..] }
   if inside.find_where(line => not line.is_blank()) is some(first)
@@ -214,7 +214,7 @@ fn Parser.read_example(edit self, ticks: Str, lines: [Str]) -> Size {
 fn Parser.read_note(edit self, tone: Tone, lines: [Str]) -> Size {
   var inside = List<Str>()
   for line in lines {
-    :note(text) = opening(line) else break
+    :note(text) = kind_of(line) else break
     inside.push(text)
   }
 
