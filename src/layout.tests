@@ -109,3 +109,7 @@ test "a margin always leaves room for a wide character" {
     expect shown("> - a\n>\n>   日", columns).contains("日")
   }
 }
+
+test "a greater-than sign before a value doesn't begin a note" {
+  expect shown("Stop at\n>10 bar.", 30) == "Stop at >10 bar."
+}

@@ -59,8 +59,8 @@ const digits = ascii_set("0123456789")
 fn kind_of(line: Str) -> LineKind {
   trimmed = line.trim()
   if trimmed.is_empty() { return :blank }
-  if line.trim_start().strip_prefix(">") is some(rest) { return :note(rest.trim_prefix(" ")) }
-
+  if trimmed == ">" { return :note("") }
+  if trimmed.strip_prefix("> ") is some(rest) { return :note(rest) }
   if trimmed[0] == '|' { return :table_row }
 
   ticks = trimmed.bytes.skip(0, "`")
