@@ -41,15 +41,23 @@ ENDING = "\n\n# End\nThat is all. Finally fit the\nzirconium washer.\n"
 PATIENCE_SECONDS = 30
 
 
+def set_size(terminal, columns, rows):
+    fcntl.ioctl(terminal, termios.TIOCSWINSZ, struct.pack("HHHH", rows, columns, 0, 0))
+
+
 class Reader:
     def __init__(self, path):
         self.slowest = 0
         self.pid, self.terminal = pty.fork()
         if self.pid == 0:
+            set_size(0, 80, 24)
             os.execve(os.environ["PROGRAM"], ["reflow", path], {"TERM": "xterm"})
 
     def resize(self, columns, rows):
-        fcntl.ioctl(self.terminal, termios.TIOCSWINSZ, struct.pack("HHHH", rows, columns, 0, 0))
+        # What was drawn at the old size mustn't count as the answer to this.
+        while select.select([self.terminal], [], [], 0.3)[0]:
+            os.read(self.terminal, 1 << 16)
+        set_size(self.terminal, columns, rows)
 
     def expect(self, keys, text):
         """Types the keys and then Ctrl-L, which redraws everything, and waits for the text."""
@@ -79,7 +87,6 @@ for name, source in MANUALS.items():
     with open(name, "w", encoding="utf-8") as file:
         file.write(source + ENDING)
     reader = Reader(name)
-    reader.resize(80, 24)
     reader.expect("", "Press ? for help")
     reader.expect(" \t-", "sentences")
     reader.expect("-", "headings")

@@ -1,6 +1,6 @@
 // Types into the built program, PROGRAM, on a terminal of its own, and checks what it draws.
 //
-// Keep this to starting, a key or two and quitting. Test whole screens with a ui.Session.
+// Keep this to starting, a resize and quitting. Test whole screens with a ui.Session.
 import exec
 import io
 import net
@@ -31,6 +31,9 @@ fn main() {
   terminal = Exec.stream(child, :input) else panic("it has no terminal")
   var screen = tui.Pane.new(80, 24, 0)
   wait_for(terminal, edit screen, "Close the inlet valve.")
+  screen.resize(10, 24)
+  if Exec.resize(terminal, 24, 10) is not :done { panic("the terminal wasn't resized") }
+  wait_for(terminal, edit screen, "Close the\ninlet\nvalve.")
   terminal.add("q".bytes)
 
   // Read to the end, since it can't end while the terminal's buffer is full.
