@@ -40,6 +40,7 @@ pub fn Reader.new(take manual: Manual, width: Width, height: Height) -> Reader {
 
 pub fn Reader.resize(edit self, width: Width, height: Height) {
   claim @spot == old @spot and @width == width and @height == height
+  claim identical(@manual, old @manual) and @past == old @past
 
   if width != @width {
     @page = Frozen.of(lay_out(@manual.value, width, @spot.detail))
@@ -206,6 +207,7 @@ fn Reader.go_to(edit self, spot: Spot) {
 // The reading position stays on its word even if that's now hidden, so zooming back returns to it.
 pub fn Reader.set_zoom(edit self, scale: Zoom) {
   claim @spot.place == old @spot.place and @spot.detail.zoom == scale
+  claim identical(@manual, old @manual) and @past == old @past
 
   // A heading that's picked from the outline needs room below it for its text.
   is_picked = @spot.detail.zoom is :headings and scale is not :headings and @cursor() == @spot.place
@@ -308,6 +310,8 @@ pub fn Reader.reference(self) -> Text? {
 
 // Puts a section's heading at the top of the screen, and opens the section if it's collapsed.
 pub fn Reader.jump_to_section(edit self, section: Size) {
+  claim @spot.place == @manual.start_of(@manual.blocks[section])
+    and @spot.detail.is_in_full(section)
   claim @can_return(old @spot, old @past)
 
   var spot = Spot { ..@spot, place: @manual.start_of(@manual.blocks[section]), row: 0 }
