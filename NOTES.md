@@ -14,3 +14,33 @@
 4. A phrase is found even when it wraps across lines or lies in a collapsed section, and I'm shown it.
 5. A table is stacked only when its columns can't fit without breaking words.
 6. Going back puts me exactly where I was before the jump.
+
+## Other rules
+- A word is what lies between spaces. One that's wider than the room it has is broken across lines,
+  and all of it is kept on screen if there are rows enough. A no-break space holds two words together.
+- A window one column wide can't show a double-width character.
+- Margins take at most half of the width, after a note's bar. Where there's no room for them, bullets
+  and bars are left out, but a step's number never is.
+- A window of one row has no status line, and gives its row to the prompt while a search is typed.
+- A table's cells wrap, and then lose their padding, before it's stacked.
+- A line of an example that's too long wraps after an arrow. Tab stops are four columns apart.
+- Lines of a paragraph are joined by a space, except after a hyphen between letters, or between
+  Chinese or Japanese characters. "pre-" before "and", "or" or "to" keeps its space.
+- Outside a list, a line that begins with a number other than 1 continues the paragraph above it.
+- A note's bar is red if its first word is Warning or Danger, and yellow for Caution or Important.
+- A section runs from one heading to the next of any level.
+- Zooming out once keeps the first sentence of each paragraph, item and note, a table's header and an
+  example's first line. Common abbreviations don't end a sentence, nor does a full stop before a
+  number or a lower-case letter.
+- Among the headings, text that comes before the first one is shown by its opening sentence.
+- While the reading position is hidden, the start of its block or its heading is highlighted. Moving
+  goes on from there.
+- Zooming closes the section that was open.
+- A search ignores case, accents and the amount of space, starts at the reading position, and goes
+  round at the ends. A phrase can run across lines and cells, but not from one heading, paragraph or
+  item into the next.
+- A reference's target is a heading's `{#name}`, or else its title, or else its title without
+  punctuation, as in `#whats-inside`. Of two that match, the first wins. One that leads nowhere is red.
+- Tab visits only the references that the zoom shows. It counts as a jump if it scrolls.
+- Control characters and bytes that aren't UTF-8 are shown as �. A file with no text is refused.
+- Nothing is saved, so each run starts at the top.
