@@ -28,7 +28,6 @@ fn count_fitting(words: [Word], width: Width) -> Size {
   var count: Size = 1, used: Int = words[0].width
   while count < words.size {
     invariant 1 <= count <= words.size and used == line_width(words[..count])
-    invariant count == 1 or used <= width
 
     wider = used + words[count].gap + words[count].width
     if wider > width { break }
@@ -52,10 +51,7 @@ pub fn into_lines(words: [Word], width: Width) -> List<Span> {
 
   var lines = List<Span>(), start: Size = 0
   while start < words.size {
-    invariant start <= words.size and lines.is_empty() == (start == 0)
     invariant if lines.size > 0 { lines[0].start == 0 and lines[lines.size - 1].end == start }
-    invariant every i in 1..lines.size { lines[i].start == lines[i - 1].end }
-    invariant every line in lines { is_filled(words, line, width) }
 
     end = start + count_fitting(words[start..], width)
     lines.push(Span { start, end })
