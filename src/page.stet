@@ -84,6 +84,12 @@ pub fn Page.place_on(self, stop: Size) -> Size {
   @lines[stop].place() else panic("the line isn't a stop")
 }
 
+// The last piece of the manual's text that's on the page.
+pub fn Page.last_text(self) -> Span {
+  stop = @last_stop_before(@lines.size) else panic("the first word is always shown")
+  @lines[stop].pieces.filter_map(piece => piece.span()).last() else panic("a stop has text")
+}
+
 // Wraps a span of the manual's words to a width.
 pub fn flow(manual: Manual, words: Span, width: Width, role: Role) -> List<Line> {
   parts = wrap.break_long_words(manual.text, manual.words_in(words), width)

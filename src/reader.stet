@@ -140,9 +140,10 @@ pub fn Reader.jump_to_start(edit self) {
 pub fn Reader.jump_to_end(edit self) {
   claim @can_return(old @spot, old @past)
 
-  last = @spot.detail.last_shown_before(@manual.value, @manual.words.size)
-    else panic("the first word is always shown")
-  @jump(Spot { ..@spot, place: @manual.words[last].start, row: @height - 1 })
+  // In a table, the last word on the page needn't be the last in the file.
+  text = @page.last_text()
+  word = @manual.words[@manual.word_at(text.end - 1)]
+  @jump(Spot { ..@spot, place: max(word.start, text.start), row: @height - 1 })
 }
 
 fn Reader.jump(edit self, spot: Spot) {

@@ -68,3 +68,12 @@ test "a cell of invisible characters takes a column like any other" {
     expect shown("| \u{200b} \u{200b} | a |", columns).contains("a")
   }
 }
+
+test "the end of a manual is its last line, even if a later word in the file is above that" {
+  var stacked = Window.new("| | abc def |\n| ghi jkl |", 1, 1)
+  stacked.press("G")
+  expect stacked.word() == "f"
+  var grid = Window.new("| abc def | g |", 5, 1)
+  grid.press("G")
+  expect grid.word() == "def"
+}

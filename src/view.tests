@@ -97,7 +97,7 @@ test "turning the pages passes over no line of text" (
 ) {
   source = Draft.of(parts.first_items(4)).source
   var window = Window.new(source, columns, rows), seen = Set<Size>()
-  if not is_forward { window.press("G{"j".repeat(20)}") }
+  if not is_forward { window.press("G") }
   loop {
     before = window.app.reader.spot
     for line in window.app.reader.screen() {
