@@ -1,6 +1,6 @@
 // The rules in NOTES.md, tried on generated manuals, windows and keys. They're judged by what's on
 // the screen.
-import ./drafts { Draft, Length, Part }
+import ./drafts { Draft, Length, Part, columns_of, drawable, typed }
 import ./layout { lay_out }
 import ./parse { parse }
 import ./window { Window }
@@ -22,7 +22,8 @@ table Press | key: Str {
   zoom_in   | "+"
   tab       | "\t"
   enter     | "\r"
-  search    | "/x;\r"
+  shift_tab | "\x1b[Z"
+  search    | "/;\r"
   next      | "n"
   previous  | "N"
   back      | "["
@@ -55,10 +56,16 @@ test "the word stays on screen through any resize" (
   expect draft.words().has(word)
   for (columns, rows) in sizes.first_items(5) {
     window.resize(columns, rows)
-    expect not window.word().is_empty() and word.contains(window.word())
+    expect drawable(word, columns).contains(window.word())
+
+    // Only a double-width character at the reading position can leave nothing to see.
+    reader = window.app.reader
+    at_cursor = reader.manual.text[reader.cursor()..].chars.first() else panic("it's in a word")
+    expect not window.word().is_empty() or drawable("{at_cursor}", columns).is_empty()
 
     // A margin takes at most half of the width, and a note's bar two columns more.
-    if word.size <= (columns - 2) / 2 * (rows - 1) { expect window.word() == word }
+    per_line = (columns - 2) / 2 / if word.contains("日") { 2 } else { 1 }
+    if word.char_count() <= per_line * (rows - 1) { expect window.word() == word }
   }
 }
 
@@ -84,7 +91,7 @@ test "moving right visits every word in order, and all of each is shown" (
   draft = Draft.of(parts.first_items(5))
   var window = Window.new(draft.source, columns, 20)
   for word in draft.words() {
-    expect window.word() == word
+    expect window.word() == drawable(word, columns)
     window.press("l")
   }
 }
@@ -128,8 +135,8 @@ test "nothing is drawn past the edge or over something else" (
     for piece in line.pieces {
       expect piece.column >= end
       end = piece.column + match piece.content {
-        :text(span) => span.size()
-        :ornament(text) => text.char_count()
+        :text(span) => columns_of(drawable(manual.text[span.start..span.end], columns))
+        :ornament(text) => columns_of(drawable(text, columns))
       }
     }
 
@@ -145,11 +152,14 @@ test "any phrase is found and shown, at any width and zoom" (
 ) {
   draft = Draft.of(parts)
   words = draft.phrases[choice.0 % draft.phrases.size]
-  phrase = words[choice.1 % words.size..].first_items(1 + choice.2 % 3)
+  rest = words[choice.1 % words.size..]
+
+  // A step's number alone could also be the end of a later one.
+  phrase = rest.first_items(choice.2 % 3 + if rest[0].starts_with("W") { 1 } else { 2 })
   var window = after_pressing(draft.source, columns, 60, presses)
-  window.press("/{phrase.join(" ").lower_ascii()}\r")
-  expect window.word() == phrase[0]
-  expect window.matched().replace(" ", "") == phrase.join("")
+  window.press("/{typed(phrase.join(" "))}\r")
+  expect window.word() == drawable(phrase[0], columns)
+  expect window.matched().replace(" ", "") == drawable(phrase.join(""), columns)
 }
 
 test "going back undoes any jump" (
@@ -159,7 +169,7 @@ test "going back undoes any jump" (
   rows: Rows,
 ) {
   var window = after_pressing(Draft.of(parts).source, columns, rows, presses)
-  for jump in ["g", "G", "/x;\r", "N"] {
+  for jump in ["g", "G", "/;\r", "N"] {
     before = (window.text(), window.word(), window.app.reader.spot)
     window.press(jump)
     if window.app.reader.spot.place == before.2.place { continue }
