@@ -92,6 +92,22 @@ test "a new jump forgets the steps that were undone" {
   expect window.word() == "Oil" and window.status().starts_with("Nothing to go forward to")
 }
 
+test "Tab and Shift-Tab are steps to retrace only if they scroll" {
+  key = each("\t", "\x1b[Z")
+  var tall = Window.new(linked, 30, 30)
+  tall.press("{key}[")
+  expect tall.word() != "Start" and tall.status().starts_with("Nothing to go back to")
+  var short = Window.new(linked, 30, 3)
+  short.press("{key}[")
+  expect short.word() == "Start"
+}
+
+test "moving, zooming and opening a section keep the steps that were undone" {
+  var window = Window.new(linked, 30, 5)
+  window.press("G[{each("l", "j", " ", "-", "--+", "--\r", "\x1b[D", "?q")}]")
+  expect window.word() == "Gears."
+}
+
 test "the help opens over the manual, and closing it returns to the same word" {
   var window = Window.new(linked, 60, 20)
   window.press("\t?")

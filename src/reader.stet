@@ -1,7 +1,7 @@
 // The reading position, and what the user can do to it. This module knows nothing about keys or
 // the terminal.
 import ./layout { lay_out }
-import ./manual { Direction, Manual, Span, Word }
+import ./manual { Direction, Manual, Mark, Span, Word }
 import ./page { Line, Page }
 import ./search
 import ./viewport { Height }
@@ -30,6 +30,18 @@ pub type Reader {
 }
   // The layout is never out of date.
   claim @page.value == lay_out(@manual.value, @width, @spot.detail)
+  claim every method { identical(@manual, old @manual) }
+  // Only a jump, or retracing one, changes the steps that lead back and forward.
+  claim every pub method except [
+    jump_to_start,
+    jump_to_end,
+    jump_to_section,
+    search,
+    next_match,
+    next_reference,
+    go_back,
+    go_forward,
+  ] { @past == old @past and @future == old @future }
 
 pub fn Reader.new(take manual: Manual, width: Width, height: Height) -> Reader {
   require manual.words.size > 0
@@ -40,7 +52,6 @@ pub fn Reader.new(take manual: Manual, width: Width, height: Height) -> Reader {
 
 pub fn Reader.resize(edit self, width: Width, height: Height) {
   claim @spot == old @spot and @width == width and @height == height
-  claim identical(@manual, old @manual) and @past == old @past
 
   if width != @width {
     @page = Frozen.of(lay_out(@manual.value, width, @spot.detail))
@@ -132,13 +143,13 @@ pub fn Reader.move_by_page(edit self, direction: Direction) {
 }
 
 pub fn Reader.jump_to_start(edit self) {
-  claim @can_return(old @spot, old @past)
+  claim @can_return(old self)
 
   @jump(Spot { ..@spot, place: 0, row: 0 })
 }
 
 pub fn Reader.jump_to_end(edit self) {
-  claim @can_return(old @spot, old @past)
+  claim @can_return(old self)
 
   // In a table, the last word on the page needn't be the last in the file.
   text = @page.last_text()
@@ -159,13 +170,17 @@ fn Reader.remember(edit self, origin: Spot) {
   @future.clear()
 }
 
-// After a jump from `origin`, going back leads there and then through the earlier steps.
-spec fn Reader.can_return(self, origin: Spot, earlier: [Spot]) -> Bool {
-  if @spot.place == origin.place and @spot.detail == origin.detail {
-    @past == earlier
+// After a jump, going back leads to where it began and then through the earlier steps.
+spec fn Reader.can_return(self, before: Reader) -> Bool {
+  if @spot.place == before.spot.place and @spot.detail == before.spot.detail {
+    @has_history_of(before)
   } else {
-    @past == earlier + [origin]
+    @past == before.past + [before.spot] and @future.is_empty()
   }
+}
+
+spec fn Reader.has_history_of(self, before: Reader) -> Bool {
+  @past == before.past and @future == before.future
 }
 
 // These return false if there's no step to retrace.
@@ -175,7 +190,7 @@ pub fn Reader.go_back(edit self) -> Bool {
     @past + [@spot] == old @past and @future == old @future + [old @spot]
   }
 
-  claim result or @spot == old @spot
+  claim result or (@spot == old @spot and @has_history_of(old self))
 
   spot = @past.pop() else return false
   @future.push(@spot)
@@ -189,7 +204,7 @@ pub fn Reader.go_forward(edit self) -> Bool {
     @future + [@spot] == old @future and @past == old @past + [old @spot]
   }
 
-  claim result or @spot == old @spot
+  claim result or (@spot == old @spot and @has_history_of(old self))
 
   spot = @future.pop() else return false
   @past.push(@spot)
@@ -208,7 +223,6 @@ fn Reader.go_to(edit self, spot: Spot) {
 // The reading position stays on its word even if that's now hidden, so zooming back returns to it.
 pub fn Reader.set_zoom(edit self, scale: Zoom) {
   claim @spot.place == old @spot.place and @spot.detail.zoom == scale
-  claim identical(@manual, old @manual) and @past == old @past
 
   // A heading that's picked from the outline needs room below it for its text.
   is_picked = @spot.detail.zoom is :headings and scale is not :headings and @cursor() == @spot.place
@@ -231,11 +245,15 @@ fn Reader.landing_row(self) -> Size { @height / 3 }
 
 // Goes to the first match at or after the reading position. Returns its index, if there's any.
 pub fn Reader.search(edit self, phrase: Str) -> Size? {
+  claim @can_return(old self)
+
   @matches = Frozen.of(search.find(@manual.value, phrase))
   @go_to_match(@spot.place - 1, :forward)
 }
 
 pub fn Reader.next_match(edit self, direction: Direction) -> Size? {
+  claim @can_return(old self)
+
   @go_to_match(@spot.place, direction)
 }
 
@@ -248,7 +266,7 @@ fn Reader.go_to_match(edit self, beyond: Int, direction: Direction) -> Size? {
   }
 
   claim if result is none { @spot == old @spot }
-  claim @can_return(old @spot, old @past)
+  claim @can_return(old self)
 
   index = try search.next(@matches.value, beyond, direction)
   origin = @spot
@@ -267,6 +285,8 @@ fn Reader.exposes(self, text: Span) -> Bool {
 // Moves to the start of this part of a block. It opens the section and scrolls only if it has to.
 fn Reader.bring_into_view(edit self, text: Span) {
   claim @spot.place == text.start and @exposes(text) and @matches == old @matches
+  claim @has_history_of(old self)
+  claim if (old self).exposes(text) { @spot.detail == old @spot.detail }
 
   var spot = Spot { ..@spot, place: text.start }
   if not @exposes(text) { spot.detail.opened = @manual.section_at(text.start) }
@@ -282,11 +302,23 @@ fn Reader.bring_into_view(edit self, text: Span) {
   }
 }
 
+fn Reader.offers(self, mark: Mark) -> Bool { mark.kind is :reference(_) and @exposes(mark.span) }
+
 // Goes to the next reference that the zoom shows. Returns false if it shows none.
 pub fn Reader.next_reference(edit self, direction: Direction) -> Bool {
-  shown = @manual.marks
-    .filter(mark => mark.kind is :reference(_) and @exposes(mark.span))
-    .map(mark => mark.span)
+  claim result == any mark in @manual.marks { (old self).offers(mark) }
+  claim if result {
+    any mark in @manual.marks { (old self).offers(mark) and @spot.place == mark.span.start }
+  }
+
+  claim @spot.detail == old @spot.detail and (result or @spot == old @spot)
+  claim if result and @visible() != (old self).visible() {
+    @can_return(old self)
+  } else {
+    @has_history_of(old self)
+  }
+
+  shown = @manual.marks.filter(mark => @offers(mark)).map(mark => mark.span)
   index = search.next(shown, @cursor(), direction) else return false
   origin = @spot
   was_visible = @visible()
@@ -313,7 +345,7 @@ pub fn Reader.reference(self) -> Text? {
 pub fn Reader.jump_to_section(edit self, section: Size) {
   claim @spot.place == @manual.start_of(@manual.blocks[section])
     and @spot.detail.is_in_full(section)
-  claim @can_return(old @spot, old @past)
+  claim @can_return(old self)
 
   var spot = Spot { ..@spot, place: @manual.start_of(@manual.blocks[section]), row: 0 }
   if not spot.detail.is_in_full(section) { spot.detail.opened = section }

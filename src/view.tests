@@ -1,8 +1,9 @@
 // The rules in NOTES.md, tried on generated manuals, windows and keys. They're judged by what's on
 // the screen.
-import ./drafts { Draft, Length, Part, columns_of, drawable, typed }
+import ./drafts { Depth, Draft, Length, Part, Phrase, columns_of, drawable, typed }
 import ./layout { lay_out }
 import ./parse { parse }
+import ./reader { Reader, Spot }
 import ./window { Window }
 import ./zoom { Detail, Zoom }
 
@@ -176,6 +177,76 @@ test "going back undoes any jump" (
     window.press("[")
     expect (window.text(), window.word(), window.app.reader.spot) == before
   }
+}
+
+type Action = press(Press) | resize(Columns, Rows) | back | forward
+
+// The screen is only expected to look the same again in a window of the same size.
+data Visit { spot: Spot, size: (Int, Int), text: Text, word: Text }
+
+fn visit(window: Window) -> Visit {
+  Visit {
+    spot: window.app.reader.spot,
+    size: (window.frame.columns, window.frame.rows),
+    text: window.text(),
+    word: window.word(),
+  }
+}
+
+// Presses the key that retraces the last of `steps`, and notes where that was pressed.
+fn retrace(edit window: Window, key: Str, edit steps: List<Visit>, edit undone: List<Visit>) {
+  here = visit(window)
+  window.press(key)
+  if steps.pop() is some(there) {
+    undone.push(here)
+    expect window.app.reader.spot == there.spot
+    if there.size == here.size { expect visit(window) == there }
+  } else {
+    expect visit(window) == here
+  }
+}
+
+// Whether a key is one that can jump, given the reader before and after it.
+fn is_jump(press: Press, before: Reader, after: Reader) -> Bool {
+  match press {
+    :start | :end | :search | :next | :previous => true
+    :enter => before.reference() is not none
+    :tab | :shift_tab => after.screen() != before.screen()
+    else => false
+  }
+}
+
+test "going back and forward agrees with two plain lists of places" (
+  parts: List<Part>,
+  links: List<(Phrase, Depth)>,
+  actions: List<Action>,
+  columns: Columns,
+  rows: Rows,
+) {
+  linked = links.first_items(4).map(((phrase, heading)) => Part.body(:link(none, phrase, heading)))
+  var window = Window.new(Draft.of(linked + parts).source, columns, rows)
+  var past = List<Visit>(), future = List<Visit>()
+  for action in actions {
+    match action {
+      :resize(width, height) => window.resize(width, height)
+      :back | :press(:back) => retrace(edit window, "[", edit past, edit future)
+      :forward | :press(:forward) => retrace(edit window, "]", edit future, edit past)
+      :press(press) => {
+        (here, before) = (visit(window), window.app.reader)
+        window.press(press.key)
+        after = window.app.reader
+        has_moved = after.spot.place != before.spot.place or after.spot.detail != before.spot.detail
+        if has_moved and is_jump(press, before, after) {
+          past.push(here)
+          future.clear()
+        }
+      }
+    }
+  }
+
+  // Whatever is left has to be there too, and no more.
+  for _ in 0..=future.size { retrace(edit window, "]", edit future, edit past) }
+  for _ in 0..=past.size { retrace(edit window, "[", edit past, edit future) }
 }
 
 test "a table is stacked exactly when its longest words and the bars don't fit" (
