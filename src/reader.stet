@@ -245,6 +245,9 @@ fn Reader.landing_row(self) -> Size { @height / 3 }
 
 // Goes to the first match at or after the reading position. Returns its index, if there's any.
 pub fn Reader.search(edit self, phrase: Str) -> Size? {
+  claim @matches.value == search.find(@manual.value, phrase)
+  claim result == search.next(@matches.value, old @spot.place - 1, :forward)
+    and @is_on_match(result)
   claim @can_return(old self)
 
   @matches = Frozen.of(search.find(@manual.value, phrase))
@@ -252,6 +255,8 @@ pub fn Reader.search(edit self, phrase: Str) -> Size? {
 }
 
 pub fn Reader.next_match(edit self, direction: Direction) -> Size? {
+  claim @matches == old @matches
+  claim result == search.next(@matches.value, old @spot.place, direction) and @is_on_match(result)
   claim @can_return(old self)
 
   @go_to_match(@spot.place, direction)
@@ -261,10 +266,7 @@ pub fn Reader.clear_search(edit self) { @matches = Frozen.of([]) }
 
 fn Reader.go_to_match(edit self, beyond: Int, direction: Direction) -> Size? {
   claim (result is none) == @matches.is_empty() and @matches == old @matches
-  claim if result is some(index) {
-    @spot.place == @matches[index].start and @exposes(@matches[index])
-  }
-
+  claim result == search.next(@matches.value, beyond, direction) and @is_on_match(result)
   claim if result is none { @spot == old @spot }
   claim @can_return(old self)
 
@@ -273,6 +275,14 @@ fn Reader.go_to_match(edit self, beyond: Int, direction: Direction) -> Size? {
   @bring_into_view(@matches[index])
   @remember(origin)
   index
+}
+
+// The reading position is at the start of this match, if there is one, and the zoom doesn't hide
+// it.
+spec fn Reader.is_on_match(self, found: Size?) -> Bool {
+  if found is some(index) {
+    index < @matches.size and @spot.place == @matches[index].start and @exposes(@matches[index])
+  }
 }
 
 // The zoom hides neither end of this part of a block, and so none of it.

@@ -6,9 +6,50 @@ import ./manual { Direction, Manual, Span }
 
 // Returns where the phrase is, in order, ignoring case, accents and the amount of space.
 pub fn find(manual: Manual, phrase: Str) -> List<Span> {
-  // Folding comes first, or a stray accent could leave a space at either end.
-  query = unicode.words(text_search.fold(phrase)).join(" ")
-  text_search.find_all(manual.text, query).map(found => Span { start: found.start, end: found.end })
+  // No occurrence is dropped, however many there are.
+  claim result.size == text_search.find_all(squeeze(manual.text).text, query(phrase)).size
+
+  squeezed = squeeze(manual.text)
+  text_search.find_all(squeezed.text, query(phrase)).map(found => Span {
+    start: squeezed.origin(found.start),
+    end: squeezed.origin(found.end - 1) + 1,
+  })
+}
+
+// Folding comes first, or a stray accent could leave a space at either end.
+fn query(phrase: Str) -> Text {
+  unicode.words(squeeze(text_search.fold(phrase)).text).join(" ")
+}
+
+// A text without its invisible characters, and with one space for each run of them. Even a manual's
+// text can have a run, where there was a no-break space. `cuts` has an item for each byte that was
+// left out, which is the offset in `text` that it came before.
+type Squeezed { text: Text, cuts: List<Size> }
+
+fn squeeze(original: Str) -> Squeezed {
+  var text = "", cuts = List<Size>(), is_after_space = false
+  for char in original.chars {
+    if is_invisible(char) or (is_after_space and (char == ' ' or is_accent(char))) {
+      cuts.grow_by(char.utf8_size(), text.size)
+    } else {
+      text.push_char(char)
+      is_after_space = char == ' '
+    }
+  }
+
+  Squeezed { text, cuts }
+}
+
+// Returns where a byte was in the original text.
+fn Squeezed.origin(self, at: Size) -> Size { at + @cuts.partition_point(cut => cut <= at) }
+
+// These are the zero-width spaces and joiners, and the marks that set the direction of text.
+fn is_invisible(char: Char) -> Bool {
+  char is '\u{200b}'..='\u{200f}' | '\u{202a}'..='\u{202e}' | '\u{2060}'..='\u{2069}'
+}
+
+fn is_accent(char: Char) -> Bool {
+  unicode.char_width(char) == 0 and text_search.fold("{char}").is_empty()
 }
 
 // Returns the index of the first span that starts beyond `place` in this direction. If there's

@@ -1,3 +1,4 @@
+import ./parse { parse }
 import ./window { Window, numbered_words }
 
 test "a phrase is found across lines, whatever its case, accents and spacing" {
@@ -77,4 +78,80 @@ test "Escape takes the highlights away" {
   var window = Window.new("one two", 30, 5)
   window.press("/two\r\x1b")
   expect window.underlined() == "" and window.word() == "two"
+}
+
+test "a no-break space or an invisible character doesn't hide a phrase" {
+  between = each("\u{a0} ", "\u{a0}\u{a0}", " \u{a0} ", " \u{301} ", "\u{200b} ", " \u{200e}")
+  var window = Window.new("Now\u{a0} stop.{between}Then wait.", 40, 5)
+  window.press("/stop. then wait\r")
+  expect window.word().starts_with("stop.") and window.status().starts_with("Match 1 of 1")
+  expect window.matched().starts_with("stop.") and window.matched().ends_with("wait")
+}
+
+test "the last of thousands of matches can be reached" {
+  var window = Window.new(numbered_words(5000), 30, 5)
+  window.press("/w\rN")
+  expect window.word() == "w5000" and window.status().starts_with("Match 5000 of 5000")
+}
+
+// There are few letters, so that a phrase is often there, and often overlaps itself.
+const scraps: List<Text> = [
+  "a",
+  "a",
+  "A",
+  "á",
+  "b",
+  "B",
+  "日",
+  "\u{301}",
+  "\u{200b}",
+  " ",
+  " ",
+  "\u{a0}",
+  "\n",
+  "\n\n",
+  "`",
+]
+
+fn jumble(picks: [u8]) -> Text { picks.map(pick => scraps[pick % scraps.size]).join("") }
+
+// Returns a jumble without its case, its accents, what's invisible, and all but one of each run of
+// spaces.
+fn simplified(text: Str) -> Text {
+  var result = text.lower_ascii().replace("á", "a").replace("\u{a0}", " ")
+  result = result.replace("\u{301}", "").replace("\u{200b}", "")
+  while result.contains("  ") { result = result.replace("  ", " ") }
+  result
+}
+
+// Tries every part of the text, from the left. A match takes in the accents on its last letter.
+fn plain_search(text: Str, phrase: Str) -> List<Span> {
+  wanted: Text = simplified(phrase).trim()
+  var found = List<Span>(), offsets: List<Size> = [0]
+  for char in text.chars { offsets.push(offsets[offsets.size - 1] + char.utf8_size()) }
+  for index, start in offsets[..offsets.size - 1] {
+    is_free = start >= (found.last()?.end else 0)
+    if not is_free or simplified(text[start..offsets[index + 1]]).is_empty() { continue }
+    end = offsets[index + 1..].last_where(
+      end => simplified(text[start..end]) == wanted and not text[..end].ends_with("\u{200b}")
+    )
+    if end is some(last) { found.push(Span { start, end: last }) }
+  }
+
+  found
+}
+
+test "the matches are those of a plain search" (picks: List<u8>, typed: List<u8>) {
+  manual = parse(jumble(picks.first_items(60)))
+  phrase = jumble(typed.first_items(4)).replace("\n", " ")
+  expect find(manual, phrase) == plain_search(manual.text, phrase)
+}
+
+test "any part of a block is found, as a plain search finds it" (picks: List<u8>, part: (u8, u8)) {
+  manual = parse(jumble(picks.first_items(60)))
+  chars = manual.text.char_list()
+  taken = chars[part.0 % (chars.size + 1)..].first_items(1 + part.1 % 8)
+  phrase: Text = taken.map(char => "{char}").join("").cut('\n').0
+  expect find(manual, phrase) == plain_search(manual.text, phrase)
+  expect find(manual, phrase).is_empty() == simplified(phrase).is_blank()
 }
