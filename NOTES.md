@@ -39,6 +39,7 @@
 - A search ignores case, accents, zero-width characters and the amount of space, starts at the reading
   position, and goes round at the ends. A phrase can run across lines and cells, but not from one
   heading, paragraph or item into the next. Of two matches that overlap, only the first counts.
+- All of a match is brought on screen if there are rows enough, but all of its first word comes first.
 - A reference's target is a heading's `{#name}`, or else its title, or else its title without
   punctuation, as in `#whats-inside`. Of two that match, the first wins. One that leads nowhere is red.
 - Tab visits only the references that the zoom shows. It counts as a jump if it scrolls.

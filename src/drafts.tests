@@ -33,9 +33,11 @@ pub type Body =
 pub type Part = heading(Depth, Phrase) | body(Body) | note(Body, List<Body>)
 
 // `phrases` has the words of each heading, paragraph, item, example, link and cell, in order.
+// `tables` has all the words of each table.
 pub data Draft {
   source: Text = "",
   phrases: List<List<Text>> = [],
+  tables: List<List<Text>> = [],
   word_count: Size = 0,
   heading_count: Size = 0,
 }
@@ -106,6 +108,7 @@ fn Draft.write_body(edit self, body: Body) -> Text {
 
 fn Draft.write_table(edit self, rows: [List<Phrase?>]) -> Text {
   var text = ""
+  first_cell = @phrases.size
   for row in rows.first_items(4) {
     text.add("|")
     for cell in row.first_items(4) {
@@ -116,6 +119,7 @@ fn Draft.write_table(edit self, rows: [List<Phrase?>]) -> Text {
     text.add("\n")
   }
 
+  @tables.push(@phrases[first_cell..].flat_map(phrase => phrase))
   text
 }
 

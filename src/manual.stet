@@ -6,6 +6,8 @@ pub data Span { start: Size, end: Size }
 
 pub fn Span.has(self, at: Int) -> Bool { @start <= at < @end }
 
+pub fn Span.includes(self, other: Span) -> Bool { @start <= other.start and other.end <= @end }
+
 pub fn Span.size(self) -> Size { @end - @start }
 
 // Returns the index of the span that has this position. The spans are in order and don't overlap.

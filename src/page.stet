@@ -25,6 +25,12 @@ pub fn Line.shows(self, place: Size) -> Bool {
   @pieces.any(piece => piece.span() is some(span) and span.has(place))
 }
 
+fn Line.shows_any_of(self, text: Span) -> Bool {
+  @pieces.any(
+    piece => piece.span() is some(span) and span.start < text.end and text.start < span.end
+  )
+}
+
 pub fn rule(take strokes: Text) -> Line { Line { pieces: [ornament(0, strokes, :rule)] } }
 
 fn Piece.text(self, manual: Manual) -> Str {
@@ -66,6 +72,16 @@ pub fn Page.line_of(self, block: Size, place: Size) -> Size {
 
   first = @block_starts[block]
   first + (@lines[first..].find_where(line => line.shows(place)) else panic("a word has no line"))
+}
+
+// Returns the lines from the first to the last that show some of this part of a block. In a table,
+// those needn't be the ones that show its ends.
+pub fn Page.lines_of(self, block: Size, text: Span) -> Span {
+  start = @block_starts[block]
+  lines = @lines[start..@block_starts.get(block + 1) else @lines.size]
+  first = lines.find_where(line => line.shows_any_of(text)) else panic("a word has no line")
+  last = lines.find_last_where(line => line.shows_any_of(text)) else first
+  Span { start: start + first, end: start + last + 1 }
 }
 
 pub fn Page.first_stop_from(self, start: Size) -> Size? {

@@ -75,10 +75,15 @@ fn Reader.line_of(self, place: Size) -> Size { @page.line_of(@manual.block_at(pl
 
 fn Reader.line(self) -> Size { @line_of(@cursor()) }
 
-fn Reader.visible(self) -> Span {
+fn Reader.lines_of(self, text: Span) -> Span { @page.lines_of(@manual.block_at(text.start), text) }
+
+fn Reader.word_lines(self) -> Span {
   word = @word()
-  word_lines = Span { start: @line_of(word.start), end: @line_of(word.end - 1) + 1 }
-  viewport.visible_lines(@page.lines.size, @height, @line(), @spot.row, word_lines)
+  Span { start: @line_of(word.start), end: @line_of(word.end - 1) + 1 }
+}
+
+fn Reader.visible(self) -> Span {
+  viewport.visible_lines(@page.lines.size, @height, @line(), @spot.row, @word_lines())
 }
 
 // The lines to draw, from the top of the window.
@@ -303,12 +308,12 @@ fn Reader.bring_into_view(edit self, text: Span) {
   was_visible = if spot.detail == @spot.detail { @visible() } else { Span { start: 0, end: 0 } }
   @go_to(spot)
 
-  first = @line_of(text.start)
-  last = @line_of(text.end - 1)
-  @spot.row = if was_visible.has(first) and was_visible.has(last) {
-    first - was_visible.start
+  line = @line_of(text.start)
+  lines = @lines_of(text)
+  @spot.row = if was_visible.includes(lines) {
+    line - was_visible.start
   } else {
-    (@height - 1 - (last - first)).clamp(0, @landing_row())
+    viewport.row_showing(lines, line, @height, @landing_row())
   }
 }
 

@@ -155,3 +155,15 @@ test "any part of a block is found, as a plain search finds it" (picks: List<u8>
   expect find(manual, phrase) == plain_search(manual.text, phrase)
   expect find(manual, phrase).is_empty() == simplified(phrase).is_blank()
 }
+
+test "all of a match is shown when it goes on in the next cell, higher up" {
+  var window = Window.new("| a b c d e f | g |\n\n{numbered_words(9)}", 3, 8)
+  window.press("G/f g\r")
+  expect window.underlined() == "g|f"
+}
+
+test "all of a match is shown when its middle is lower than its ends" {
+  var window = Window.new("{numbered_words(9)}\n\n| a | b c d e f g | h |", 5, 8)
+  window.press("/a b c d e f g h\r")
+  expect window.matched() == "abhcdefg"
+}

@@ -2,6 +2,8 @@
 // the screen.
 import ./drafts { Depth, Draft, Length, Part, Phrase, columns_of, drawable, typed }
 import ./layout { lay_out }
+import ./manual { Span }
+import ./page { Line }
 import ./parse { parse }
 import ./reader { Reader, Spot }
 import ./window { Window }
@@ -161,6 +163,41 @@ test "any phrase is found and shown, at any width and zoom" (
   window.press("/{typed(phrase.join(" "))}\r")
   expect window.word() == drawable(phrase[0], columns)
   expect window.matched().replace(" ", "") == drawable(phrase.join(""), columns)
+}
+
+test "a phrase that runs across cells is all shown, if the window has rows enough" (
+  rows: List<List<Phrase?>>,
+  filler: Phrase,
+  presses: List<Press>,
+  columns: Columns,
+  choice: (u8, u8),
+) {
+  around = List.filled(4, Part.body(:paragraph(filler)))
+  draft = Draft.of(around + [Part.body(:grid(rows))] + around)
+  words = draft.tables[0]
+  if words.is_empty() { return }
+  phrase = words[choice.0 % words.size..].first_items(2 + choice.1 % 8)
+
+  // A very tall window shows how many rows the match needs.
+  var tall = Reader.new(parse(draft.source), columns, 10_000)
+  found = tall.search(phrase.join(" ")) else panic("it isn't found")
+  screen = tall.screen()
+  first = screen.find_where(line => shows_some(line, tall.matches[found])) else panic("it's hidden")
+  last = screen.find_last_where(line => shows_some(line, tall.matches[found])) else first
+
+  var window = after_pressing(draft.source, columns, last - first + 2, presses)
+  window.press("++/{typed(phrase.join(" "))}\r")
+  expect window.app.reader.screen() == screen[first..last + 1]
+
+  // Cells that are side by side mix their lines, so the order isn't compared.
+  expect window.matched().replace(" ", "").char_list().sorted()
+    == drawable(phrase.join(""), columns).char_list().sorted()
+}
+
+fn shows_some(line: Line, text: Span) -> Bool {
+  line.pieces.any(
+    piece => piece.content is :text(span) and max(span.start, text.start) < min(span.end, text.end)
+  )
 }
 
 test "going back undoes any jump" (
