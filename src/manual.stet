@@ -20,7 +20,7 @@ pub type Direction = forward | backward
 
 // `start` and `end` are offsets in the manual's text. `width` is in columns, and so is `gap`, which
 // is the space before the word when it doesn't begin a line.
-pub data Word { start: Size, end: Size, width: Size, gap: Size }
+pub data Word { start: Size, end: Size, width: Size, gap: Size } where start <= end
 
 pub type Level = Int where 1 <= it <= 6
 

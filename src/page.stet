@@ -25,6 +25,21 @@ pub fn Line.shows(self, place: Size) -> Bool {
   @pieces.any(piece => piece.span() is some(span) and span.has(place))
 }
 
+pub spec fn Line.shows_all(self, word: Word) -> Bool {
+  every place in word.start..word.end { @shows(place) }
+}
+
+// No part of the word is missing from these lines, though it may be broken across them.
+pub spec fn has_word(lines: [Line], word: Word) -> Bool {
+  every place in word.start..word.end {
+    any line in lines { line.shows(place) }
+  }
+}
+
+pub spec fn has_unbroken(lines: [Line], word: Word) -> Bool {
+  any line in lines { line.shows_all(word) }
+}
+
 fn Line.shows_any_of(self, text: Span) -> Bool {
   @pieces.any(
     piece => piece.span() is some(span) and span.start < text.end and text.start < span.end
@@ -108,8 +123,24 @@ pub fn Page.last_text(self) -> Span {
 
 // Wraps a span of the manual's words to a width.
 pub fn flow(manual: Manual, words: Span, width: Width, role: Role) -> List<Line> {
+  claim every word in manual.words_in(words) { has_word(result, word) }
+  claim every word in manual.words_in(words) {
+    if word.width <= width { has_unbroken(result, word) }
+  }
+
+  claim if manual.words_in(words).first() is some(word) and word.width <= width {
+    result.size > 0 and result[0].shows_all(word)
+  }
+
   parts = wrap.break_long_words(manual.text, manual.words_in(words), width)
-  wrap.into_lines(parts, width).map(line => set_line(parts[line.start..line.end], role))
+  spans = wrap.into_lines(parts, width)
+  lines = spans.map(line => set_line(parts[line.start..line.end], role))
+  prove every i in 0..spans.size {
+    every at in spans[i].start..spans[i].end { lines[i].shows_all(parts[at]) }
+  }
+
+  prove every part in parts { has_unbroken(lines, part) }
+  lines
 }
 
 pub fn word_piece(column: Size, word: Word, role: Role) -> Piece {
@@ -123,14 +154,32 @@ pub fn word_piece(column: Size, word: Word, role: Role) -> Piece {
 
 // Words that are spaced as they are in the manual's text share a piece.
 fn set_line(words: [Word], role: Role) -> Line {
+  claim every word in words { result.shows_all(word) }
+
   var line = Line { pieces: [word_piece(0, words[0], role)] }
-  for word in words[1..] {
+  for at, word in words[1..] {
+    invariant every done in words[..at + 1] { line.shows_all(done) }
+    invariant line.pieces.size > 0
+      and line.pieces[line.pieces.size - 1].content is :text(span)
+      and span.start <= span.end
+
+    spec before = line
     edit last = line.pieces[line.pieces.size - 1]
     if edit last.content is :text(span) and word.start == span.end + word.gap {
       span.end = word.end
       last.width += word.gap + word.width
     } else {
       line.pieces.push(word_piece(line.width() + word.gap, word, role))
+    }
+
+    prove every i in 0..before.pieces.size {
+      if before.pieces[i].content is :text(was) {
+        line.pieces[i].content is :text(now) and now.start == was.start and was.end <= now.end
+      }
+    }
+
+    prove every place: Size {
+      if before.shows(place) { line.shows(place) }
     }
   }
 

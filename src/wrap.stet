@@ -47,11 +47,18 @@ pub fn into_lines(words: [Word], width: Width) -> List<Span> {
   }
 
   claim every i in 1..result.size { result[i].start == result[i - 1].end }
+  claim every at in 0..words.size {
+    any line in result { line.start <= at < line.end }
+  }
+
   claim every line in result { is_filled(words, line, width) }
 
   var lines = List<Span>(), start: Size = 0
   while start < words.size {
     invariant if lines.size > 0 { lines[0].start == 0 and lines[lines.size - 1].end == start }
+    invariant every at in 0..start {
+      any line in lines { line.start <= at < line.end }
+    }
 
     end = start + count_fitting(words[start..], width)
     lines.push(Span { start, end })
@@ -68,29 +75,67 @@ spec fn is_filled(words: [Word], line: Span, width: Int) -> Bool {
     and (line.end == words.size or line_width(words[line.start..line.end + 1]) > width)
 }
 
+// Each place in the word is in one of the parts.
+pub spec fn is_covered(word: Word, parts: [Word]) -> Bool {
+  every place in word.start..word.end {
+    any part in parts { part.start <= place < part.end }
+  }
+}
+
 // Returns the words, with each that's wider than a line cut between graphemes into parts that fit.
 pub fn break_long_words(text: Str, words: [Word], width: Width) -> List<Word> {
-  var parts = List<Word>()
-  for word in words {
-    if word.width <= width {
-      parts.push(word)
-      continue
-    }
-
-    var part = Word { ..word, end: word.start, width: 0 }
-    for grapheme in unicode.graphemes(text[word.start..word.end]) {
-      columns = text_width(grapheme)
-      if part.width > 0 and part.width + columns > width {
-        parts.push(part)
-        part = Word { start: part.end, end: part.end, width: 0, gap: 0 }
-      }
-
-      part.end += grapheme.size
-      part.width += columns
-    }
-
-    parts.push(part)
+  claim every word in words { is_covered(word, result) }
+  claim every word in words {
+    if word.width <= width { result.has(word) }
   }
 
+  claim if words.size > 0 and words[0].width <= width { result.size > 0 and result[0] == words[0] }
+
+  var parts = List<Word>()
+  for at, word in words {
+    invariant every done in words[..at] { is_covered(done, parts) }
+    invariant every done in words[..at] {
+      if done.width <= width { parts.has(done) }
+    }
+
+    invariant if at == 0 {
+      parts.size == 0
+    } else if words[0].width <= width {
+      parts.size > 0 and parts[0] == words[0]
+    }
+
+    if word.width <= width { parts.push(word) } else { parts.append(break_word(text, word, width)) }
+  }
+
+  parts
+}
+
+fn break_word(text: Str, word: Word, width: Width) -> List<Word> {
+  claim is_covered(word, result)
+
+  var parts = List<Word>(), part = Word { ..word, end: word.start, width: 0 }
+  var graphemes = unicode.graphemes(text[word.start..word.end])
+  while not graphemes.rest.is_empty() {
+    invariant part.start <= part.end and part.end + graphemes.rest.size == word.end
+    invariant every place in word.start..part.start {
+      any done in parts { done.start <= place < done.end }
+    }
+
+    grapheme = graphemes.next() else panic("text that isn't empty has a grapheme")
+    columns = text_width(grapheme)
+    if part.width > 0 and part.width + columns > width {
+      parts.push(part)
+      part = Word { start: part.end, end: part.end, width: 0, gap: 0 }
+    }
+
+    part.end += grapheme.size
+    part.width += columns
+  }
+
+  prove part.end == word.end
+  spec before = parts
+  parts.push(part)
+  prove parts[before.size] == part
+  prove every i in 0..before.size { parts[i] == before[i] }
   parts
 }
