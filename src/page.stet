@@ -40,6 +40,59 @@ pub spec fn has_unbroken(lines: [Line], word: Word) -> Bool {
   any line in lines { line.shows_all(word) }
 }
 
+// `words` is a span of the manual's words.
+pub spec fn has_words(lines: [Line], manual: Manual, words: Span) -> Bool {
+  every at in words.start..words.end {
+    if at < manual.words.size { has_word(lines, manual.words[at]) }
+  }
+}
+
+pub spec fn Line.keeps(self, other: Line) -> Bool {
+  every place: Size {
+    if other.shows(place) { @shows(place) }
+  }
+}
+
+// Each line shows all that the one at its index in `under` does.
+pub spec fn overlays(lines: [Line], under: [Line]) -> Bool {
+  under.size <= lines.size and every i in 0..under.size { lines[i].keeps(under[i]) }
+}
+
+// What each line of `inner` shows is together on some line of `lines`.
+pub spec fn carries(lines: [Line], inner: [Line]) -> Bool {
+  every line in inner {
+    any other in lines { other.keeps(line) }
+  }
+}
+
+pub proof fn overlaying_carries(lines: [Line], under: [Line]) {
+  about overlays(lines, under)
+
+  require overlays(lines, under)
+
+  claim carries(lines, under)
+}
+
+pub proof fn joining_carries(first: [Line], second: [Line]) {
+  claim carries(first + second, first) and carries(first + second, second)
+}
+
+pub proof fn carrying_is_transitive(lines: [Line], middle: [Line], inner: [Line]) {
+  about carries(lines, middle), carries(middle, inner)
+
+  require carries(lines, middle) and carries(middle, inner)
+
+  claim carries(lines, inner)
+}
+
+pub proof fn carrying_keeps_words(lines: [Line], inner: [Line], manual: Manual, words: Span) {
+  about carries(lines, inner), has_words(inner, manual, words)
+
+  require carries(lines, inner) and has_words(inner, manual, words)
+
+  claim has_words(lines, manual, words)
+}
+
 fn Line.shows_any_of(self, text: Span) -> Bool {
   @pieces.any(
     piece => piece.span() is some(span) and span.start < text.end and text.start < span.end
@@ -63,9 +116,24 @@ pub fn Line.width(self) -> Size {
 
 // Adds another line's pieces to this one, starting at a column.
 pub fn Line.add(edit self, other: Line, column: Size) {
-  for piece in other.pieces {
+  claim @keeps(old self) and @keeps(other)
+
+  for at, piece in other.pieces {
+    invariant @pieces.size == (old @pieces).size + at
+    invariant every i in 0..(old @pieces).size { @pieces[i] == (old @pieces)[i] }
+    invariant every i in 0..at {
+      @pieces[(old @pieces).size + i].content == other.pieces[i].content
+    }
+
     @pieces.push(Piece { ..piece, column: column + piece.column })
   }
+}
+
+// Adds a piece at the end of the line.
+pub fn Line.push(edit self, take piece: Piece) {
+  claim @keeps(old self)
+
+  @pieces.push(piece)
 }
 
 // Returns a line that looks the same, but which the reading position can't be on.
@@ -123,7 +191,7 @@ pub fn Page.last_text(self) -> Span {
 
 // Wraps a span of the manual's words to a width.
 pub fn flow(manual: Manual, words: Span, width: Width, role: Role) -> List<Line> {
-  claim every word in manual.words_in(words) { has_word(result, word) }
+  claim has_words(result, manual, words)
   claim every word in manual.words_in(words) {
     if word.width <= width { has_unbroken(result, word) }
   }
@@ -186,13 +254,28 @@ fn set_line(words: [Word], role: Role) -> Line {
   line
 }
 
+pub fn append(edit lines: List<Line>, take more: List<Line>) {
+  claim lines == old lines + old more
+  claim carries(lines, old lines) and carries(lines, old more)
+
+  proof joining_carries(lines, more)
+  lines.append(more)
+}
+
 // Moves the lines to the right.
 pub fn indent(take lines: List<Line>, columns: Size) -> List<Line> {
-  for edit line in lines {
-    for edit piece in line.pieces { piece.column += columns }
-  }
+  claim result.size == (old lines).size and overlays(result, old lines)
 
+  for edit line in lines { line.shift(columns) }
   lines
+}
+
+fn Line.shift(edit self, columns: Size) {
+  claim @keeps(old self)
+
+  for edit piece in @pieces { piece.column += columns }
+  prove @pieces.size == (old @pieces).size
+    and every i in 0..@pieces.size { @pieces[i].content == (old @pieces)[i].content }
 }
 
 // Returns how much of a margin a window can spare. The text always gets at least half, and room for

@@ -1,10 +1,37 @@
 // Lays out a table as a grid, or as labeled stacks if its columns don't fit.
 import ./columns { Grid }
 import ./manual { Align, Manual, Span, Table }
-import ./page { Line, Role, affordable_margin, flow, indent, ornament }
+import ./page {
+  Line, Role, affordable_margin, carries, flow, has_words, indent, ornament, overlays,
+}
 import ./wrap { Width }
 
+// These lines have the words of the row's first cells, up to `count` of them.
+spec fn has_cells(lines: [Line], manual: Manual, row: [Span], count: Int) -> Bool {
+  every column in 0..min(row.size, count) { has_words(lines, manual, row[column]) }
+}
+
+pub spec fn has_table(lines: [Line], manual: Manual, contents: Table) -> Bool {
+  every row in contents.rows { has_cells(lines, manual, row, contents.aligns.size) }
+}
+
+proof fn carrying_keeps_cells(
+  lines: [Line],
+  inner: [Line],
+  manual: Manual,
+  row: [Span],
+  count: Int,
+) {
+  about carries(lines, inner), has_cells(inner, manual, row, count)
+
+  require carries(lines, inner) and has_cells(inner, manual, row, count)
+
+  claim has_cells(lines, manual, row, count)
+}
+
 pub fn table_lines(manual: Manual, contents: Table, width: Width) -> List<Line> {
+  claim has_table(result, manual, contents)
+
   if columns.fit(manual.words, contents, width) is some(grid) {
     grid_lines(manual, contents, grid)
   } else {
@@ -13,6 +40,8 @@ pub fn table_lines(manual: Manual, contents: Table, width: Width) -> List<Line> 
 }
 
 fn cell_lines(manual: Manual, row: [Span], column: Size, width: Size, role: Role) -> List<Line> {
+  claim if column < row.size { has_words(result, manual, row[column]) }
+
   if row.get(column) is some(cell) and cell.size() > 0 {
     flow(manual, cell, width, role)
   } else {
@@ -21,6 +50,8 @@ fn cell_lines(manual: Manual, row: [Span], column: Size, width: Size, role: Role
 }
 
 fn grid_lines(manual: Manual, contents: Table, grid: Grid) -> List<Line> {
+  claim has_table(result, manual, contents)
+
   rows = List.filled_by(contents.rows.size, index => {
     role: Role = if index == 0 { :label } else { :body }
     row_lines(manual, contents.rows[index], contents.aligns, grid, role)
@@ -31,15 +62,20 @@ fn grid_lines(manual: Manual, contents: Table, grid: Grid) -> List<Line> {
   padding = "─".repeat(grid.gap / 2)
   rule = grid.widths.map(width => "─".repeat(width)).join("{padding}┼{padding}")
   var lines = List<Line>()
+  spec all_rows = rows
   for index, row in take rows {
-    if index == 1 or (index > 1 and rules_every_row) { lines.push(page.rule(rule)) }
-    lines.append(row)
+    invariant every i in 0..index { carries(lines, all_rows[i]) }
+
+    if index == 1 or (index > 1 and rules_every_row) { page.append(edit lines, [page.rule(rule)]) }
+    page.append(edit lines, row)
   }
 
   lines
 }
 
 fn row_lines(manual: Manual, row: [Span], aligns: [Align], grid: Grid, role: Role) -> List<Line> {
+  claim has_cells(result, manual, row, aligns.size)
+
   cells = List.filled_by(
     aligns.size,
     column => cell_lines(manual, row, column, grid.widths[column], role),
@@ -47,21 +83,33 @@ fn row_lines(manual: Manual, row: [Span], aligns: [Align], grid: Grid, role: Rol
   var lines: List<Line> = [Line {}], left: Size = 0
   for cell in cells { lines.grow_to(cell.size, Line {}) }
   for column, cell in cells {
+    invariant every i in 0..column { overlays(lines, cells[i]) }
+
     width = grid.widths[column]
-    for index, part in cell {
-      lines[index].add(part, left + offset(aligns[column], width - part.width()))
-    }
-
-    if column + 1 < cells.size {
-      for edit line in lines {
-        line.pieces.push(ornament(left + width + grid.gap / 2, "│", :rule))
-      }
-    }
-
+    add_cell(edit lines, cell, left, width, aligns[column])
+    if column + 1 < cells.size { add_bar(edit lines, left + width + grid.gap / 2) }
     left += width + grid.gap
   }
 
   lines
+}
+
+// Adds a cell's lines to the ends of the first lines, in the `width` columns from `left`.
+fn add_cell(edit lines: List<Line>, cell: [Line], left: Size, width: Size, align: Align) {
+  claim overlays(lines, old lines) and overlays(lines, cell)
+
+  for index, part in cell {
+    invariant lines.size == (old lines).size and index <= lines.size and overlays(lines, old lines)
+    invariant every i in 0..index { lines[i].keeps(cell[i]) }
+
+    lines[index].add(part, left + offset(align, width - part.width()))
+  }
+}
+
+fn add_bar(edit lines: List<Line>, column: Size) {
+  claim overlays(lines, old lines)
+
+  for edit line in lines { line.push(ornament(column, "│", :rule)) }
 }
 
 table offset(align: Align, spare: Size) -> Size {
@@ -102,20 +150,45 @@ fn stack_form(manual: Manual, contents: Table, width: Width) -> StackForm {
 // Each row becomes a stack of its cells, labeled by the header. The first stack's labels are the
 // header's own words, so it has all of them. The others' are copies.
 fn stack_lines(manual: Manual, contents: Table, width: Width) -> List<Line> {
+  claim has_table(result, manual, contents)
+
   form = stack_form(manual, contents, width)
   header = contents.rows[0]
   var lines = List<Line>()
+  first = contents.rows.get(1) else []
   for column in 0..contents.aligns.size {
+    invariant has_cells(lines, manual, header, column) and has_cells(lines, manual, first, column)
+
     label = cell_lines(manual, header, column, width, :label)
-    lines.append(labeled(manual, label, contents.rows.get(1) else [], column, form, width))
+    page.append(edit lines, labeled(manual, label, first, column, form, width))
   }
 
   for index in 2..contents.rows.size {
-    lines.push(page.rule("─".repeat(width)))
-    for column in 0..contents.rows[index].size {
-      label = cell_lines(manual, header, column, width, :label).map(line => line.echo(manual))
-      lines.append(labeled(manual, label, contents.rows[index], column, form, width))
+    invariant every i in 0..min(index, contents.rows.size) {
+      has_cells(lines, manual, contents.rows[i], contents.aligns.size)
     }
+
+    page.append(edit lines, later_stack(manual, header, contents.rows[index], form, width))
+  }
+
+  lines
+}
+
+fn later_stack(
+  manual: Manual,
+  header: [Span],
+  row: [Span],
+  form: StackForm,
+  width: Width,
+) -> List<Line> {
+  claim has_cells(result, manual, row, row.size)
+
+  var lines: List<Line> = [page.rule("─".repeat(width))]
+  for column in 0..row.size {
+    invariant has_cells(lines, manual, row, column)
+
+    label = cell_lines(manual, header, column, width, :label).map(line => line.echo(manual))
+    page.append(edit lines, labeled(manual, label, row, column, form, width))
   }
 
   lines
@@ -129,13 +202,18 @@ fn labeled(
   form: StackForm,
   width: Width,
 ) -> List<Line> {
+  claim carries(result, old label)
+  claim if column < row.size { has_words(result, manual, row[column]) }
+
   match form {
-    :under(margin) =>
-      label.append(indent(cell_lines(manual, row, column, width - margin, :body), margin))
+    :under(margin) => page.append(
+      edit label,
+      indent(cell_lines(manual, row, column, width - margin, :body), margin),
+    )
     :beside(margin) => {
       value = cell_lines(manual, row, column, width - margin, :body)
       label.grow_to(value.size, Line {})
-      for index, part in value { label[index].add(part, margin) }
+      add_cell(edit label, value, margin, width - margin, :left)
     }
   }
 
