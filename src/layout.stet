@@ -1,42 +1,102 @@
 // Decides how each kind of block looks at a given width.
 import ./columns
 import ./manual { Block, Level, Manual, Marker, Note, Span }
-import ./page { Line, Page, Piece, Role, affordable_margin, flow, indent, ornament }
+import ./page {
+  Line, Page, Piece, Role, affordable_margin, carries, flow, has_words, indent, ornament, overlays,
+}
 import ./tables
 import ./wrap { Width }
 import ./zoom { Detail, Zoom }
 
+// The lines from `start` on have all that the zoom shows of the block at this index.
+pub spec fn has_block(
+  lines: [Line],
+  start: Int,
+  manual: Manual,
+  index: Size,
+  detail: Detail,
+) -> Bool {
+  0 <= start <= lines.size
+    and index < manual.blocks.size
+    and if manual.blocks[index].is_whole() {
+      has_words(lines[start..], manual, detail.shown_words(manual, index))
+    }
+}
+
 pub fn lay_out(manual: Manual, width: Width, detail: Detail) -> Page {
+  claim result.block_starts.size == manual.blocks.size
+  claim every index in 0..manual.blocks.size {
+    has_block(result.lines, result.block_starts[index], manual, index, detail)
+  }
+
   var lines = List<Line>(), block_starts = List<Size>(), last_shown: Size? = none
   for index, block in manual.blocks {
-    shown = detail.shown_words(manual, index)
-    if shown.size() > 0 and last_shown is some(above) {
+    invariant block_starts.size == index
+    invariant every done in 0..index { has_block(lines, block_starts[done], manual, done, detail) }
+
+    spec before = lines
+    is_shown = detail.shown_words(manual, index).size() > 0
+    if is_shown and last_shown is some(above) {
       if line_between(manual.blocks[above], block, width, detail.zoom) is some(line) {
         lines.push(line)
       }
     }
 
     block_starts.push(lines.size)
-    if shown.size() == 0 { continue }
-    last_shown = index
-    if detail.zoom is :headings and block.shape is :heading(level) {
-      lines.append(outline_lines(manual, index, level, width, detail))
-    } else if shown == block.words {
-      lines.append(block_lines(manual, block, width))
-    } else {
-      lines.append(block_lines(manual, zoom.shortened(block, shown.end), width))
-      add_ellipsis(edit lines, width)
+    if is_shown {
+      lines.append(shown_lines(manual, index, width, detail))
+      last_shown = index
+    }
+
+    prove before.is_prefix_of(lines)
+    prove every done in 0..index { has_block(lines, block_starts[done], manual, done, detail) } by {
+      later_lines_keep_block(before, lines, block_starts[done], manual, done, detail)
     }
   }
 
   Page { lines, block_starts }
 }
 
+proof fn later_lines_keep_block(
+  before: [Line],
+  lines: [Line],
+  start: Int,
+  manual: Manual,
+  index: Size,
+  detail: Detail,
+) {
+  require before.is_prefix_of(lines) and has_block(before, start, manual, index, detail)
+  claim has_block(lines, start, manual, index, detail)
+
+  page.joining_carries(before[start..], lines[before.size..])
+  prove lines[start..] == before[start..] + lines[before.size..]
+}
+
+// Lays out as much of the block at this index as the zoom shows.
+fn shown_lines(manual: Manual, index: Size, width: Width, detail: Detail) -> List<Line> {
+  claim if manual.blocks[index].is_whole() {
+    has_words(result, manual, detail.shown_words(manual, index))
+  }
+
+  block = manual.blocks[index]
+  if detail.zoom is :headings and block.shape is :heading(level) {
+    return outline_lines(manual, index, level, width, detail)
+  }
+
+  shown = detail.shown_words(manual, index)
+  if shown == block.words { return block_lines(manual, block, width) }
+  var lines = block_lines(manual, zoom.shortened(block, shown.end), width)
+  add_ellipsis(edit lines, width)
+  lines
+}
+
 // Shows that a block goes on beyond its last line here.
 fn add_ellipsis(edit lines: List<Line>, width: Width) {
+  claim overlays(lines, old lines)
+
   end = lines[lines.size - 1].width()
   if end < width {
-    lines[lines.size - 1].pieces.push(ornament(min(end + 1, width - 1), "…", :rule))
+    lines[lines.size - 1].push(ornament(min(end + 1, width - 1), "…", :rule))
   } else {
     lines.push(Line { pieces: [ornament(width - 1, "…", :rule)] })
   }
@@ -68,18 +128,33 @@ fn bar_would_stack(manual: Manual, block: Block, width: Width) -> Bool {
 }
 
 fn block_lines(manual: Manual, block: Block, width: Width) -> List<Line> {
+  claim if block.shape.covers(block.words) { has_words(result, manual, block.words) }
+
   if block.note is some(note)
       and has_room_for_bar(width)
       and not bar_would_stack(manual, block, width) {
     var lines = indent(shape_lines(manual, block, width - bar_columns), bar_columns)
-    for edit line in lines { line.pieces.insert(0, bar(note)) }
+    prepend_from(edit lines, 0, bar(note))
     return lines
   }
 
   shape_lines(manual, block, width)
 }
 
+// Puts the piece at the start of each line from `first` on.
+fn prepend_from(edit lines: List<Line>, first: Size, piece: Piece) {
+  claim overlays(lines, old lines)
+
+  for index in first..lines.size {
+    invariant lines.size == (old lines).size and overlays(lines, old lines)
+
+    lines[index].prepend(piece)
+  }
+}
+
 fn shape_lines(manual: Manual, block: Block, width: Width) -> List<Line> {
+  claim if block.shape.covers(block.words) { has_words(result, manual, block.words) }
+
   match block.shape {
     :heading(level) => heading_lines(manual, block, level, width)
     :paragraph(wanted) => {
@@ -87,7 +162,7 @@ fn shape_lines(manual: Manual, block: Block, width: Width) -> List<Line> {
       indent(flow(manual, block.words, width - margin, :body), margin)
     }
     :item(wanted, marker) => item_lines(manual, block.words, wanted, marker, width)
-    :example(lines) => lines.flat_map(words => example_lines(manual, words, width))
+    :example(lines) => example_lines(manual, lines, width)
     :tabular(contents) => tables.table_lines(manual, contents, width)
   }
 }
@@ -99,10 +174,12 @@ table underline(level: Level) -> Str? {
 }
 
 fn heading_lines(manual: Manual, block: Block, level: Level, width: Width) -> List<Line> {
+  claim has_words(result, manual, block.words)
+
   var lines = flow(manual, block.words, width, :heading)
   if underline(level) is some(stroke) {
     length = min(wrap.text_width(manual.text_of(block.words)), width)
-    lines.push(page.rule(stroke.repeat(length)))
+    page.append(edit lines, [page.rule(stroke.repeat(length))])
   }
 
   lines
@@ -116,6 +193,8 @@ fn outline_lines(
   width: Width,
   detail: Detail,
 ) -> List<Line> {
+  claim has_words(result, manual, manual.blocks[section].words)
+
   has_text = manual.blocks.get(section + 1)?.section == section
   arrow = if not has_text { " " } else if detail.is_in_full(section) { "▾" } else { "▸" }
   words = manual.blocks[section].words
@@ -130,6 +209,8 @@ fn item_lines(
   marker: Marker,
   width: Width,
 ) -> List<Line> {
+  claim has_words(result, manual, words)
+
   (piece, text) = match marker {
     :bullet => (ornament(0, "•", :marker), words)
     :number => (
@@ -151,28 +232,49 @@ fn hanging(
   width: Width,
   role: Role,
 ) -> List<Line>? {
+  claim if result is some(lines) {
+    has_words(lines, manual, words) and carries(lines, [Line { pieces: [marker] }])
+  }
+
   hang = marker.width + 1
   margin = affordable_margin(wanted + hang, width)
   if margin < hang { return none }
 
   var lines = indent(flow(manual, words, width - margin, role), margin)
-  lines[0].pieces.insert(0, Piece { ..marker, column: margin - hang })
+  spec text = lines
+  lines[0].prepend(Piece { ..marker, column: margin - hang })
+  prove overlays(lines, text)
+  prove lines[0].pieces[0].content == marker.content
+  prove lines[0].keeps(Line { pieces: [marker] })
   lines
 }
 
 const example_margin = 2
 
+fn example_lines(manual: Manual, written: [Span], width: Width) -> List<Line> {
+  claim every words in written { has_words(result, manual, words) }
+
+  var lines = List<Line>()
+  for index, words in written {
+    invariant every done in written[..index] { has_words(lines, manual, done) }
+
+    page.append(edit lines, example_line(manual, words, width))
+  }
+
+  lines
+}
+
 // Lays out one line of an example. If it has to wrap, arrows show that it's still one line.
-fn example_lines(manual: Manual, words: Span, width: Width) -> List<Line> {
+fn example_line(manual: Manual, words: Span, width: Width) -> List<Line> {
+  claim has_words(result, manual, words)
+
   first = manual.words_in(words).first() else return [Line {}]
   spare = width - example_margin - manual.words_in(words).sum(word => word.gap + word.width)
   wanted = example_margin + first.gap
   margin = if spare >= 0 { wanted } else { affordable_margin(wanted, width) }
   var lines = indent(flow(manual, words, width - margin, :example), margin)
   if margin >= example_margin {
-    for edit line in lines[1..] {
-      line.pieces.insert(0, ornament(margin - example_margin, "↪", :rule))
-    }
+    prepend_from(edit lines, 1, ornament(margin - example_margin, "↪", :rule))
   }
 
   lines

@@ -58,6 +58,28 @@ pub data Block {
   note: Note?,
 }
 
+// The word at this index is in one of the row's first `count` cells.
+pub spec fn row_has(row: [Span], count: Int, word: Int) -> Bool {
+  any column in 0..min(row.size, count) {
+    row[0].start <= row[column].start <= word < row[column].end
+  }
+}
+
+// An example's lines, or a table's cells, have each of these words.
+pub spec fn Shape.covers(self, words: Span) -> Bool {
+  match self {
+    :heading(_) | :paragraph(_) | :item(..) => true
+    :example(lines) => every word in words.start..words.end {
+      any line in lines { line.start <= word < line.end }
+    }
+    :tabular(contents) => every word in words.start..words.end {
+      any row in contents.rows { row_has(row, contents.aligns.size, word) }
+    }
+  }
+}
+
+pub spec fn Block.is_whole(self) -> Bool { @shape.covers(@words) and @opening_end <= @words.end }
+
 // A reference holds its target as it was written.
 pub type MarkKind = code | reference(Text)
 

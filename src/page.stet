@@ -136,6 +136,14 @@ pub fn Line.push(edit self, take piece: Piece) {
   @pieces.push(piece)
 }
 
+// Adds a piece at the start of the line.
+pub fn Line.prepend(edit self, take piece: Piece) {
+  claim @pieces == [old piece] + old @pieces and @keeps(old self)
+
+  @pieces.insert(0, piece)
+  prove every i in 0..(old @pieces).size { @pieces[i + 1] == (old @pieces)[i] }
+}
+
 // Returns a line that looks the same, but which the reading position can't be on.
 pub fn Line.echo(self, manual: Manual) -> Line {
   Line { pieces: @pieces.map(piece => ornament(piece.column, piece.text(manual), piece.role)) }

@@ -24,6 +24,11 @@ pub fn Detail.shown_words(self, manual: Manual, index: Size) -> Span {
 
 // Returns the block without the words from `end` on.
 pub fn shortened(block: Block, end: Size) -> Block {
+  claim result.words == Span { ..block.words, end }
+  claim if block.shape.covers(block.words) and end <= block.words.end {
+    result.shape.covers(result.words)
+  }
+
   shape = match block.shape {
     :heading(_) | :paragraph(_) | :item(..) => block.shape
     :example(lines) => :example(lines.filter(line => line.start < end))
