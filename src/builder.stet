@@ -1,18 +1,40 @@
 // Collects a manual's words and blocks as they're read.
 import ./inline
-import ./manual { Block, Level, Manual, Mark, Note, Shape, Span, Tone, Word }
+import ./manual {
+  Block, Level, Manual, Mark, Note, Shape, Span, Tone, Word, are_in_order, are_tiled,
+}
 import ./opening
 import ./wrap
 
 pub const no_break_space = '\u{a0}'
 
 pub type Builder { manual: Manual = Manual {}, note: Note? = none }
+  claim are_in_order(@manual.words, @manual.text.size)
+  claim are_tiled(@manual.blocks, @pending_words().start)
+    and @pending_words().start <= @manual.words.size
 
-pub fn Builder.new() -> Builder { Builder {} }
+pub fn Builder.new() -> Builder {
+  claim result.is_between_blocks()
+
+  Builder {}
+}
+
+// Every word so far is in a block.
+pub spec fn Builder.is_between_blocks(self) -> Bool {
+  @pending_words().start == @pending_words().end
+}
+
+// These words, and nothing else, have been added to the block that's being read.
+pub spec fn Builder.has_added(self, before: Builder, words: Span) -> Bool {
+  words.start == before.pending_words().end <= words.end
+    and @pending_words() == Span { start: before.pending_words().start, end: words.end }
+}
 
 // Adds the words and marks of this text to the block that's being read, and returns the words'
 // span.
 pub fn Builder.add_words(edit self, text: Str) -> Span {
+  claim @has_added(old self, result)
+
   first = @manual.words.size
 
   // A mark can begin or end inside a word, as it does before a comma.
@@ -39,6 +61,8 @@ pub fn Builder.add_words(edit self, text: Str) -> Span {
 
 // Like `add_words`, but it reads no marks, and each word keeps the spaces before it.
 pub fn Builder.add_spaced_words(edit self, line: Str) -> Span {
+  claim @has_added(old self, result)
+
   first = @manual.words.size
   var gap: Size = 0
   for word in line.split(' ') {
@@ -80,6 +104,8 @@ fn Builder.measure_from(edit self, first: Size) -> Span {
 }
 
 pub fn Builder.add_heading(edit self, level: Level, heading: Str) {
+  claim @is_between_blocks()
+
   (title, name) = inline.split_name(heading)
   words = @add_words(title)
   shown: Text = @manual.text_of(words)
@@ -88,12 +114,15 @@ pub fn Builder.add_heading(edit self, level: Level, heading: Str) {
 }
 
 // The words that have been added since the last block ended.
-fn Builder.pending_words(self) -> Span {
+pub fn Builder.pending_words(self) -> Span {
   Span { start: @manual.blocks.last()?.words.end else 0, end: @manual.words.size }
 }
 
 // Makes a block of the words that have been added since the last one. One with none is left out.
 pub fn Builder.end_block(edit self, take shape: Shape) {
+  proved require shape.covers(@pending_words()) and shape.ends_by(@pending_words().end)
+  claim @is_between_blocks()
+
   words = @pending_words()
   if words.size() == 0 { return }
   @manual.text.push('\n')
@@ -116,4 +145,8 @@ pub fn Builder.end_note(edit self) { @note = none }
 
 pub fn Builder.is_in_note(self) -> Bool { @note is not none }
 
-pub fn Builder.finish(take self) -> Manual { take @manual }
+pub fn Builder.finish(take self) -> Manual {
+  claim if (old self).is_between_blocks() { result.is_sound() }
+
+  take @manual
+}

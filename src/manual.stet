@@ -78,6 +78,17 @@ pub spec fn Shape.covers(self, words: Span) -> Bool {
   }
 }
 
+// None of an example's lines, or of a table's cells, goes beyond this word.
+pub spec fn Shape.ends_by(self, end: Int) -> Bool {
+  match self {
+    :heading(_) | :paragraph(_) | :item(..) => true
+    :example(lines) => every line in lines { line.end <= end }
+    :tabular(contents) => every row in contents.rows {
+      every cell in row { cell.end <= end }
+    }
+  }
+}
+
 pub spec fn Block.is_whole(self) -> Bool { @shape.covers(@words) and @opening_end <= @words.end }
 
 // A reference holds its target as it was written.
@@ -94,6 +105,33 @@ pub data Manual {
   blocks: List<Block> = [],
   marks: List<Mark> = [],  // in order
   targets: Targets = Targets.new(),
+}
+
+// The blocks are whole, and share out the first `count` words in order.
+pub spec fn are_tiled(blocks: [Block], count: Int) -> Bool {
+  count == (if blocks.size == 0 { 0 } else { blocks[blocks.size - 1].words.end })
+    and (every block in blocks {
+      block.is_whole() and block.words.start < block.words.end <= count
+    })
+    and (every j in 0..blocks.size {
+      every i in 0..j { blocks[i].words.end <= blocks[j].words.start }
+    })
+    and (every word in 0..count {
+      any block in blocks { block.words.start <= word < block.words.end }
+    })
+}
+
+// The words don't overlap, and are within a text of this size.
+pub spec fn are_in_order(words: [Word], text_size: Int) -> Bool {
+  (every word in words { word.end <= text_size })
+    and (every j in 0..words.size {
+      every i in 0..j { words[i].end <= words[j].start }
+    })
+}
+
+// What the layout relies on, and the parser guarantees.
+pub spec fn Manual.is_sound(self) -> Bool {
+  are_in_order(@words, @text.size) and are_tiled(@blocks, @words.size)
 }
 
 pub fn Manual.words_in(self, span: Span) -> [Word] { @words[span.start..span.end] }

@@ -4,6 +4,8 @@ import ./manual { Manual, Shape, Span }
 
 // Returns the index of the word after the opening.
 pub fn end(manual: Manual, shape: Shape, words: Span) -> Size {
+  claim if shape.ends_by(words.end) { result <= words.end }
+
   match shape {
     :heading(_) => words.end
     :paragraph(_) | :item(_, :bullet) => sentence_end(manual, words)
@@ -20,6 +22,8 @@ pub fn end(manual: Manual, shape: Shape, words: Span) -> Size {
 
 // When in doubt this reads on, since a long opening misleads less than half of one.
 fn sentence_end(manual: Manual, words: Span) -> Size {
+  claim result <= words.end
+
   for next in words.start + 1..words.end {
     word = manual.words[next - 1]
     text = manual.text[word.start..word.end]

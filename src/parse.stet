@@ -5,6 +5,8 @@ import ./cells
 import ./manual { Level, Manual, Marker, Shape, Span, Tone }
 
 pub fn parse(source: Str) -> Manual {
+  claim result.is_sound()
+
   cleaned = clean(source)
   var parser = Parser { builder: Builder.new() }
   parser.read_blocks(cleaned.lines())
@@ -96,6 +98,7 @@ type OpenItem { source_indent: Size, text_indent: Size }
 
 // `items` goes from the outermost to the innermost.
 type Parser { builder: Builder, items: List<OpenItem> = [] }
+  claim @builder.is_between_blocks()
 
 // A note can't hold a heading or another note.
 fn Parser.kind_of(self, line: Str) -> LineKind {
@@ -150,6 +153,8 @@ fn Parser.close_items(edit self, line: Str) -> Size {
 
 // `first` is the first line without its mark.
 fn Parser.read_prose(edit self, shape: Shape, first: Str, lines: [Str]) -> Size {
+  proved require shape is :paragraph(_) | :item(..)
+
   more = lines[1..].find_where(line => not @continues_prose(line)) else lines.size - 1
   var text: Text = first.trim()
   for line in lines[1..1 + more] {
@@ -202,6 +207,9 @@ fn Parser.read_example(edit self, ticks: Str, lines: [Str]) -> Size {
     fence_indent = indentation(lines[0])
     var spans = List<Span>()
     for line in inside[first..last + 1] {
+      invariant Shape.example(spans).covers(@builder.pending_words())
+      invariant Shape.example(spans).ends_by(@builder.pending_words().end)
+
       spans.push(@builder.add_spaced_words(line[min(fence_indent, indentation(line))..]))
     }
 
