@@ -23,11 +23,14 @@ pub spec fn has_block(
     }
 }
 
-pub fn lay_out(manual: Manual, width: Width, detail: Detail) -> Page {
-  claim result.block_starts.size == manual.blocks.size
-  claim every index in 0..manual.blocks.size {
-    has_block(result.lines, result.block_starts[index], manual, index, detail)
+pub spec fn has_blocks(laid_out: Page, manual: Manual, detail: Detail) -> Bool {
+  laid_out.block_starts.size == manual.blocks.size and every index in 0..manual.blocks.size {
+    has_block(laid_out.lines, laid_out.block_starts[index], manual, index, detail)
   }
+}
+
+pub fn lay_out(manual: Manual, width: Width, detail: Detail) -> Page {
+  claim has_blocks(result, manual, detail)
 
   var lines = List<Line>(), block_starts = List<Size>(), last_shown: Size? = none
   for index, block in manual.blocks {

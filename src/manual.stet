@@ -138,10 +138,20 @@ pub fn Manual.words_in(self, span: Span) -> [Word] { @words[span.start..span.end
 
 // A *place* is an offset in the text. These return the index of the word or the block that has it.
 pub fn Manual.word_at(self, place: Size) -> Size {
+  claim if @is_sound() {
+    every at, word in @words {
+      if word.start <= place < word.end { result == at }
+    }
+  }
+
   @words.partition_point(word => word.start <= place) - 1
 }
 
 pub fn Manual.block_at(self, place: Size) -> Size {
+  claim if @is_sound() {
+    result < @blocks.size and @blocks[result].words.has(@word_at(place))
+  }
+
   @blocks.partition_point(block => @start_of(block) <= place) - 1
 }
 

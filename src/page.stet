@@ -157,12 +157,15 @@ fn Line.place(self) -> Size? {
 // `block_starts` has the first line of each of the manual's blocks.
 pub data Page { lines: List<Line> = [], block_starts: List<Size> = [] }
 
+pub fn Page.lines_from(self, block: Size) -> [Line] { @lines[@block_starts[block]..] }
+
 // Returns the line that shows a place in this block.
 pub fn Page.line_of(self, block: Size, place: Size) -> Size {
   claim result < @lines.size and @lines[result].shows(place)
 
-  first = @block_starts[block]
-  first + (@lines[first..].find_where(line => line.shows(place)) else panic("a word has no line"))
+  below = @lines_from(block).find_where(line => line.shows(place))
+    else panic("it isn't in a word that's shown")
+  @block_starts[block] + below
 }
 
 // Returns the lines from the first to the last that show some of this part of a block. In a table,

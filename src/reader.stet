@@ -1,8 +1,8 @@
 // The reading position, and what the user can do to it. This module knows nothing about keys or
 // the terminal.
-import ./layout { lay_out }
+import ./layout { has_blocks, lay_out }
 import ./manual { Direction, Manual, Mark, Span, Word }
-import ./page { Line, Page }
+import ./page { Line, Page, has_word }
 import ./search
 import ./viewport { Height }
 import ./wrap { Width }
@@ -30,6 +30,7 @@ pub type Reader {
 }
   // The layout is never out of date.
   claim @page.value == lay_out(@manual.value, @width, @spot.detail)
+  claim @manual.is_sound() and has_blocks(@page.value, @manual.value, @spot.detail)
   claim every method { identical(@manual, old @manual) }
   // Only a jump, or retracing one, changes the steps that lead back and forward.
   claim every pub method except [
@@ -43,8 +44,23 @@ pub type Reader {
     go_forward,
   ] { @past == old @past and @future == old @future }
 
+// At full zoom, all of every word is on the page that the screen is cut from, at any width.
+pub proof fn no_word_is_lost(reader: Reader) {
+  require reader.spot.detail.zoom is :full
+  claim every word in reader.manual.words { has_word(reader.page.lines, word) }
+}
+
+// At any zoom, each place in a word that's shown has a line, among those that `Page.line_of` tries.
+pub proof fn shown_places_have_lines(reader: Reader, word: Word, place: Size) {
+  require reader.manual.words.has(word) and word.start <= place < word.end
+  claim if reader.spot.detail.shows(reader.manual.value, place) {
+    reader.page.lines_from(reader.manual.block_at(place)).any(line => line.shows(place))
+  }
+}
+
 pub fn Reader.new(take manual: Manual, width: Width, height: Height) -> Reader {
   require manual.words.size > 0
+  proved require manual.is_sound()
 
   page = Frozen.of(lay_out(manual, width, Detail {}))
   Reader { manual: Frozen.of(manual), width, height, page }
@@ -62,7 +78,11 @@ pub fn Reader.resize(edit self, width: Width, height: Height) {
 }
 
 // The place that's highlighted: the reading position, or what stands in for it while it's hidden.
-pub fn Reader.cursor(self) -> Size { @spot.detail.stand_in(@manual.value, @spot.place) }
+pub fn Reader.cursor(self) -> Size {
+  claim if @spot.detail.zoom is :full { result == @spot.place }
+
+  @spot.detail.stand_in(@manual.value, @spot.place)
+}
 
 pub fn Reader.word(self) -> Word { @manual.words[@manual.word_at(@cursor())] }
 
