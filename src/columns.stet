@@ -10,7 +10,7 @@ const tight_gap = 1
 const roomy_gap = 3
 
 // No word in this column is wider than `width`.
-spec fn holds_words(words: [Word], rows: [List<Span>], column: Int, width: Int) -> Bool {
+pub spec fn holds_words(words: [Word], rows: [List<Span>], column: Int, width: Int) -> Bool {
   every row in rows {
     if 0 <= column < row.size {
       every at in row[column].start..row[column].end {
@@ -21,11 +21,17 @@ spec fn holds_words(words: [Word], rows: [List<Span>], column: Int, width: Int) 
 }
 
 // With these widths, and a gap between them, the columns fit the window and no word is broken.
-spec fn works(words: [Word], contents: Table, widths: [Size], gap: Int, width: Int) -> Bool {
+pub spec fn works(words: [Word], contents: Table, widths: [Size], gap: Int, width: Int) -> Bool {
   widths.size == contents.aligns.size
     and gap >= 1
     and widths.sum() + gap * (widths.size - 1) <= width
     and every column in 0..widths.size { holds_words(words, contents.rows, column, widths[column]) }
+}
+
+pub spec fn can_fit(words: [Word], contents: Table, width: Int) -> Bool {
+  any widths: List<Size> {
+    any gap: Size { works(words, contents, widths, gap, width) }
+  }
 }
 
 // A table is stacked only if no choice of widths would have worked.
@@ -43,6 +49,7 @@ pub proof fn stacks_only_when_it_must(
 // Returns none if the table has to be stacked. `words` is all of the manual's words.
 pub fn fit(words: [Word], contents: Table, width: Width) -> Grid? {
   claim if result is some(grid) { works(words, contents, grid.widths, grid.gap, width) }
+  claim if result is none { not can_fit(words, contents, width) }
 
   count = contents.aligns.size
   narrowest = List.filled_by(count, column => longest_word(words, contents.rows, column))

@@ -15,6 +15,8 @@ pub table Letter | written: Str | typed: Str | columns: Size {
 
 pub data Spelling { letter: Letter = :plain, length: Length = 0 }
 
+pub fn Spelling.text(self) -> Text { @letter.written.repeat(@length) }
+
 pub data Phrase { first: Spelling, rest: List<(Spelling, Ending)> }
 
 // What follows the word before.
@@ -138,5 +140,5 @@ fn Draft.write(edit self, phrase: Phrase, line_break: Str) -> Text {
 
 fn Draft.new_word(edit self, spelling: Spelling) -> Text {
   @word_count += 1
-  "W{@word_count - 1}{spelling.letter.written.repeat(spelling.length)};"
+  "W{@word_count - 1}{spelling.text()};"
 }

@@ -8,34 +8,80 @@ import ./tables
 import ./wrap { Width }
 import ./zoom { Detail, Zoom }
 
+// If the block is a table whose columns can fit the width, its rows that begin before the word
+// `end` aren't stacked.
+pub spec fn keeps_columns(
+  lines: [Line],
+  manual: Manual,
+  block: Block,
+  end: Int,
+  width: Int,
+) -> Bool {
+  if block.shape is :tabular(contents) and columns.can_fit(manual.words, contents, width) {
+    every row in contents.rows {
+      if row.size > 0 and row[0].start < end {
+        tables.is_in_columns(lines, manual, row, contents.aligns.size)
+      }
+    }
+  }
+}
+
+// The lines have these words of the block, and stack it only if they have to.
+spec fn is_set_out(lines: [Line], manual: Manual, block: Block, shown: Span, width: Int) -> Bool {
+  (if block.is_whole() { has_words(lines, manual, shown) })
+    and if shown.start < shown.end { keeps_columns(lines, manual, block, shown.end, width) }
+}
+
+proof fn carrying_keeps_block(
+  lines: [Line],
+  inner: [Line],
+  manual: Manual,
+  block: Block,
+  shown: Span,
+  width: Int,
+) {
+  about carries(lines, inner), is_set_out(inner, manual, block, shown, width)
+
+  require carries(lines, inner) and is_set_out(inner, manual, block, shown, width)
+
+  claim is_set_out(lines, manual, block, shown, width)
+}
+
 // The lines from `start` on have all that the zoom shows of the block at this index.
-pub spec fn has_block(
+spec fn has_block(
   lines: [Line],
   start: Int,
   manual: Manual,
   index: Size,
+  width: Int,
   detail: Detail,
 ) -> Bool {
   0 <= start <= lines.size
     and index < manual.blocks.size
-    and if manual.blocks[index].is_whole() {
-      has_words(lines[start..], manual, detail.shown_words(manual, index))
-    }
+    and is_set_out(
+      lines[start..],
+      manual,
+      manual.blocks[index],
+      detail.shown_words(manual, index),
+      width,
+    )
 }
 
-pub spec fn has_blocks(laid_out: Page, manual: Manual, detail: Detail) -> Bool {
+pub spec fn has_blocks(laid_out: Page, manual: Manual, width: Int, detail: Detail) -> Bool {
   laid_out.block_starts.size == manual.blocks.size and every index in 0..manual.blocks.size {
-    has_block(laid_out.lines, laid_out.block_starts[index], manual, index, detail)
+    has_block(laid_out.lines, laid_out.block_starts[index], manual, index, width, detail)
   }
 }
 
 pub fn lay_out(manual: Manual, width: Width, detail: Detail) -> Page {
-  claim has_blocks(result, manual, detail)
+  claim has_blocks(result, manual, width, detail)
 
   var lines = List<Line>(), block_starts = List<Size>(), last_shown: Size? = none
   for index, block in manual.blocks {
     invariant block_starts.size == index
-    invariant every done in 0..index { has_block(lines, block_starts[done], manual, done, detail) }
+    invariant every done in 0..index {
+      has_block(lines, block_starts[done], manual, done, width, detail)
+    }
 
     spec before = lines
     is_shown = detail.shown_words(manual, index).size() > 0
@@ -52,8 +98,10 @@ pub fn lay_out(manual: Manual, width: Width, detail: Detail) -> Page {
     }
 
     prove before.is_prefix_of(lines)
-    prove every done in 0..index { has_block(lines, block_starts[done], manual, done, detail) } by {
-      later_lines_keep_block(before, lines, block_starts[done], manual, done, detail)
+    prove every done in 0..index {
+      has_block(lines, block_starts[done], manual, done, width, detail)
+    } by {
+      later_lines_keep_block(before, lines, block_starts[done], manual, done, width, detail)
     }
   }
 
@@ -66,10 +114,11 @@ proof fn later_lines_keep_block(
   start: Int,
   manual: Manual,
   index: Size,
+  width: Int,
   detail: Detail,
 ) {
-  require before.is_prefix_of(lines) and has_block(before, start, manual, index, detail)
-  claim has_block(lines, start, manual, index, detail)
+  require before.is_prefix_of(lines) and has_block(before, start, manual, index, width, detail)
+  claim has_block(lines, start, manual, index, width, detail)
 
   page.joining_carries(before[start..], lines[before.size..])
   prove lines[start..] == before[start..] + lines[before.size..]
@@ -77,9 +126,7 @@ proof fn later_lines_keep_block(
 
 // Lays out as much of the block at this index as the zoom shows.
 fn shown_lines(manual: Manual, index: Size, width: Width, detail: Detail) -> List<Line> {
-  claim if manual.blocks[index].is_whole() {
-    has_words(result, manual, detail.shown_words(manual, index))
-  }
+  claim is_set_out(result, manual, manual.blocks[index], detail.shown_words(manual, index), width)
 
   block = manual.blocks[index]
   if detail.zoom is :headings and block.shape is :heading(level) {
@@ -132,6 +179,9 @@ fn bar_would_stack(manual: Manual, block: Block, width: Width) -> Bool {
 
 fn block_lines(manual: Manual, block: Block, width: Width) -> List<Line> {
   claim if block.shape.covers(block.words) { has_words(result, manual, block.words) }
+  claim if block.shape is :tabular(contents) and columns.can_fit(manual.words, contents, width) {
+    tables.is_grid(result, manual, contents)
+  }
 
   if block.note is some(note)
       and has_room_for_bar(width)
@@ -157,6 +207,9 @@ fn prepend_from(edit lines: List<Line>, first: Size, piece: Piece) {
 
 fn shape_lines(manual: Manual, block: Block, width: Width) -> List<Line> {
   claim if block.shape.covers(block.words) { has_words(result, manual, block.words) }
+  claim if block.shape is :tabular(contents) and columns.can_fit(manual.words, contents, width) {
+    tables.is_grid(result, manual, contents)
+  }
 
   match block.shape {
     :heading(level) => heading_lines(manual, block, level, width)

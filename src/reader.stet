@@ -1,6 +1,6 @@
 // The reading position, and what the user can do to it. This module knows nothing about keys or
 // the terminal.
-import ./layout { has_blocks, lay_out }
+import ./layout { has_blocks, keeps_columns, lay_out }
 import ./manual { Direction, Manual, Mark, Span, Word }
 import ./page { Line, Page, has_word }
 import ./search
@@ -30,7 +30,7 @@ pub type Reader {
 }
   // The layout is never out of date.
   claim @page.value == lay_out(@manual.value, @width, @spot.detail)
-  claim @manual.is_sound() and has_blocks(@page.value, @manual.value, @spot.detail)
+  claim @manual.is_sound() and has_blocks(@page.value, @manual.value, @width, @spot.detail)
   claim every method { identical(@manual, old @manual) }
   // Only a jump, or retracing one, changes the steps that lead back and forward.
   claim every pub method except [
@@ -55,6 +55,21 @@ pub proof fn shown_places_have_lines(reader: Reader, word: Word, place: Size) {
   require reader.manual.words.has(word) and word.start <= place < word.end
   claim if reader.spot.detail.shows(reader.manual.value, place) {
     reader.page.lines_from(reader.manual.block_at(place)).any(line => line.shows(place))
+  }
+}
+
+// On that page, a table is stacked only if no choice of widths would fit its columns in the window.
+pub proof fn tables_stack_only_when_they_must(reader: Reader, index: Size) {
+  require index < reader.manual.blocks.size
+  claim if reader.spot.detail.shown_words(reader.manual.value, index) returns shown
+      and shown.start < shown.end {
+    keeps_columns(
+      reader.page.lines_from(index),
+      reader.manual.value,
+      reader.manual.blocks[index],
+      shown.end,
+      reader.width,
+    )
   }
 }
 

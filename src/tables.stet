@@ -1,8 +1,8 @@
 // Lays out a table as a grid, or as labeled stacks if its columns don't fit.
-import ./columns { Grid }
+import ./columns { Grid, can_fit }
 import ./manual { Align, Manual, Span, Table }
 import ./page {
-  Line, Role, affordable_margin, carries, flow, has_words, indent, ornament, overlays,
+  Line, Role, affordable_margin, carries, flow, has_unbroken, has_words, indent, ornament, overlays,
 }
 import ./wrap { Width }
 
@@ -13,6 +13,48 @@ spec fn has_cells(lines: [Line], manual: Manual, row: [Span], count: Int) -> Boo
 
 pub spec fn has_table(lines: [Line], manual: Manual, contents: Table) -> Bool {
   every row in contents.rows { has_cells(lines, manual, row, contents.aligns.size) }
+}
+
+// The line has all of this cell's first word, if it has one.
+spec fn begins_cell(line: Line, manual: Manual, cell: Span) -> Bool {
+  if cell.start < min(cell.end, manual.words.size) { line.shows_all(manual.words[cell.start]) }
+}
+
+spec fn has_unbroken_cell(lines: [Line], manual: Manual, cell: Span) -> Bool {
+  every at in cell.start..cell.end {
+    if at < manual.words.size { has_unbroken(lines, manual.words[at]) }
+  }
+}
+
+// The row isn't stacked: its cells begin side by side on one line, and no word of theirs is broken.
+pub spec fn is_in_columns(lines: [Line], manual: Manual, row: [Span], count: Int) -> Bool {
+  (any line in lines {
+    every column in 0..min(row.size, count) { begins_cell(line, manual, row[column]) }
+  }) and every column in 0..min(row.size, count) { has_unbroken_cell(lines, manual, row[column]) }
+}
+
+pub spec fn is_grid(lines: [Line], manual: Manual, contents: Table) -> Bool {
+  every row in contents.rows { is_in_columns(lines, manual, row, contents.aligns.size) }
+}
+
+pub proof fn carrying_keeps_columns(
+  lines: [Line],
+  inner: [Line],
+  manual: Manual,
+  row: [Span],
+  count: Int,
+) {
+  about carries(lines, inner), is_in_columns(inner, manual, row, count)
+
+  require carries(lines, inner) and is_in_columns(inner, manual, row, count)
+
+  claim is_in_columns(lines, manual, row, count)
+}
+
+spec fn cell_fits(manual: Manual, cell: Span, width: Int) -> Bool {
+  every at in cell.start..cell.end {
+    if at < manual.words.size { manual.words[at].width <= width }
+  }
 }
 
 proof fn carrying_keeps_cells(
@@ -31,6 +73,7 @@ proof fn carrying_keeps_cells(
 
 pub fn table_lines(manual: Manual, contents: Table, width: Width) -> List<Line> {
   claim has_table(result, manual, contents)
+  claim if can_fit(manual.words, contents, width) { is_grid(result, manual, contents) }
 
   if columns.fit(manual.words, contents, width) is some(grid) {
     grid_lines(manual, contents, grid)
@@ -41,6 +84,11 @@ pub fn table_lines(manual: Manual, contents: Table, width: Width) -> List<Line> 
 
 fn cell_lines(manual: Manual, row: [Span], column: Size, width: Size, role: Role) -> List<Line> {
   claim if column < row.size { has_words(result, manual, row[column]) }
+  claim if column < row.size and cell_fits(manual, row[column], width) {
+    has_unbroken_cell(result, manual, row[column])
+      and (row[column].start == row[column].end
+        or (result.size > 0 and begins_cell(result[0], manual, row[column])))
+  }
 
   if row.get(column) is some(cell) and cell.size() > 0 {
     flow(manual, cell, width, role)
@@ -50,7 +98,12 @@ fn cell_lines(manual: Manual, row: [Span], column: Size, width: Size, role: Role
 }
 
 fn grid_lines(manual: Manual, contents: Table, grid: Grid) -> List<Line> {
-  claim has_table(result, manual, contents)
+  proved require grid.widths.size == contents.aligns.size
+  proved require every column in 0..grid.widths.size {
+    columns.holds_words(manual.words, contents.rows, column, grid.widths[column])
+  }
+
+  claim has_table(result, manual, contents) and is_grid(result, manual, contents)
 
   rows = List.filled_by(contents.rows.size, index => {
     role: Role = if index == 0 { :label } else { :body }
@@ -75,6 +128,11 @@ fn grid_lines(manual: Manual, contents: Table, grid: Grid) -> List<Line> {
 
 fn row_lines(manual: Manual, row: [Span], aligns: [Align], grid: Grid, role: Role) -> List<Line> {
   claim has_cells(result, manual, row, aligns.size)
+  claim if grid.widths.size == aligns.size and every column in 0..min(row.size, aligns.size) {
+    cell_fits(manual, row[column], grid.widths[column])
+  } {
+    is_in_columns(result, manual, row, aligns.size)
+  }
 
   cells = List.filled_by(
     aligns.size,
@@ -83,7 +141,7 @@ fn row_lines(manual: Manual, row: [Span], aligns: [Align], grid: Grid, role: Rol
   var lines: List<Line> = [Line {}], left: Size = 0
   for cell in cells { lines.grow_to(cell.size, Line {}) }
   for column, cell in cells {
-    invariant every i in 0..column { overlays(lines, cells[i]) }
+    invariant lines.size > 0 and every i in 0..column { overlays(lines, cells[i]) }
 
     width = grid.widths[column]
     add_cell(edit lines, cell, left, width, aligns[column])

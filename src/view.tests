@@ -1,6 +1,6 @@
 // The rules in NOTES.md, tried on generated manuals, windows and keys. They're judged by what's on
 // the screen.
-import ./drafts { Depth, Draft, Length, Part, Phrase, columns_of, drawable, typed }
+import ./drafts { Depth, Draft, Letter, Part, Phrase, Spelling, columns_of, drawable, typed }
 import ./layout { lay_out }
 import ./manual { Span }
 import ./page { Line }
@@ -286,28 +286,48 @@ test "going back and forward agrees with two plain lists of places" (
   for _ in 0..=past.size { retrace(edit window, "[", edit past, edit future) }
 }
 
+type ColumnCount = Int where 2 <= it <= 12
+
+// The window is this much wider than the table needs.
+type Slack = Int where -3 <= it <= 3
+
+type Sizing = columns(Columns) | near_the_limit(Slack)
+
 test "a table is stacked exactly when its longest words and the bars don't fit" (
-  rows: List<[(Length, Length); 3]>,
-  columns: Columns,
+  rows: List<[(Spelling, Spelling); 12]>,
+  count: ColumnCount,
+  is_in_note: Bool,
+  size: Sizing,
 ) {
-  var source = "| a | b | c |\n", longest = [1, 1, 1]
+  mark = if is_in_note { "> " } else { "" }
+  var source = "{mark}|{" a |".repeat(count)}\n", longest = List.filled(count, 1)
   for row in rows.first_items(4) {
-    for column, (first, second) in row {
-      source.add("| {"x".repeat(first)} {"y".repeat(second)} ")
-      longest[column] = max(longest[column], max(first, second))
+    source.add(mark)
+    for column, (first, second) in row[..count] {
+      source.add("| {first.text()} {second.text()} ")
+      longest[column] =
+        max(longest[column], max(columns_of(first.text()), columns_of(second.text())))
     }
 
     source.add("|\n")
   }
 
+  needed = longest.sum() + count - 1
+  columns = match size {
+    :columns(fixed) => fixed
+    :near_the_limit(slack) => max(needed + slack, 1)
+  }
+
   text = Window.new(source, columns, 30).text()
-  expect text.contains("│") == (longest.sum() + 2 <= columns)
+  expect text.contains("│") == (needed <= columns)
   if text.contains("│") { expect letter_runs(text) == letter_runs(source) }
 }
 
 fn letter_runs(text: Str) -> List<Text> {
-  runs: List<Text> =
-    text.replace("│", " ").words().filter(word => word[0] is 'x' | 'y').map(word => "{word}")
+  runs: List<Text> = text.replace("│", " ")
+    .words()
+    .filter(word => Letter.all.any(letter => word.starts_with(letter.written)))
+    .map(word => "{word}")
   runs.sorted()
 }
 
