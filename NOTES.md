@@ -6,6 +6,8 @@
 - SPEC.md doesn't say what collapses a section. Here zooming out does, and one section at a time can
   be opened without zooming back in.
 - SPEC.md doesn't say what the reading position is. Here it's a highlighted word that the keys move.
+- Rule 3 has a limit that isn't this program's: the terminal library draws only the first 16
+  characters of one cluster, such as a letter with more than 15 accents. Is that acceptable?
 
 ## Rules that must always hold
 1. The word I'm reading stays on screen, however I resize the window.
@@ -18,7 +20,8 @@
 ## Other rules
 - A word is what lies between spaces. One that's wider than the room it has is broken across lines,
   and all of it is kept on screen if there are rows enough. A no-break space holds two words together.
-- A window one column wide can't show a double-width character.
+- A window one column wide can't show a double-width character. A cluster of letters that's wider
+  than that and than its room, as in Hindi, is broken between its characters.
 - Margins take at most half of the width, after a note's bar. Where there's no room for them, bullets
   and bars are left out, but a step's number never is.
 - A window of one row has no status line, and gives its row to the prompt while a search is typed.

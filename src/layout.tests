@@ -12,6 +12,16 @@ test "a word that's wider than the window is broken, and none of it is lost" {
   expect shown("cafe\u{301}s", 4) == "cafe\u{301}\ns"
 }
 
+test "a cluster of letters that's wider than the room it has is broken too" {
+  expect shown("स्त्री", 4) == "स्त्री"
+  expect shown("स्त्री", 2) == "स्त्\nरी"
+  expect shown("- स्त्री", 5) == "• स्त्र\n  ी"
+}
+
+test "a frame draws 16 characters of a cluster, and what follows it" {
+  expect shown("क्षि{"\u{93f}".repeat(13)} a", 16) == "क्षि{"\u{93f}".repeat(12)}\na"
+}
+
 test "a line doesn't break at a no-break space" { expect shown("to 10\u{a0}Nm", 6) == "to\n10 Nm" }
 
 test "control characters in the file don't reach the terminal" {

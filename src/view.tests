@@ -1,5 +1,6 @@
 // The rules in NOTES.md, tried on generated manuals, windows and keys. They're judged by what's on
 // the screen.
+import unicode
 import ./drafts { Depth, Draft, Letter, Part, Phrase, Spelling, columns_of, drawable, typed }
 import ./layout { lay_out }
 import ./manual { Span }
@@ -371,6 +372,15 @@ const scraps: List<Text> = [
   "👍🏽",
   "İ",
   "\x1b",
+  "\u{fe0f}",
+  "\u{1f3fd}",
+  "❤",
+  "🇯",
+  "\u{600}",
+  "क्षि",
+  "\u{93f}",
+  "\u{1100}",
+  "\u{20e3}",
 ]
 
 test "no jumble of marks and odd characters stops the reader" (
@@ -392,4 +402,24 @@ test "no jumble of marks and odd characters stops the reader" (
   }
 
   window.press("G--\r++g")
+}
+
+// What's left of a text without its spaces and what the terminal doesn't draw, in any order.
+fn ink(text: Str) -> List<Char> {
+  text.char_list().filter(char => char != ' ' and unicode.char_width(char) > 0).sorted()
+}
+
+test "all of a jumble's text reaches the screen" (picks: List<u8>, columns: Columns) {
+  source = picks.first_items(40).map(pick => scraps[pick % scraps.size]).join("")
+  manual = parse(source)
+  if manual.words.is_empty() or columns == 1 { return }
+  screen = Window.new(source, columns, 200).text()
+
+  // A frame drops a cluster's characters after the sixteenth, as NOTES.md says.
+  if unicode.graphemes(screen).any(cluster => cluster.char_count() == 16) { return }
+  var drawn = ink(screen)
+  for char in ink(manual.text.replace("\n", "")) {
+    expect drawn.has(char)
+    if drawn.find(char) is some(at) { _ = drawn.remove(at) }
+  }
 }

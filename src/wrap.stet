@@ -114,28 +114,43 @@ fn break_word(text: Str, word: Word, width: Width) -> List<Word> {
   claim is_covered(word, result)
 
   var parts = List<Word>(), part = Word { ..word, end: word.start, width: 0 }
-  var graphemes = unicode.graphemes(text[word.start..word.end])
-  while not graphemes.rest.is_empty() {
-    invariant part.start <= part.end and part.end + graphemes.rest.size == word.end
+  while part.end < word.end {
     invariant every place in word.start..part.start {
       any done in parts { done.start <= place < done.end }
     }
 
-    grapheme = graphemes.next() else panic("text that isn't empty has a grapheme")
-    columns = text_width(grapheme)
+    unit = first_fitting(text[part.end..word.end], width)
+    columns = text_width(unit)
     if part.width > 0 and part.width + columns > width {
       parts.push(part)
       part = Word { start: part.end, end: part.end, width: 0, gap: 0 }
     }
 
-    part.end += grapheme.size
+    part.end += unit.size
     part.width += columns
   }
 
-  prove part.end == word.end
   spec before = parts
   parts.push(part)
   prove parts[before.size] == part
   prove every i in 0..before.size { parts[i] == before[i] }
   parts
+}
+
+// The width of an emoji or a Chinese character, which can't be cut.
+const wide_columns = 2
+
+// A frame draws at most 16 characters of a grapheme. Looking no further than that keeps an enormous
+// one from being scanned again for each line.
+const max_grapheme_bytes = 16 * 4
+
+// Returns the first grapheme. A cluster of letters, as in Hindi, is cut if it's wider than a line.
+fn first_fitting(text: Str, width: Width) -> Str {
+  var unit = unicode.graphemes(text.first_bytes(max_grapheme_bytes)).first() else text
+  if text_width(unit) <= wide_columns { return unit }
+  while text_width(unit) > width and unit.char_count() > 1 {
+    unit = unit.first_bytes(unit.size - 1)
+  }
+
+  unit
 }
