@@ -128,6 +128,35 @@ test "turning the pages passes over no line of text" (
   }
 }
 
+// Each # in the pattern becomes the line's number, to make its words unlike any others.
+fn numbered_lines(pattern: Str, count: Size) -> Text {
+  List.filled_by(count, line => pattern.replace("#", "{line}")).join("\n")
+}
+
+// Generated manuals are small, and the proofs start after the file is read and stop before drawing.
+test "every word of very long and very wide blocks is drawn" {
+  source = each(
+    numbered_lines("w#a w#b", 1200),
+    numbered_lines("w#a\n", 1200),
+    numbered_lines("- w#a\n  1. w#b", 600),
+    numbered_lines("> w#a\n>", 600),
+    "```\n{numbered_lines("w#a  w#b", 1200)}",
+    "```\n{numbered_lines("w#a", 300).replace("\n", "  ")}",
+    numbered_lines("| w#a | w#b w#c | w#d |", 600),
+    numbered_lines(List.filled_by(50, column => "| w#c{column} ").join(""), 5),
+  )
+
+  var window = Window.new(source, each(12, 400), 100), seen = Set<Text>()
+  loop {
+    for word in window.text().replace("│", " ").words() { seen.add(word) }
+    before = window.app.reader.spot
+    window.press(" ")
+    if window.app.reader.spot == before { break }
+  }
+
+  for word in source.words() { expect not word.starts_with("w") or seen.has(word) }
+}
+
 test "nothing is drawn past the edge or over something else" (
   parts: List<Part>,
   columns: Columns,
