@@ -45,10 +45,6 @@ fn read_row(edit builder: Builder, cells: [Text]) -> List<Span> {
   for index, cell in cells {
     invariant row.size == index
       and if index == 0 { builder.pending_words().end == first } else { row[0].start == first }
-    invariant builder.pending_words().start == (old builder).pending_words().start
-      and first <= builder.pending_words().end
-    invariant every done in row { done.end <= builder.pending_words().end }
-    invariant every word in first..builder.pending_words().end { row_has(row, row.size, word) }
 
     row.push(builder.add_words(cell))
   }

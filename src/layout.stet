@@ -78,12 +78,10 @@ pub fn lay_out(manual: Manual, width: Width, detail: Detail) -> Page {
 
   var lines = List<Line>(), block_starts = List<Size>(), last_shown: Size? = none
   for index, block in manual.blocks {
-    invariant block_starts.size == index
     invariant every done in 0..index {
       has_block(lines, block_starts[done], manual, done, width, detail)
     }
 
-    spec before = lines
     is_shown = detail.shown_words(manual, index).size() > 0
     if is_shown and last_shown is some(above) {
       if line_between(manual.blocks[above], block, width, detail.zoom) is some(line) {
@@ -96,32 +94,9 @@ pub fn lay_out(manual: Manual, width: Width, detail: Detail) -> Page {
       lines.append(shown_lines(manual, index, width, detail))
       last_shown = index
     }
-
-    prove before.is_prefix_of(lines)
-    prove every done in 0..index {
-      has_block(lines, block_starts[done], manual, done, width, detail)
-    } by {
-      later_lines_keep_block(before, lines, block_starts[done], manual, done, width, detail)
-    }
   }
 
   Page { lines, block_starts }
-}
-
-proof fn later_lines_keep_block(
-  before: [Line],
-  lines: [Line],
-  start: Int,
-  manual: Manual,
-  index: Size,
-  width: Int,
-  detail: Detail,
-) {
-  require before.is_prefix_of(lines) and has_block(before, start, manual, index, width, detail)
-  claim has_block(lines, start, manual, index, width, detail)
-
-  page.joining_carries(before[start..], lines[before.size..])
-  prove lines[start..] == before[start..] + lines[before.size..]
 }
 
 // Lays out as much of the block at this index as the zoom shows.
@@ -198,11 +173,7 @@ fn block_lines(manual: Manual, block: Block, width: Width) -> List<Line> {
 fn prepend_from(edit lines: List<Line>, first: Size, piece: Piece) {
   claim overlays(lines, old lines)
 
-  for index in first..lines.size {
-    invariant lines.size == (old lines).size and overlays(lines, old lines)
-
-    lines[index].prepend(piece)
-  }
+  for index in first..lines.size { lines[index].prepend(piece) }
 }
 
 fn shape_lines(manual: Manual, block: Block, width: Width) -> List<Line> {
@@ -297,11 +268,7 @@ fn hanging(
   if margin < hang { return none }
 
   var lines = indent(flow(manual, words, width - margin, role), margin)
-  spec text = lines
   lines[0].prepend(Piece { ..marker, column: margin - hang })
-  prove overlays(lines, text)
-  prove lines[0].pieces[0].content == marker.content
-  prove lines[0].keeps(Line { pieces: [marker] })
   lines
 }
 
@@ -311,11 +278,7 @@ fn example_lines(manual: Manual, written: [Span], width: Width) -> List<Line> {
   claim every words in written { has_words(result, manual, words) }
 
   var lines = List<Line>()
-  for index, words in written {
-    invariant every done in written[..index] { has_words(lines, manual, done) }
-
-    page.append(edit lines, example_line(manual, words, width))
-  }
+  for words in written { page.append(edit lines, example_line(manual, words, width)) }
 
   lines
 }

@@ -73,10 +73,6 @@ pub proof fn overlaying_carries(lines: [Line], under: [Line]) {
   claim carries(lines, under)
 }
 
-pub proof fn joining_carries(first: [Line], second: [Line]) {
-  claim carries(first + second, first) and carries(first + second, second)
-}
-
 pub proof fn carrying_is_transitive(lines: [Line], middle: [Line], inner: [Line]) {
   about carries(lines, middle), carries(middle, inner)
 
@@ -118,13 +114,7 @@ pub fn Line.width(self) -> Size {
 pub fn Line.add(edit self, other: Line, column: Size) {
   claim @keeps(old self) and @keeps(other)
 
-  for at, piece in other.pieces {
-    invariant @pieces.size == (old @pieces).size + at
-    invariant every i in 0..(old @pieces).size { @pieces[i] == (old @pieces)[i] }
-    invariant every i in 0..at {
-      @pieces[(old @pieces).size + i].content == other.pieces[i].content
-    }
-
+  for piece in other.pieces {
     @pieces.push(Piece { ..piece, column: column + piece.column })
   }
 }
@@ -141,7 +131,6 @@ pub fn Line.prepend(edit self, take piece: Piece) {
   claim @pieces == [old piece] + old @pieces and @keeps(old self)
 
   @pieces.insert(0, piece)
-  prove every i in 0..(old @pieces).size { @pieces[i + 1] == (old @pieces)[i] }
 }
 
 // Returns a line that looks the same, but which the reading position can't be on.
@@ -212,12 +201,7 @@ pub fn flow(manual: Manual, words: Span, width: Width, role: Role) -> List<Line>
   }
 
   parts = wrap.break_long_words(manual.text, manual.words_in(words), width)
-  spans = wrap.into_lines(parts, width)
-  lines = spans.map(line => set_line(parts[line.start..line.end], role))
-  prove every i in 0..spans.size {
-    every at in spans[i].start..spans[i].end { lines[i].shows_all(parts[at]) }
-  }
-
+  lines = wrap.into_lines(parts, width).map(line => set_line(parts[line.start..line.end], role))
   prove every part in parts { has_unbroken(lines, part) }
   lines
 }
@@ -236,13 +220,11 @@ fn set_line(words: [Word], role: Role) -> Line {
   claim every word in words { result.shows_all(word) }
 
   var line = Line { pieces: [word_piece(0, words[0], role)] }
-  for at, word in words[1..] {
-    invariant every done in words[..at + 1] { line.shows_all(done) }
+  for word in words[1..] {
     invariant line.pieces.size > 0
       and line.pieces[line.pieces.size - 1].content is :text(span)
       and span.start <= span.end
 
-    spec before = line
     edit last = line.pieces[line.pieces.size - 1]
     if edit last.content is :text(span) and word.start == span.end + word.gap {
       span.end = word.end
@@ -250,26 +232,16 @@ fn set_line(words: [Word], role: Role) -> Line {
     } else {
       line.pieces.push(word_piece(line.width() + word.gap, word, role))
     }
-
-    prove every i in 0..before.pieces.size {
-      if before.pieces[i].content is :text(was) {
-        line.pieces[i].content is :text(now) and now.start == was.start and was.end <= now.end
-      }
-    }
-
-    prove every place: Size {
-      if before.shows(place) { line.shows(place) }
-    }
   }
 
   line
 }
 
+// This is `List.append`, with a claim that lets a proof carry words through it.
 pub fn append(edit lines: List<Line>, take more: List<Line>) {
   claim lines == old lines + old more
   claim carries(lines, old lines) and carries(lines, old more)
 
-  proof joining_carries(lines, more)
   lines.append(more)
 }
 
@@ -285,8 +257,6 @@ fn Line.shift(edit self, columns: Size) {
   claim @keeps(old self)
 
   for edit piece in @pieces { piece.column += columns }
-  prove @pieces.size == (old @pieces).size
-    and every i in 0..@pieces.size { @pieces[i].content == (old @pieces)[i].content }
 }
 
 // Returns how much of a margin a window can spare. The text always gets at least half, and room for

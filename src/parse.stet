@@ -207,9 +207,6 @@ fn Parser.read_example(edit self, ticks: Str, lines: [Str]) -> Size {
     fence_indent = indentation(lines[0])
     var spans = List<Span>()
     for line in inside[first..last + 1] {
-      invariant Shape.example(spans).covers(@builder.pending_words())
-      invariant Shape.example(spans).ends_by(@builder.pending_words().end)
-
       spans.push(@builder.add_spaced_words(line[min(fence_indent, indentation(line))..]))
     }
 

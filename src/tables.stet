@@ -157,9 +157,6 @@ fn add_cell(edit lines: List<Line>, cell: [Line], left: Size, width: Size, align
   claim overlays(lines, old lines) and overlays(lines, cell)
 
   for index, part in cell {
-    invariant lines.size == (old lines).size and index <= lines.size and overlays(lines, old lines)
-    invariant every i in 0..index { lines[i].keeps(cell[i]) }
-
     lines[index].add(part, left + offset(align, width - part.width()))
   }
 }
@@ -243,8 +240,6 @@ fn later_stack(
 
   var lines: List<Line> = [page.rule("─".repeat(width))]
   for column in 0..row.size {
-    invariant has_cells(lines, manual, row, column)
-
     label = cell_lines(manual, header, column, width, :label).map(line => line.echo(manual))
     page.append(edit lines, labeled(manual, label, row, column, form, width))
   }

@@ -56,9 +56,6 @@ pub fn into_lines(words: [Word], width: Width) -> List<Span> {
   var lines = List<Span>(), start: Size = 0
   while start < words.size {
     invariant if lines.size > 0 { lines[0].start == 0 and lines[lines.size - 1].end == start }
-    invariant every at in 0..start {
-      any line in lines { line.start <= at < line.end }
-    }
 
     end = start + count_fitting(words[start..], width)
     lines.push(Span { start, end })
@@ -93,11 +90,6 @@ pub fn break_long_words(text: Str, words: [Word], width: Width) -> List<Word> {
 
   var parts = List<Word>()
   for at, word in words {
-    invariant every done in words[..at] { is_covered(done, parts) }
-    invariant every done in words[..at] {
-      if done.width <= width { parts.has(done) }
-    }
-
     invariant if at == 0 {
       parts.size == 0
     } else if words[0].width <= width {
@@ -115,10 +107,6 @@ fn break_word(text: Str, word: Word, width: Width) -> List<Word> {
 
   var parts = List<Word>(), part = Word { ..word, end: word.start, width: 0 }
   while part.end < word.end {
-    invariant every place in word.start..part.start {
-      any done in parts { done.start <= place < done.end }
-    }
-
     unit = first_fitting(text[part.end..word.end], width)
     columns = text_width(unit)
     if part.width > 0 and part.width + columns > width {
@@ -130,10 +118,7 @@ fn break_word(text: Str, word: Word, width: Width) -> List<Word> {
     part.width += columns
   }
 
-  spec before = parts
   parts.push(part)
-  prove parts[before.size] == part
-  prove every i in 0..before.size { parts[i] == before[i] }
   parts
 }
 
