@@ -30,6 +30,7 @@ pub type Reader {
 }
   // The layout is never out of date.
   claim @page.value == lay_out(@manual.value, @width, @spot.detail)
+  // It has every word that the zoom shows, and stacks a table only if it has to.
   claim @manual.is_sound() and has_blocks(@page.value, @manual.value, @width, @spot.detail)
   claim every method { identical(@manual, old @manual) }
   // Only a jump, or retracing one, changes the steps that lead back and forward.
@@ -58,7 +59,7 @@ pub proof fn shown_places_have_lines(reader: Reader, word: Word, place: Size) {
   }
 }
 
-// On that page, a table is stacked only if no choice of widths would fit its columns in the window.
+// At any zoom, a table is stacked only if no choice of widths would fit its columns in the window.
 pub proof fn tables_stack_only_when_they_must(reader: Reader, index: Size) {
   require index < reader.manual.blocks.size
   claim if reader.spot.detail.shown_words(reader.manual.value, index) returns shown
