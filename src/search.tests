@@ -167,3 +167,19 @@ test "all of a match is shown when its middle is lower than its ends" {
   window.press("/a b c d e f g h\r")
   expect window.matched() == "abhcdefg"
 }
+
+test "a phrase is found where the file was wrapped without a space, or seems to have been" {
+  (source, phrase) = each(
+    ("Fit the CP-\n40 seal", "CP-40"),
+    ("a how-\nto guide", "how-to"),
+    ("the V-\nterminal", "V- terminal"),
+    ("10–\n20 bar", "10–20"),
+    ("inlet/\noutlet", "inlet/outlet"),
+    ("ボルトを\nM8で", "ボルトをM8"),
+    ("ปิด\nวาล์ว", "ปิดวาล์ว"),
+  )
+
+  var window = Window.new(source, 30, 5)
+  window.press("/{phrase}\r")
+  expect window.matched().replace(" ", "") == phrase.replace(" ", "")
+}
