@@ -183,3 +183,35 @@ test "a phrase is found where the file was wrapped without a space, or seems to 
   window.press("/{phrase}\r")
   expect window.matched().replace(" ", "") == phrase.replace(" ", "")
 }
+
+// An editor may end a line at a space, after a dash or a slash, or beside a script without spaces.
+table Token | written: Str | wraps_before: Bool | wraps_after: Bool {
+  letter    | "a"          | false              | false
+  accented  | "e\u{301}"   | false              | false
+  small     | "to"         | false              | false
+  number    | "40"         | false              | false
+  hyphen    | "b-"         | false              | true
+  dash      | "4–"         | false              | true
+  slash     | "/"          | false              | true
+  japanese  | "日"         | true               | true
+  thai      | "ปิ"          | true               | true
+}
+
+data Written { token: Token, is_spaced: Bool, is_wrapped: Bool, is_code: Bool }
+
+test "a phrase is found wherever the file's lines end" (items: List<Written>, part: (u8, u8)) {
+  var source = "z", phrases = List<Text>(), previous = Token.letter
+  for item in items {
+    space = if item.is_spaced { " " } else { "" }
+    can_wrap = item.is_spaced or previous.wraps_after or item.token.wraps_before
+    tick = if item.is_code { "`" } else { "" }
+    source.add(if item.is_wrapped and can_wrap { "\n" } else { space })
+    source.add("{tick}{item.token.written}{tick}")
+    phrases.push("{space}{item.token.written}")
+    previous = item.token
+  }
+
+  if phrases.is_empty() { return }
+  phrase = phrases[part.0 % phrases.size..].first_items(1 + part.1 % 8).join("")
+  expect not find(parse(source), phrase).is_empty()
+}
