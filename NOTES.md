@@ -28,7 +28,8 @@
 - A table's cells wrap, and then lose their padding, before it's stacked.
 - A line of an example that's too long wraps after an arrow. Tab stops are four columns apart.
 - Lines of a paragraph are joined by a space, except after a hyphen between letters, or between
-  Chinese or Japanese characters. "pre-" before "and", "or" or "to" keeps its space.
+  characters of a script without spaces, such as Japanese or Thai.
+  "pre-" before "and", "or" or "to" keeps its space.
 - Outside a list, a line that begins with a number other than 1 continues the paragraph above it.
 - A note's bar is red if its first word is Warning or Danger, and yellow for Caution or Important.
 - A section runs from one heading to the next of any level.
@@ -42,6 +43,8 @@
 - A search ignores case, accents, zero-width characters and the amount of space, starts at the reading
   position, and goes round at the ends. A phrase can run across lines and cells, but not from one
   heading, paragraph or item into the next. Of two matches that overlap, only the first counts.
+- A search ignores a space after a dash or a slash, or beside a script without spaces, since the file
+  may only have been wrapped there. So "CP-40" finds "CP- 40", and "-5" also finds "3 - 5".
 - All of a match is brought on screen if there are rows enough, but all of its first word comes first.
 - A reference's target is a heading's `{#name}`, or else its title, or else its title without
   punctuation, as in `#whats-inside`. Of two that match, the first wins. One that leads nowhere is red.

@@ -167,9 +167,8 @@ fn Parser.read_prose(edit self, shape: Shape, first: Str, lines: [Str]) -> Size 
   1 + more
 }
 
-// A file may be wrapped after the hyphen in "anti-seize", or anywhere in Chinese or Japanese. A
-// space there would keep a search from finding the phrase. But "pre- and post-wash" does need its
-// space.
+// A file may be wrapped after the hyphen in "anti-seize", or anywhere in a script without spaces.
+// But "pre- and post-wash" does need its space.
 fn is_split_word(before: Str, after: Str) -> Bool {
   last = before.last_bytes(4).chars.last() else return false
   next = after.chars.first() else return false
@@ -180,9 +179,13 @@ fn is_split_word(before: Str, after: Str) -> Bool {
     and after.cut(' ').0 is not "and" | "or" | "to"
 }
 
-// Korean is wide too, but has spaces between its words.
-fn is_unspaced(char: Char) -> Bool {
-  unicode.char_width(char) == 2 and unicode.script(char) is not :hangul
+// Whether a character's script is written without spaces between its words.
+pub fn is_unspaced(char: Char) -> Bool {
+  match unicode.script(char) {
+    :thai | :lao | :khmer | :myanmar => true
+    :hangul => false
+    else => unicode.char_width(char) == 2
+  }
 }
 
 fn Parser.continues_prose(self, line: Str) -> Bool {

@@ -3,6 +3,7 @@
 import text_search
 import unicode
 import ./manual { Direction, Manual, Span }
+import ./parse { is_unspaced }
 
 // Returns where the phrase is, in order, ignoring case, accents and the amount of space.
 pub fn find(manual: Manual, phrase: Str) -> List<Span> {
@@ -21,24 +22,41 @@ fn query(phrase: Str) -> Text {
   unicode.words(squeeze(text_search.fold(phrase)).text).join(" ")
 }
 
-// A text without its invisible characters, and with one space for each run of them. Even a manual's
-// text can have a run, where there was a no-break space. `cuts` has an item for each byte that was
-// left out, which is the offset in `text` that it came before.
+// A text without its invisible characters, and with at most one space for each run of them. Even a
+// manual's text can have a run, where there was a no-break space. `cuts` has an item for each byte
+// that was left out, which is the offset in `text` that it came before.
 type Squeezed { text: Text, cuts: List<Size> }
 
+// A file may be wrapped after a dash or a slash, or beside a script that has no spaces. Whether a
+// space was meant there is only the parser's guess, so those spaces are left out.
 fn squeeze(original: Str) -> Squeezed {
-  var text = "", cuts = List<Size>(), is_after_space = false
+  var text = "", cuts = List<Size>(), last = '\n', is_after_space = false
   for char in original.chars {
-    if is_invisible(char) or (is_after_space and (char == ' ' or is_accent(char))) {
+    if char == ' ' { is_after_space = true }
+    if is_invisible(char)
+        or (is_after_space and is_accent(char))
+        or (char == ' ' and (last == ' ' or is_dash_or_slash(last) or is_unspaced(last))) {
       cuts.grow_by(char.utf8_size(), text.size)
-    } else {
-      text.push_char(char)
-      is_after_space = char == ' '
+      continue
     }
+
+    if last == ' ' and is_unspaced(char) { cut_last_byte(edit text, edit cuts) }
+    text.push_char(char)
+    is_after_space = char == ' '
+    if not is_accent(char) { last = char }
   }
 
   Squeezed { text, cuts }
 }
+
+fn cut_last_byte(edit text: Text, edit cuts: List<Size>) {
+  _ = text.pop()
+  first_later = cuts.partition_point(cut => cut <= text.size)
+  for edit cut in cuts[first_later..] { cut = text.size }
+  cuts.push(text.size)
+}
+
+fn is_dash_or_slash(char: Char) -> Bool { char is '-' | '/' | '\u{2010}'..='\u{2015}' }
 
 // Returns where a byte was in the original text.
 fn Squeezed.origin(self, at: Size) -> Size { at + @cuts.partition_point(cut => cut <= at) }

@@ -115,13 +115,18 @@ const scraps: List<Text> = [
 
 fn jumble(picks: [u8]) -> Text { picks.map(pick => scraps[pick % scraps.size]).join("") }
 
-// Returns a jumble without its case, its accents, what's invisible, and all but one of each run of
-// spaces.
+// Returns a jumble without its case, its accents, what's invisible, the spaces beside Japanese, and
+// all but one of each other run of spaces.
 fn simplified(text: Str) -> Text {
   var result = text.lower_ascii().replace("á", "a").replace("\u{a0}", " ")
   result = result.replace("\u{301}", "").replace("\u{200b}", "")
   while result.contains("  ") { result = result.replace("  ", " ") }
-  result
+  result.replace(" 日", "日").replace("日 ", "日")
+}
+
+fn ends_in_letter(text: Str) -> Bool {
+  not text.ends_with("\u{200b}")
+    and not text.replace("\u{301}", "").replace("\u{200b}", "").ends_with(" ")
 }
 
 // Tries every part of the text, from the left. A match takes in the accents on its last letter.
@@ -131,9 +136,9 @@ fn plain_search(text: Str, phrase: Str) -> List<Span> {
   for char in text.chars { offsets.push(offsets[offsets.size - 1] + char.utf8_size()) }
   for index, start in offsets[..offsets.size - 1] {
     is_free = start >= (found.last()?.end else 0)
-    if not is_free or simplified(text[start..offsets[index + 1]]).is_empty() { continue }
+    if not is_free or simplified(text[start..offsets[index + 1]]).is_blank() { continue }
     end = offsets[index + 1..].last_where(
-      end => simplified(text[start..end]) == wanted and not text[..end].ends_with("\u{200b}")
+      end => simplified(text[start..end]) == wanted and ends_in_letter(text[start..end])
     )
     if end is some(last) { found.push(Span { start, end: last }) }
   }
