@@ -220,3 +220,13 @@ test "a phrase is found wherever the file's lines end" (items: List<Written>, pa
   phrase = phrases[part.0 % phrases.size..].first_items(1 + part.1 % 8).join("")
   expect not find(parse(source), phrase).is_empty()
 }
+
+test "a soft hyphen, a variation selector or an Arabic letter mark doesn't hide a phrase" {
+  (source, phrase) = each(
+    ("main\u{ad}tenance", "maintenance"),
+    ("⚠\u{fe0f} Hot", "⚠ hot"),
+    ("to \u{61c}10", "to 10"),
+  )
+
+  expect find(parse(source), phrase) == [Span { start: 0, end: source.size }]
+}
