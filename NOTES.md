@@ -40,8 +40,8 @@
 - While the reading position is hidden, the start of its block or its heading is highlighted. Moving
   goes on from there.
 - Zooming closes the section that was open.
-- A search ignores case, accents, zero-width characters and the amount of space, starts at the reading
-  position, and goes round at the ends. A phrase can run across lines and cells, but not from one
+- A search ignores case, accents, soft hyphens, invisible characters and the amount of space, starts
+  at the reading position, and goes round at the ends. A phrase can run across lines and cells, but not from one
   heading, paragraph or item into the next. Of two matches that overlap, only the first counts.
 - A search ignores a space after a dash or a slash, or beside a script without spaces, since the file
   may only have been wrapped there. So "CP-40" finds "CP- 40", and "-5" also finds "3 - 5".

@@ -33,7 +33,7 @@ fn squeeze(original: Str) -> Squeezed {
   var text = "", cuts = List<Size>(), last = '\n', is_after_space = false
   for char in original.chars {
     if char == ' ' { is_after_space = true }
-    if is_invisible(char)
+    if unicode.is_default_ignorable(char)
         or (is_after_space and is_accent(char))
         or (char == ' ' and (last == ' ' or is_dash_or_slash(last) or is_unspaced(last))) {
       cuts.grow_by(char.utf8_size(), text.size)
@@ -60,11 +60,6 @@ fn is_dash_or_slash(char: Char) -> Bool { char is '-' | '/' | '\u{2010}'..='\u{2
 
 // Returns where a byte was in the original text.
 fn Squeezed.origin(self, at: Size) -> Size { at + @cuts.partition_point(cut => cut <= at) }
-
-// These are the zero-width spaces and joiners, and the marks that set the direction of text.
-fn is_invisible(char: Char) -> Bool {
-  char is '\u{200b}'..='\u{200f}' | '\u{202a}'..='\u{202e}' | '\u{2060}'..='\u{2069}'
-}
 
 fn is_accent(char: Char) -> Bool {
   unicode.char_width(char) == 0 and text_search.fold("{char}").is_empty()
