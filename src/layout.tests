@@ -123,3 +123,10 @@ test "a margin always leaves room for a wide character" {
 test "a greater-than sign before a value doesn't begin a note" {
   expect shown("Stop at\n>10 bar.", 30) == "Stop at >10 bar."
 }
+
+test "a number that ends a wrapped sentence in a step doesn't begin another step" {
+  expect shown("1. Set it to\n   10. Then wait.\n2. Go.", 40)
+    == "1. Set it to 10. Then wait.\n2. Go."
+  expect shown("1. Do:\n   1. This.\n   2. That.", 40) == "1. Do:\n   1. This.\n   2. That."
+  expect shown("1. This.\n  2. That.", 40) == "1. This.\n   2. That."
+}
