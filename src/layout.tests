@@ -130,3 +130,30 @@ test "a number that ends a wrapped sentence in a step doesn't begin another step
   expect shown("1. Do:\n   1. This.\n   2. That.", 40) == "1. Do:\n   1. This.\n   2. That."
   expect shown("1. This.\n  2. That.", 40) == "1. This.\n   2. That."
 }
+
+table Setting | first: Str    | later: Str {
+  paragraph   | ""            | ""
+  bullet      | "- "          | "  "
+  step        | "12. "        | "    "
+  nested      | "1. a\n   - " | "     "
+  under_step  | "1. a\n\n   " | "   "
+  in_note     | "> "          | "> "
+  noted_step  | "> 1) "       | ">    "
+}
+
+// A line that begins with "1." does begin a list, as NOTES.md says.
+const prose: List<Text> = ["to", "Stop.", "0.", "2.", "10.", "3)", "1.5", "-5", ">10", "#4"]
+
+test "where the file wraps its prose makes no difference to the screen" (
+  setting: Setting,
+  words: List<(u8, Bool)>,
+) {
+  var wrapped = "{setting.first}Set", unwrapped = "{setting.first}Set"
+  for (pick, is_wrapped) in words {
+    word = prose[pick % prose.size]
+    unwrapped.add(" {word}")
+    wrapped.add(if is_wrapped { "\n{setting.later}{word}" } else { " {word}" })
+  }
+
+  expect shown(wrapped, 40) == shown(unwrapped, 40)
+}
