@@ -30,7 +30,8 @@
 - Lines of a paragraph are joined by a space, except after a hyphen between letters, or between
   characters of a script without spaces, such as Japanese or Thai.
   "pre-" before "and", "or" or "to" keeps its space.
-- Outside a list, a line that begins with a number other than 1 continues the paragraph above it.
+- A line that begins with a number other than 1 continues the text just above it, if it's outside a
+  list or is indented as far as its item's text.
 - A note's bar is red if its first word is Warning or Danger, and yellow for Caution or Important.
 - A section runs from one heading to the next of any level.
 - Zooming out once keeps the first sentence of each paragraph, item and note, a table's header and an

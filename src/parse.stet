@@ -94,7 +94,7 @@ fn indentation(line: Str) -> Size { line.bytes.skip(0, " ") }
 
 // A list item that later blocks may belong to. Its marker is at `source_indent` in the file, and
 // its text is at `text_indent` on the screen.
-type OpenItem { source_indent: Size, text_indent: Size }
+type OpenItem { source_indent: Size, marker_width: Size, text_indent: Size }
 
 // `items` goes from the outermost to the innermost.
 type Parser { builder: Builder, items: List<OpenItem> = [] }
@@ -127,7 +127,7 @@ fn Parser.read_block(edit self, lines: [Str]) -> Size {
       indent = @close_items(lines[0])
       marker_width = if marker is :bullet { 1 } else { text.find_or_end(' ') }
       source_indent = indentation(lines[0])
-      @items.push(OpenItem { source_indent, text_indent: indent + marker_width + 1 })
+      @items.push(OpenItem { source_indent, marker_width, text_indent: indent + marker_width + 1 })
       @read_prose(:item(indent, marker), text, lines)
     }
     :note(text) => @read_note(tone(text), lines)
@@ -192,11 +192,17 @@ fn Parser.continues_prose(self, line: Str) -> Bool {
   match @kind_of(line) {
     :text => true
 
-    // A sentence that ends in a number may have been wrapped just before it. So outside a list,
-    // only the number 1 can interrupt a paragraph.
-    :item(:number, text) => @items.is_empty() and text[..text.bytes.skip(0, digits)] != "1"
+    // A sentence that ends in a number may have been wrapped just before it. So only the
+    // number 1 can interrupt it with a new list.
+    :item(:number, text) => @would_begin_list(line) and text[..text.bytes.skip(0, digits)] != "1"
     else => false
   }
+}
+
+// The line is outside any list, or is indented as far as the text of the innermost item.
+fn Parser.would_begin_list(self, line: Str) -> Bool {
+  item = @items.last() else return true
+  indentation(line) > item.source_indent + item.marker_width
 }
 
 // An example ends at a line of as many backticks as began it, or more, or else where the lines do.
