@@ -33,6 +33,8 @@ pub type Reader {
   // It has every word that the zoom shows, and stacks a table only if it has to.
   claim @manual.is_sound() and has_blocks(@page.value, @manual.value, @width, @spot.detail)
   claim every method { identical(@manual, old @manual) }
+  // No resize, zoom or move loses a match.
+  claim every pub method except [search, clear_search] { @matches == old @matches }
   // Only a jump, or retracing one, changes the steps that lead back and forward.
   claim every pub method except [
     jump_to_start,
@@ -184,6 +186,7 @@ pub fn Reader.move_by_page(edit self, direction: Direction) {
 }
 
 pub fn Reader.jump_to_start(edit self) {
+  claim @spot.place == 0 and @spot.detail == old @spot.detail
   claim @can_return(old self)
 
   @jump(Spot { ..@spot, place: 0, row: 0 })
@@ -273,7 +276,11 @@ pub fn Reader.set_zoom(edit self, scale: Zoom) {
 
 // Opens the section at the reading position if it's collapsed, and collapses it again if it's open.
 pub fn Reader.toggle_section(edit self) {
-  claim @spot.place == old @spot.place
+  claim @spot.place == old @spot.place and @spot.detail.zoom == old @spot.detail.zoom
+  claim if @spot.detail.zoom is not :full {
+    @spot.detail.is_in_full(@manual.section_at(@spot.place))
+      != (old @spot.detail).is_in_full(@manual.section_at(@spot.place))
+  }
 
   section = @manual.section_at(@spot.place)
   if @spot.detail.is_in_full(section) { return @set_zoom(@spot.detail.zoom) }

@@ -84,6 +84,15 @@ pub fn next(spans: [Span], place: Int, direction: Direction) -> Size? {
     }
   }
 
+  // Nor is one skipped in going round.
+  claim if result is some(index) and direction is :forward {
+    spans[index].start > place or index == 0
+  }
+
+  claim if result is some(index) and direction is :backward {
+    spans[index].start < place or index == spans.size - 1
+  }
+
   if spans.is_empty() { return none }
   match direction {
     :forward => spans.find_where(span => span.start > place) else 0
