@@ -230,3 +230,17 @@ test "a soft hyphen, a variation selector or an Arabic letter mark doesn't hide 
 
   expect find(parse(source), phrase) == [Span { start: 0, end: source.size }]
 }
+
+// Folding can change what kind of character it is, as from a full-width letter to a plain one.
+test "a phrase is found as it's written, whatever character it has" {
+  for code in 0xa1..0x10000 {
+    char = Char.of(u32(code)) else continue
+    phrase = "a {char} b{char} {char}c- {char}{char} 日"
+    expect (char, find(parse(phrase), phrase).size) == (char, 1)
+  }
+}
+
+test "a phrase is found beside full-width letters and punctuation" {
+  (source, phrase) = each(("Ｍ８ bolt", "m8 bolt"), ("ボルト（\nM8\n）", "ボルト（M8）"))
+  expect find(parse(source), phrase).size == 1
+}
