@@ -28,7 +28,7 @@
 - A table's cells wrap, and then lose their padding, before it's stacked.
 - A line of an example that's too long wraps after an arrow. Tab stops are four columns apart.
 - Lines of a paragraph are joined by a space, except after a hyphen between letters, or between
-  characters of a script without spaces, such as Japanese or Thai.
+  characters of a script without spaces, such as Japanese or Thai, or beside wide punctuation.
   "pre-" before "and", "or" or "to" keeps its space.
 - A line that begins with a number other than 1 continues the text just above it, if it's outside a
   list or is indented as far as its item's text.

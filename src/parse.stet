@@ -172,11 +172,18 @@ fn Parser.read_prose(edit self, shape: Shape, first: Str, lines: [Str]) -> Size 
 fn is_split_word(before: Str, after: Str) -> Bool {
   last = before.last_bytes(4).chars.last() else return false
   next = after.chars.first() else return false
+  if is_wide_punctuation(last) or is_wide_punctuation(next) { return true }
   if last != '-' { return is_unspaced(last) and is_unspaced(next) }
   before.last_bytes(5).trim_suffix("-").chars.last() is some(letter)
     and unicode.is_letter(letter)
     and unicode.is_letter(next)
     and after.cut(' ').0 is not "and" | "or" | "to"
+}
+
+// Such as 。 or （, which bring their own space.
+fn is_wide_punctuation(char: Char) -> Bool {
+  unicode.char_width(char) == 2
+    and unicode.category(char) is :open_punctuation | :close_punctuation | :other_punctuation
 }
 
 // Whether a character's script is written without spaces between its words.

@@ -17,9 +17,9 @@ pub fn find(manual: Manual, phrase: Str) -> List<Span> {
   })
 }
 
-// Folding comes first, or a stray accent could leave a space at either end.
+// A phrase may have any kind of space, but a manual's text has only plain ones.
 fn query(phrase: Str) -> Text {
-  unicode.words(squeeze(text_search.fold(phrase)).text).join(" ")
+  squeeze(unicode.words(text_search.fold(phrase)).join(" ")).text.trim()
 }
 
 // A text without its invisible characters, and with at most one space for each run of them. Even a
@@ -35,12 +35,12 @@ fn squeeze(original: Str) -> Squeezed {
     if char == ' ' { is_after_space = true }
     if unicode.is_default_ignorable(char)
         or (is_after_space and is_accent(char))
-        or (char == ' ' and (last == ' ' or is_dash_or_slash(last) or is_unspaced(last))) {
+        or (char == ' ' and (last == ' ' or can_wrap_after(last))) {
       cuts.grow_by(char.utf8_size(), text.size)
       continue
     }
 
-    if last == ' ' and is_unspaced(char) { cut_last_byte(edit text, edit cuts) }
+    if last == ' ' and can_wrap_before(char) { cut_last_byte(edit text, edit cuts) }
     text.push_char(char)
     is_after_space = char == ' '
     if not is_accent(char) { last = char }
@@ -56,14 +56,23 @@ fn cut_last_byte(edit text: Text, edit cuts: List<Size>) {
   cuts.push(text.size)
 }
 
-fn is_dash_or_slash(char: Char) -> Bool { char is '-' | '/' | '\u{2010}'..='\u{2015}' }
+// These judge a character as it's folded, so that a text and a phrase lose the same spaces.
+fn can_wrap_after(char: Char) -> Bool {
+  folded(char).chars.last() is some(last)
+    and (last is '-' | '/' | '\u{2010}'..='\u{2015}' or is_unspaced(last))
+}
+
+fn can_wrap_before(char: Char) -> Bool {
+  folded(char).chars.first() is some(first) and is_unspaced(first)
+}
+
+fn folded(char: Char) -> Text { text_search.fold("{char}") }
 
 // Returns where a byte was in the original text.
 fn Squeezed.origin(self, at: Size) -> Size { at + @cuts.partition_point(cut => cut <= at) }
 
-fn is_accent(char: Char) -> Bool {
-  unicode.char_width(char) == 0 and text_search.fold("{char}").is_empty()
-}
+// An accent, or anything else that folding leaves out.
+fn is_accent(char: Char) -> Bool { char.utf8_size() > 1 and folded(char).is_empty() }
 
 // Returns the index of the first span that starts beyond `place` in this direction. If there's
 // none, it goes round to the other end.
