@@ -10,3 +10,12 @@ test "the status line has as many of the headings above as fit, and the progress
   window.resize(14, 5)
   expect window.status() == "Lip s… ─ 100%"
 }
+
+test "a match or a word that begins inside a cluster of letters is highlighted" {
+  var hindi = Window.new("स्त्री", 20, 3)
+  hindi.press("/त्री\r")
+  expect hindi.matched() == "स्त्री"
+  var sign = Window.new("a \u{93f} b", 20, 3)
+  sign.press("l")
+  expect sign.word().contains("\u{93f}")
+}
