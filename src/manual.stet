@@ -10,10 +10,11 @@ pub fn Span.includes(self, other: Span) -> Bool { @start <= other.start and othe
 
 pub fn Span.size(self) -> Size { @end - @start }
 
-// Returns the index of the span that has this position. The spans are in order and don't overlap.
-pub fn span_at(spans: [Span], at: Size) -> Size? {
-  index = spans.partition_point(span => span.end <= at)
-  if spans.get(index) is some(span) and span.has(at) { index } else { none }
+pub fn Span.overlaps(self, other: Span) -> Bool { @start < other.end and other.start < @end }
+
+// The spans are in order, and don't overlap each other.
+pub fn Span.overlaps_any(self, spans: [Span]) -> Bool {
+  spans.get(spans.partition_point(span => span.end <= @start)) is some(span) and @overlaps(span)
 }
 
 pub type Direction = forward | backward

@@ -90,9 +90,7 @@ pub proof fn carrying_keeps_words(lines: [Line], inner: [Line], manual: Manual, 
 }
 
 fn Line.shows_any_of(self, text: Span) -> Bool {
-  @pieces.any(
-    piece => piece.span() is some(span) and span.start < text.end and text.start < span.end
-  )
+  @pieces.any(piece => piece.span() is some(span) and span.overlaps(text))
 }
 
 pub fn rule(take strokes: Text) -> Line { Line { pieces: [ornament(0, strokes, :rule)] } }

@@ -1,7 +1,7 @@
 // Draws the reader's lines and its status line, and chooses their styles.
 import unicode
 import extra/tui { Frame, Style }
-import ./manual { span_at }
+import ./manual { Span }
 import ./page { Piece, Role }
 import ./reader { Reader }
 import ./wrap
@@ -31,27 +31,29 @@ fn put_piece(edit frame: Frame, reader: Reader, row: Size, piece: Piece) {
       word = reader.word()
       var column = piece.column, place = span.start
       for grapheme in unicode.graphemes(reader.manual.text[span.start..span.end]) {
+        // A match, or even a word, can begin inside a grapheme.
+        part = Span { start: place, end: place + grapheme.size }
         style = Style {
-          ..text_style(reader, piece.role, place),
-          reverse: word.start <= place < word.end,
+          ..text_style(reader, piece.role, part),
+          reverse: part.overlaps(Span { start: word.start, end: word.end }),
         }
 
         frame.put(column, row, grapheme, style)
         column += wrap.text_width(grapheme)
-        place += grapheme.size
+        place = part.end
       }
     }
   }
 }
 
-fn text_style(reader: Reader, role: Role, place: Size) -> Style {
+fn text_style(reader: Reader, role: Role, part: Span) -> Style {
   // The underline is for terminals that have no color.
-  if span_at(reader.matches.value, place) is not none {
+  if part.overlaps_any(reader.matches.value) {
     return Style { color: :black, background: :yellow, underline: true }
   }
 
   plain = role_style(role)
-  mark = reader.manual.mark_at(place) else return plain
+  mark = reader.manual.marks_in(part).first() else return plain
   match mark.kind {
     :code => Style { ..plain, color: role_style(:example).color }
     :reference(target) => {
