@@ -35,6 +35,7 @@ MANUALS = {
     "table": "| Part | Code |\n" + "| impeller [[End]] | 4471-A |\n" * 100_000,
     "example": "```\n" + "set  rate 10\n" * 200_000 + "```\n",
     "word": "x" * 2_000_000,
+    "reference": "[[" + "wörd " * 200_000 + "]]",
     "brackets": "[[a [b](# " * 200_000,
 }
 ENDING = "\n\n# End\nThat is all. Finally fit the\nzirconium washer.\n"
