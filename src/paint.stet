@@ -4,6 +4,7 @@ import extra/tui { Frame, Style }
 import ./manual { Span }
 import ./page { Piece, Role }
 import ./reader { Reader }
+import ./targets { Targets }
 import ./wrap
 
 table role_style(role: Role) -> Style {
@@ -19,6 +20,9 @@ table role_style(role: Role) -> Style {
 }
 
 pub fn text(edit frame: Frame, reader: Reader) {
+  // A lookup costs as much as its whole target, however little of the reference is on the screen.
+  claim Targets.find never called
+
   for row, line in reader.screen() {
     for piece in line.pieces { put_piece(edit frame, reader, row, piece) }
   }
