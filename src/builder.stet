@@ -148,5 +148,9 @@ pub fn Builder.is_in_note(self) -> Bool { @note is not none }
 pub fn Builder.finish(take self) -> Manual {
   claim if (old self).is_between_blocks() { result.is_sound() }
 
+  for edit mark in @manual.marks {
+    mark.is_broken = mark.kind is :reference(target) and @manual.targets.find(target) is none
+  }
+
   take @manual
 }

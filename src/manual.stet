@@ -95,8 +95,8 @@ pub spec fn Block.is_whole(self) -> Bool { @shape.covers(@words) and @opening_en
 // A reference holds its target as it was written.
 pub type MarkKind = code | reference(Text)
 
-// `span` is a part of the manual's text.
-pub data Mark { span: Span, kind: MarkKind }
+// `span` is a part of the manual's text. A reference is broken if it leads to no heading.
+pub data Mark { span: Span, kind: MarkKind, is_broken: Bool = false }
 
 pub data Manual {
   // Every word in order, with one space between words and a line break between blocks. An offset in

@@ -60,9 +60,8 @@ fn text_style(reader: Reader, role: Role, part: Span) -> Style {
   mark = reader.manual.marks_in(part).first() else return plain
   match mark.kind {
     :code => Style { ..plain, color: role_style(:example).color }
-    :reference(target) => {
-      is_broken = reader.manual.targets.find(target) is none
-      Style { ..plain, color: if is_broken { :red } else { :magenta }, underline: true }
+    :reference(_) => {
+      Style { ..plain, color: if mark.is_broken { :red } else { :magenta }, underline: true }
     }
   }
 }

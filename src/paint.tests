@@ -31,3 +31,8 @@ test "whatever is found is highlighted" (picks: List<u8>, part: (u8, u8)) {
   expect window.matched().replace(" ", "").contains(phrase.replace(" ", ""))
   expect not window.word().is_empty()
 }
+
+test "only a reference that leads nowhere is red" {
+  runs = Window.new("[[Later]] `a` [[Nowhere]]\n# Later", 30, 5).frame.runs()[0]
+  expect runs.filter(run => run.style.color is :red).map(run => run.text) == ["Nowhere"]
+}
