@@ -110,3 +110,18 @@ test "an abbreviation or a number doesn't end a sentence" {
     expect window.text() == "{opening} …"
   }
 }
+
+test "a sentence ends at another script's full stop, and not at a quoted abbreviation" {
+  (opening, rest) = each(
+    ("バルブを閉じる。", "次に待つ。"),
+    ("वाल्व बंद करें।", " फिर रुकें।"),
+    ("See “Fig. A” for it.", " Go."),
+    ("See\u{a0}Fig. A for it.", " Go."),
+    ("Stop it.\u{a0}", " Then wait."),
+    ("Sag „Halt.“", " Dann geh."),
+  )
+
+  var window = Window.new("{opening}{rest}", 40, 10)
+  window.press("-")
+  expect window.text() == "{opening.replace("\u{a0}", " ")} …"
+}
