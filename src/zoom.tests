@@ -125,3 +125,23 @@ test "a sentence ends at another script's full stop, and not at a quoted abbrevi
   window.press("-")
   expect window.text() == "{opening.replace("\u{a0}", " ")} …"
 }
+
+test "no quotes, brackets or emphasis change where a sentence ends" {
+  (open, close) = each(
+    ("", ""),
+    ("(", ")"),
+    ("\"", "\""),
+    ("“", "”"),
+    ("‘", "’"),
+    ("„", "“"),
+    ("«\u{a0}", "\u{a0}»"),
+    ("**", "**"),
+    ("_", "_"),
+  )
+
+  stop = each(".", "!", "?", "।", "؟", "۔", "。")
+  opening = "{open}Warning!{close} See {open}Fig. A{close} and {open}wait{stop}{close}"
+  var window = Window.new("{opening} Then go.", 60, 5)
+  window.press("-")
+  expect window.text() == "{opening.replace("\u{a0}", " ")} …"
+}
