@@ -18,7 +18,8 @@
 6. Going back puts me exactly where I was before the jump.
 
 ## Other rules
-- A word is what lies between spaces. One that's wider than the room it has is broken across lines,
+- A word is what lies between spaces, and a letter after 。 begins one too.
+  One that's wider than the room it has is broken across lines,
   and all of it is kept on screen if there are rows enough. A no-break space holds two words together.
 - A window one column wide can't show a double-width character. A cluster of letters that's wider
   than that and than its room, as in Hindi, is broken between its characters.

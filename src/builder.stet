@@ -1,4 +1,5 @@
 // Collects a manual's words and blocks as they're read.
+import unicode
 import ./inline
 import ./manual {
   Block, Level, Manual, Mark, Note, Shape, Span, Tone, Word, are_in_order, are_tiled,
@@ -85,11 +86,17 @@ fn Builder.begin_word(edit self, gap: Size) {
 }
 
 fn Builder.extend_word(edit self, part: Str) {
-  // A no-break space has done its job once it's inside a word, and a search is for a plain one.
-  for char in part.chars {
-    @manual.text.push_char(if char == no_break_space { ' ' } else { char })
+  for char in part.chars { @add_char(char) }
+}
+
+fn Builder.add_char(edit self, char: Char) {
+  // An opening is made of whole words, and no space follows a Chinese or Japanese full stop.
+  if @manual.text.ends_with("。") and unicode.is_letter(char) {
+    @manual.words.push(Word { start: @manual.text.size, end: @manual.text.size, width: 0, gap: 0 })
   }
 
+  // A no-break space has done its job once it's inside a word, and a search is for a plain one.
+  @manual.text.push_char(if char == no_break_space { ' ' } else { char })
   @manual.words[@manual.words.size - 1].end = @manual.text.size
 }
 

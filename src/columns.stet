@@ -81,7 +81,9 @@ pub fn longest_cell(words: [Word], rows: [List<Span>], column: Size) -> Size {
   var longest: Size = 0
   for row in rows {
     cell = row.get(column) else continue
-    longest = max(longest, words[cell.start..cell.end].sum(word => word.width + 1) - 1)
+    inside = words[cell.start..cell.end]
+    first = inside.first() else continue
+    longest = max(longest, inside.sum(word => word.gap + word.width) - first.gap)
   }
 
   longest

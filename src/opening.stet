@@ -29,7 +29,7 @@ fn sentence_end(manual: Manual, words: Span) -> Size {
     text = manual.text[word.start..word.end]
     if not can_end(text) or not can_begin(manual.text[manual.words[next].start..]) { continue }
     is_label = next == words.start + 1 and labels.has(bare(text))
-    is_inside_mark = manual.mark_at(word.end) is not none
+    is_inside_mark = manual.mark_at(word.end) is some(mark) and mark.span.start < word.end
     if not is_label and not is_inside_mark { return next }
   }
 
@@ -44,13 +44,25 @@ const abbreviations: List<Text> = [
   "ref", "sec", "st", "u.k", "u.s", "vs",
 ]
 
-fn bare(word: Str) -> Text { word.trim_chars(ascii_set("([*\"'])!?.")).lower_ascii() }
+// A word's last part, if no-break spaces hold several together, without the punctuation around it.
+fn bare(word: Str) -> Text {
+  trimmed = unicode.trim_where(word, char => is_wrapper(char) or is_stop(char))
+  unicode.split_suffix_where(trimmed, char => char != ' ').1.lower_ascii()
+}
+
+// Quotes, brackets and emphasis, and the no-break spaces that come with them.
+fn is_wrapper(char: Char) -> Bool {
+  match unicode.category(char) {
+    :open_punctuation | :close_punctuation | :initial_punctuation | :final_punctuation => true
+    else => char is ' ' | '"' | '\'' | '*' | '_'
+  }
+}
+
+fn is_stop(char: Char) -> Bool { char is '.' | '!' | '?' | '।' | '؟' | '۔' | '。' }
 
 fn can_end(word: Str) -> Bool {
-  unquoted = word.trim_chars(ascii_set(")]*\"'")).trim_suffix("”").trim_suffix("’")
-  unquoted.ends_with("!")
-    or unquoted.ends_with("?")
-    or (unquoted.ends_with(".") and not abbreviations.has(bare(word)))
+  last = unicode.trim_where(word, is_wrapper).last_bytes(4).chars.last() else return false
+  is_stop(last) and not (last == '.' and abbreviations.has(bare(word)))
 }
 
 fn can_begin(text: Str) -> Bool {

@@ -77,3 +77,8 @@ test "the end of a manual is its last line, even if a later word in the file is 
   grid.press("G")
   expect grid.word() == "def"
 }
+
+test "a cell of Japanese wraps between its sentences, and has no space there otherwise" {
+  expect shown("| 止める。待つ。 | a |", 30) == "止める。待つ。 │ a"
+  expect shown("| 止める。待つ。 | a |", 10) == "止める。│a\n待つ。  │"
+}
