@@ -157,3 +157,7 @@ test "where the file wraps its prose makes no difference to the screen" (
 
   expect shown(wrapped, 40) == shown(unwrapped, 40)
 }
+
+test "a warning is red though a comma follows its first word" {
+  expect Window.new("> Danger, high voltage", 30, 3).frame.runs()[0][0].style.color == :red
+}
