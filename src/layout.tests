@@ -161,3 +161,14 @@ test "where the file wraps its prose makes no difference to the screen" (
 test "a warning is red though a comma follows its first word" {
   expect Window.new("> Danger, high voltage", 30, 3).frame.runs()[0][0].style.color == :red
 }
+
+test "no punctuation or symbol around a note's first word changes its color" {
+  before = each("", "**", "_", "[!", "“", "⚠\u{fe0f} ", "\n> ")
+  after = each(" ", ", ", ":", "—", "\u{a0}: ", "** ", "]\n> ")
+  word = each("DANGER", "Warning", "Caution", "important", "Warnings")
+  colors = ["> {word} hot", "> {before}{word}{after}hot"].map(source => {
+    Window.new(source, 30, 3).frame.runs()[0][0].style.color
+  })
+
+  expect colors[0] == colors[1]
+}
