@@ -34,6 +34,7 @@
 - A line that begins with a number other than 1 continues the text just above it, if it's outside a
   list or is indented as far as its item's text.
 - A note's bar is red if its first word is Warning or Danger, and yellow for Caution or Important.
+  Here a word is a run of letters.
 - A section runs from one heading to the next of any level.
 - Zooming out once keeps the first sentence of each paragraph, item and note, a table's header and an
   example's first line. Common abbreviations don't end a sentence, nor does a full stop before a

@@ -130,7 +130,7 @@ fn Parser.read_block(edit self, lines: [Str]) -> Size {
       @items.push(OpenItem { source_indent, marker_width, text_indent: indent + marker_width + 1 })
       @read_prose(:item(indent, marker), text, lines)
     }
-    :note(text) => @read_note(tone(text), lines)
+    :note(_) => @read_note(lines)
     :fence(ticks) => @read_example(ticks, lines)
     :table_row => {
       count = lines.find_where(line => kind_of(line) is not :table_row) else lines.size
@@ -232,7 +232,7 @@ fn Parser.read_example(edit self, ticks: Str, lines: [Str]) -> Size {
   inside.size + if closing is none { 1 } else { 2 }
 }
 
-fn Parser.read_note(edit self, tone: Tone, lines: [Str]) -> Size {
+fn Parser.read_note(edit self, lines: [Str]) -> Size {
   var inside = List<Str>()
   for line in lines {
     :note(text) = kind_of(line) else break
@@ -240,7 +240,7 @@ fn Parser.read_note(edit self, tone: Tone, lines: [Str]) -> Size {
   }
 
   outer_items = replace(edit @items, [])
-  @builder.begin_note(tone)
+  @builder.begin_note(tone(inside.join(" ")))
   @read_blocks(inside)
   @builder.end_note()
   @items = outer_items
@@ -248,9 +248,10 @@ fn Parser.read_note(edit self, tone: Tone, lines: [Str]) -> Size {
 }
 
 // A note's first word says how serious it is.
-fn tone(first_line: Str) -> Tone {
-  word = first_line.trim().cut(' ').0.lower_ascii()
-  match word.trim_chars(ascii_set("*[]!:.")) {
+fn tone(note: Str) -> Tone {
+  (_, rest) = unicode.split_prefix_where(note, char => not unicode.is_letter(char))
+  (word, _) = unicode.split_prefix_where(rest, unicode.is_letter)
+  match word.lower_ascii() {
     "danger" | "warning" => :warning
     "caution" | "important" => :caution
     else => :plain
