@@ -172,3 +172,7 @@ test "no punctuation or symbol around a note's first word changes its color" {
 
   expect colors[0] == colors[1]
 }
+
+test "tabs line up after wide and accented letters" {
+  expect shown("```\n日本\tx\ne\u{301}\tx", 20) == "  日本    x\n  e\u{301}   x"
+}
