@@ -31,8 +31,9 @@ fn clean(source: Str) -> Text {
       }
       '\u{feff}' => {}
       else => {
-        cleaned.push_char(printable(char))
-        column += 1
+        shown = printable(char)
+        cleaned.push_char(shown)
+        column += unicode.char_width(shown)
       }
     }
   }
