@@ -176,3 +176,7 @@ test "no punctuation or symbol around a note's first word changes its color" {
 test "tabs line up after wide and accented letters" {
   expect shown("```\n日本\tx\ne\u{301}\tx", 20) == "  日本    x\n  e\u{301}   x"
 }
+
+test "nor does a line break at Unicode's other no-break spaces" {
+  expect shown("to 10{each("\u{202f}", "\u{2007}")}Nm", 6) == "to\n10 Nm"
+}
