@@ -42,7 +42,8 @@ fn clean(source: Str) -> Text {
 }
 
 fn printable(char: Char) -> Char {
-  if char.is_space() and char != no_break_space { return ' ' }
+  if char == no_break_space or char is '\u{2007}' | '\u{202f}' { return no_break_space }
+  if char.is_space() { return ' ' }
   if char is '\u{0}'..='\u{1f}' | '\u{7f}'..='\u{9f}' { '\u{fffd}' } else { char }
 }
 
