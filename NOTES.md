@@ -8,6 +8,20 @@
 - SPEC.md doesn't say what the reading position is. Here it's a highlighted word that the keys move.
 - Rule 3 has a limit that isn't this program's: the terminal library draws only the first 16
   characters of one cluster, such as a letter with more than 15 accents. Is that acceptable?
+- Rule 1 has three limits. A window one column wide shows nothing for a double-width character, a word
+  of only invisible characters has no highlight, and the search prompt takes the row of a one-row
+  window. Should a placeholder be drawn, and the prompt share its row?
+- Rule 4 gives way to rule 1: if a match begins in a word that fills the window, its end can be off
+  the screen. Should the match come first?
+- Chinese, Japanese and Thai aren't split into their real words. So a table is stacked when a whole
+  sentence won't fit its column. Should such a cell wrap between any two characters instead?
+- A hyphen at the end of a line is kept, so "maintenance" doesn't find "main-" and "tenance" on two
+  lines. Nor does "very hot" find `**very** hot`, since emphasis isn't a mark. Should a search ignore
+  hyphens and asterisks? It would then not tell "-5" from "5".
+- Only a table's second row can be its row of dashes. One elsewhere is text, which can make the table
+  stack, and a second row of `| - | - |` is never data. Should borders be left out anywhere?
+- What follows the backticks that open an example is taken as a language's name and isn't shown, even
+  if it's several words. Should it be a caption?
 
 ## Rules that must always hold
 1. The word I'm reading stays on screen, however I resize the window.
@@ -18,9 +32,9 @@
 6. Going back puts me exactly where I was before the jump.
 
 ## Other rules
-- A word is what lies between spaces, and a letter after 。 begins one too.
-  One that's wider than the room it has is broken across lines,
-  and all of it is kept on screen if there are rows enough. A no-break space holds two words together.
+- A word is what lies between spaces, and a letter after 。 begins one too. One that's wider than the
+  room it has is broken across lines, and all of it is kept on screen if there are rows enough. A
+  no-break space holds two words together.
 - A window one column wide can't show a double-width character. A cluster of letters that's wider
   than that and than its room, as in Hindi, is broken between its characters.
 - Margins take at most half of the width, after a note's bar. Where there's no room for them, bullets
@@ -29,8 +43,8 @@
 - A table's cells wrap, and then lose their padding, before it's stacked.
 - A line of an example that's too long wraps after an arrow. Tab stops are four columns apart.
 - Lines of a paragraph are joined by a space, except after a hyphen between letters, or between
-  characters of a script without spaces, such as Japanese or Thai, or beside wide punctuation.
-  "pre-" before "and", "or" or "to" keeps its space.
+  characters of a script without spaces, such as Japanese or Thai, or beside wide punctuation. "pre-"
+  before "and", "or" or "to" keeps its space.
 - A line that begins with a number other than 1 continues the text just above it, if it's outside a
   list or is indented as far as its item's text.
 - A note's bar is red if its first word is Warning or Danger, and yellow for Caution or Important.
@@ -44,13 +58,15 @@
   goes on from there.
 - Zooming closes the section that was open.
 - A search ignores case, accents, soft hyphens, invisible characters and the amount of space, starts
-  at the reading position, and goes round at the ends. A phrase can run across lines and cells, but not from one
-  heading, paragraph or item into the next. Of two matches that overlap, only the first counts.
+  at the reading position, and goes round at the ends. A phrase can run across lines and cells, but
+  not from one heading, paragraph or item into the next. Of two matches that overlap, only the first
+  counts.
 - A search ignores a space after a dash or a slash, or beside a script without spaces, since the file
   may only have been wrapped there. So "CP-40" finds "CP- 40", and "-5" also finds "3 - 5".
 - All of a match is brought on screen if there are rows enough, but all of its first word comes first.
 - A reference's target is a heading's `{#name}`, or else its title, or else its title without
   punctuation, as in `#whats-inside`. Of two that match, the first wins. One that leads nowhere is red.
 - Tab visits only the references that the zoom shows. It counts as a jump if it scrolls.
+- A search doesn't match Japanese or Korean in its decomposed form with the usual one.
 - Control characters and bytes that aren't UTF-8 are shown as �. A file with no text is refused.
 - Nothing is saved, so each run starts at the top.

@@ -7,7 +7,7 @@ import ./parse { is_unspaced }
 
 // Returns where the phrase is, in order, ignoring case, accents and the amount of space.
 pub fn find(manual: Manual, phrase: Str) -> List<Span> {
-  // No occurrence is dropped, however many there are.
+  // None that the library finds is dropped, however many there are.
   claim result.size == text_search.find_all(squeeze(manual.text).text, query(phrase)).size
 
   squeezed = squeeze(manual.text)

@@ -244,3 +244,9 @@ test "a phrase is found beside full-width letters and punctuation" {
   (source, phrase) = each(("Ｍ８ bolt", "m8 bolt"), ("ボルト（\nM8\n）", "ボルト（M8）"))
   expect find(parse(source), phrase).size == 1
 }
+
+test "all of a match's first word comes before the rest of the match" {
+  var window = Window.new("aaaabbbc dd", 4, 3)
+  window.press("/c dd\r")
+  expect window.text() == "aaaa\nbbbc"
+}
