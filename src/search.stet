@@ -49,6 +49,7 @@ fn squeeze(original: Str) -> Squeezed {
   Squeezed { text, cuts }
 }
 
+// Bytes that were left out after the last one now come before the same offset as it does.
 fn cut_last_byte(edit text: Text, edit cuts: List<Size>) {
   _ = text.pop()
   first_later = cuts.partition_point(cut => cut <= text.size)
