@@ -18,3 +18,45 @@ test "leaving out punctuation doesn't turn one number into another" {
   expect opened(each("[b](#112-fuses)", "[[11.2 fuses]]"), headings) == "11.2 Fuses"
   expect opened("[[Whats inside]]", headings) == "What's inside?"
 }
+
+// Each is another number, though many have the same digits.
+const numbered: List<Text> = [
+  "112", "1.12", "11.2", "1.1.2", "1,12", "1/12", "1:12", "1-12", "1 12", "1-1.2", "-112", ".112",
+  "-.112", "±112", "112½", "112²", "①", "②",
+]
+
+test "a reference opens the heading with its own number, and no other" {
+  number = numbered[each(0..numbered.size)]
+  (title, reference) = each(
+    ("N Fuses?", "[[N fuses]]"),
+    ("N. Fuses", "[[N Fuses]]"),
+    ("Step (N)", "[[Step N]]"),
+    ("N Fuses", "[[#N fuses]]"),
+  )
+
+  own = title.replace("N", number)
+  others = numbered.filter(other => other != number).map(other => title.replace("N", other))
+  expect opened(reference.replace("N", number), others) is none
+  expect opened(reference.replace("N", number), others + [own]) == own
+}
+
+test "only a # target with no punctuation between its digits can open another number" {
+  number = each("112", "1.12", "11.2", "1.1.2", "1,12", "1/12", "1-12", "1-1.2", "112½", "②")
+  others = numbered.filter(other => other.replace(" ", "-") != number).map(other => "{other} Fuses")
+  expect (opened("[a](#{number}-fuses)", others) is not none) == (number == "112")
+
+  // Even that one prefers its own.
+  expect opened("[a](#{number}-fuses)", others + ["{number} Fuses"]) == "{number} Fuses"
+}
+
+test "punctuation that's no part of a number can be left out" {
+  (reference, heading) = each(
+    ("[[CP 40]]", "CP-40"),
+    ("[[5 V rail]]", "+5 V rail"),
+    ("[[Fig 1.5]]", "Fig. 1.5."),
+    ("[a](#step-3-10-20-bar)", "Step 3: 10-20 bar"),
+    ("[a](#-15-tools)", "🔧 1.5 Tools"),
+  )
+
+  expect opened(reference, [heading]) == heading
+}
