@@ -30,6 +30,8 @@
 4. A phrase is found even when it wraps across lines or lies in a collapsed section, and I'm shown it.
 5. A table is stacked only when its columns can't fit without breaking words.
 6. Going back puts me exactly where I was before the jump.
+7. A reference never takes me to a section with another number. The one exception is a `#` target with
+   no punctuation between its digits: `#112-fuses` leads to "11.2 Fuses", if there's no "112 Fuses".
 
 ## Other rules
 - A word is what lies between spaces, and a letter after 。 begins one too. One that's wider than the
@@ -66,6 +68,9 @@
 - All of a match is brought on screen if there are rows enough, but all of its first word comes first.
 - A reference's target is a heading's `{#name}`, or else its title, or else its title without
   punctuation, as in `#whats-inside`. Of two that match, the first wins. One that leads nowhere is red.
+- A number in a title includes the punctuation between its digits, a minus sign or a point before
+  them, and the likes of ½ and ②. In a `#` target, a hyphen between digits may stand for a space, but
+  it counts as punctuation for rule 7.
 - Tab visits only the references that the zoom shows. It counts as a jump if it scrolls.
 - A search doesn't match Japanese or Korean in its decomposed form with the usual one.
 - Control characters and bytes that aren't UTF-8 are shown as �. A file with no text is refused.

@@ -48,7 +48,7 @@ pub fn App.activate(edit self) {
   if @reader.manual.targets.find(target) is some(section) {
     @reader.jump_to_section(section)
   } else {
-    @notice = "No such heading: {target}"
+    @notice = "No such heading: {target.text}"
   }
 }
 

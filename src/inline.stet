@@ -1,5 +1,6 @@
 // Reads the marks inside a line: `code`, [[A heading]] and [some text](#name).
 import ./manual { MarkKind }
+import ./targets { Target }
 
 // `text` is what's shown. A run that has a kind is never blank, so no mark makes its text vanish.
 pub data Run { text: Str, kind: MarkKind? = none }
@@ -38,7 +39,7 @@ fn code(text: Str) -> (Run, Size)? {
 fn heading_reference(text: Str) -> (Run, Size)? {
   (title, rest) = try until_bracket(try text.strip_prefix("[["))
   after = try rest.strip_prefix("]]")
-  (Run { text: title, kind: :reference(title.trim()) }, text.size - after.size)
+  (Run { text: title, kind: :reference(Target { text: title.trim() }) }, text.size - after.size)
 }
 
 fn named_reference(text: Str) -> (Run, Size)? {
@@ -46,7 +47,8 @@ fn named_reference(text: Str) -> (Run, Size)? {
   target = try rest.strip_prefix("](#")
   name_end = try target.bytes.find_in(name_ends)
   after = try target[name_end..].strip_prefix(")")
-  (Run { text: shown, kind: :reference(target[..name_end]) }, text.size - after.size)
+  anchor = Target { text: target[..name_end], is_anchor: true }
+  (Run { text: shown, kind: :reference(anchor) }, text.size - after.size)
 }
 
 // Stopping at either bracket keeps a line full of unclosed ones from being scanned again and again.

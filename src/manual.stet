@@ -1,5 +1,5 @@
 // A manual with its marks taken out. Nothing here depends on the window's size.
-import ./targets { Targets }
+import ./targets { Target, Targets }
 
 // The positions from `start` up to but not including `end`, in a text or a list.
 pub data Span { start: Size, end: Size }
@@ -92,8 +92,7 @@ pub spec fn Shape.ends_by(self, end: Int) -> Bool {
 
 pub spec fn Block.is_whole(self) -> Bool { @shape.covers(@words) and @opening_end <= @words.end }
 
-// A reference holds its target as it was written.
-pub type MarkKind = code | reference(Text)
+pub type MarkKind = code | reference(Target)
 
 // `span` is a part of the manual's text. A reference is broken if it leads to no heading.
 pub data Mark { span: Span, kind: MarkKind, is_broken: Bool = false }

@@ -4,6 +4,7 @@ import ./layout { has_blocks, keeps_columns, lay_out }
 import ./manual { Direction, Manual, Mark, Span, Word }
 import ./page { Line, Page, has_word }
 import ./search
+import ./targets { Target }
 import ./viewport { Height }
 import ./wrap { Width }
 import ./zoom { Detail, Zoom }
@@ -388,7 +389,7 @@ pub fn Reader.next_reference(edit self, direction: Direction) -> Bool {
 }
 
 // Returns the target of the reference at the cursor, or else of the first in the cursor's word.
-pub fn Reader.reference(self) -> Text? {
+pub fn Reader.reference(self) -> Target? {
   word = @word()
   for start in [@cursor(), word.start] {
     for mark in @manual.marks_in(Span { start, end: word.end }) {

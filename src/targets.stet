@@ -2,11 +2,15 @@
 import text_search
 import unicode
 
+// What a reference names, as it was written. An *anchor* is a target that comes after `(#`.
+pub data Target { text: Text, is_anchor: Bool = false }
+
 // Each map leads to a section. They're tried in this order, so that "C" and "C++" can be told apart
 // though they have one slug. If two headings have the same key, the first keeps it.
 pub type Targets {
   by_name: Map<Text, Size> = Map(),
   by_title: Map<Text, Size> = Map(),
+  by_bare_title: Map<BareTitle, Size> = Map(),
   by_slug: Map<Text, Size> = Map(),
 }
 
@@ -15,13 +19,35 @@ pub fn Targets.new() -> Targets { Targets {} }
 pub fn Targets.add(edit self, section: Size, title: Str, name: Str?) {
   if name is some(given) { _ = @by_name.get_or_insert(key(given), section) }
   _ = @by_title.get_or_insert(key(title), section)
-  _ = @by_slug.get_or_insert(slug(title), section)
+  bare = BareTitle.of(title)
+  _ = @by_bare_title.get_or_insert(bare, section)
+  _ = @by_bare_title.get_or_insert(bare.for_anchor(), section)
+  _ = @by_slug.get_or_insert(bare.slug, section)
 }
 
-pub fn Targets.find(self, target: Str) -> Size? {
-  exact = @by_name.get(key(target)) else @by_title.get(key(target))
+pub fn Targets.find(self, target: Target) -> Size? {
+  exact = @by_name.get(key(target.text)) else @by_title.get(key(target.text))
   if exact is some(section) { return section }
-  if slug(target).is_empty() { none } else { @by_slug.get(slug(target)) }
+  bare = BareTitle.of(target.text)
+  if bare.slug.is_empty() { return none }
+  if not target.is_anchor { return @by_bare_title.get(bare) }
+  if @by_bare_title.get(bare.for_anchor()) is some(section) { return section }
+
+  // Markdown's own anchor for "11.2 Fuses" is #112-fuses, so here alone the numbers may differ.
+  are_plain = bare.numbers.all(number => number.trim_prefix("-").chars.all(unicode.is_digit))
+  if are_plain { @by_slug.get(bare.slug) } else { none }
+}
+
+// A title without its punctuation, except for what belongs to its numbers.
+data BareTitle { slug: Text, numbers: List<Text>, is_anchor: Bool = false }
+
+fn BareTitle.of(title: Str) -> BareTitle {
+  BareTitle { slug: slug(title), numbers: numbers(title) }
+}
+
+// An anchor has hyphens for spaces, so it can't tell the number "1-5" from the two in "1 5".
+fn BareTitle.for_anchor(self) -> BareTitle {
+  BareTitle { slug: @slug, numbers: [@numbers.join("-")], is_anchor: true }
 }
 
 fn key(text: Str) -> Text { unicode.words(text_search.fold(text)).join(" ") }
@@ -38,4 +64,36 @@ fn slug(text: Str) -> Text {
   }
 
   kept.words().list().join("-")
+}
+
+// Returns each number with its sign, and with the punctuation between its digits.
+fn numbers(text: Str) -> List<Text> {
+  var found = List<Text>(), last = ' ', punctuation = ""
+  for char in text_search.fold(text).chars {
+    if is_numeral(char) and is_numeral(last) {
+      found[found.size - 1].add("{punctuation}{char}")
+    } else if is_numeral(char) {
+      found.push("{sign(last, punctuation)}{char}")
+    } else if not unicode.is_letter(char) and not char.is_space() {
+      punctuation.push_char(char)
+      continue
+    }
+
+    last = char
+    punctuation.clear()
+  }
+
+  found
+}
+
+// A digit, or the like of ½ and ②.
+fn is_numeral(char: Char) -> Bool {
+  unicode.category(char) is :decimal_number | :letter_number | :other_number
+}
+
+// Returns as much of the punctuation between `last` and a number as changes its value. That's all
+// of it in "-5" and ".5", and none in "CP-40" and "Fig.5".
+fn sign(last: Char, punctuation: Str) -> Str {
+  (before, found) = unicode.split_suffix_where(punctuation, char => char is '-' | '±' | '.' | ',')
+  if before.is_empty() and unicode.is_letter(last) { "" } else { found }
 }
