@@ -15,3 +15,9 @@ test "what isn't a whole mark is shown as it's written" {
 test "a heading's name isn't shown, unless it's all there is" {
   expect shown("### Seals \{#s}\n### \{#t}", 40) == "Seals\n\n\{#t}"
 }
+
+test "a phrase is found though a word of it is bold" {
+  var window = Window.new("Do **not** open it.", 30, 3)
+  window.press("/do not open\r")
+  expect window.matched() == "Do not open" and window.status().starts_with("Match 1 of 1")
+}
