@@ -26,9 +26,11 @@
 ## Rules that must always hold
 1. The word I'm reading stays on screen, however I resize the window.
 2. If I zoom out and back in, I'm on the same word.
-3. At full zoom I can read every word of the manual, at any width. Nothing is dropped or cut off.
+3. At full zoom I can read and find every word of the manual, at any width. Only marks are left out,
+   and nothing is cut off.
 4. A phrase is found even when it wraps across lines or lies in a collapsed section, and I'm shown it.
-5. A table is stacked only when its columns can't fit without breaking words.
+5. A table is stacked only when its columns can't fit without breaking words. Marks never make one
+   stack.
 6. Going back puts me exactly where I was before the jump.
 7. A reference never takes me to a section with another number. The one exception is a `#` target with
    no punctuation between its digits: `#112-fuses` leads to "11.2 Fuses", if there's no "112 Fuses".
@@ -51,10 +53,15 @@
   list or is indented as far as its item's text.
 - A note's bar is red if its first word is Warning or Danger, and yellow for Caution or Important.
   Here a word is a run of letters.
+- Emphasis can nest. Asterisks close the nearest that are open and as many, and three can close one
+  and two together. A reference's text can have emphasis of its own, which is no part of its target.
+- For emphasis, a no-break space and 。 end a word, < and > are brackets, and a symbol such as ® is
+  punctuation. An asterisk that's alone in quotes or brackets, as in (*), is never a mark.
+- In a stacked table, only the first stack's labels have the header's italics and colors.
 - A section runs from one heading to the next of any level.
 - Zooming out once keeps the first sentence of each paragraph, item and note, a table's header and an
   example's first line. Common abbreviations don't end a sentence, nor does a full stop before a
-  number or a lower-case letter.
+  number or a lower-case letter, unless emphasis opens there.
 - Among the headings, text that comes before the first one is shown by its opening sentence.
 - While the reading position is hidden, the start of its block or its heading is highlighted. Moving
   goes on from there.

@@ -1,8 +1,9 @@
 // Collects a manual's words and blocks as they're read.
 import unicode
-import ./inline
+import ./inline { Run }
 import ./manual {
-  Block, Level, Manual, Mark, Note, Shape, Span, Tone, Word, are_in_order, are_tiled,
+  Block, Emphasis, EmphasisChange, Level, Manual, Mark, Note, Shape, Span, Tone, Word, are_in_order,
+  are_tiled,
 }
 import ./opening
 import ./wrap
@@ -40,24 +41,42 @@ pub fn Builder.add_words(edit self, text: Str) -> Span {
 
   // A mark can begin or end inside a word, as it does before a comma.
   var is_mid_word = false
-  for run in inline.runs(text) {
-    var start: Size? = none
-    for index, part in run.text.split(' ') {
-      if index > 0 { is_mid_word = false }
-      if part.is_empty() { continue }
-      if not is_mid_word { @begin_word(1) }
-      if start is none { start = @manual.text.size }
-      @extend_word(part)
-      is_mid_word = true
-    }
-
-    if run.kind is some(kind) {
-      span = Span { start: start else panic("a mark has text"), end: @manual.text.size }
-      @manual.marks.push(Mark { span, kind })
-    }
+  for index, part in inline.parts(text) {
+    if index > 0 { @change_emphasis(part.emphasis, is_mid_word) }
+    for run in inline.runs(part.text) { @add_run(run, part.emphasis, edit is_mid_word) }
   }
 
   @measure_from(first)
+}
+
+fn Builder.add_run(edit self, run: Run, outer: Emphasis, edit is_mid_word: Bool) {
+  var start: Size? = none
+  for index, part in run.parts(outer) {
+    if index > 0 { @change_emphasis(part.emphasis, is_mid_word) }
+    for spaces, piece in part.text.split(' ') {
+      if spaces > 0 { is_mid_word = false }
+      if piece.is_empty() { continue }
+      if not is_mid_word { @begin_word(1) }
+      if start is none { start = @manual.text.size }
+      @extend_word(piece)
+      is_mid_word = true
+    }
+  }
+
+  if run.kind is some(kind) {
+    span = Span { start: start else panic("a mark has text"), end: @manual.text.size }
+    @manual.marks.push(Mark { span, kind })
+  }
+}
+
+// The change applies from the next character, and not to a space that's still due before it.
+fn Builder.change_emphasis(edit self, emphasis: Emphasis, is_mid_word: Bool) {
+  place = @manual.text.size + if not is_mid_word and @ends_in_word() { 1 } else { 0 }
+  @manual.emphasis_changes.push(EmphasisChange { place, emphasis })
+}
+
+fn Builder.ends_in_word(self) -> Bool {
+  not @manual.text.is_empty() and not @manual.text.ends_with("\n")
 }
 
 // Like `add_words`, but it reads no marks, and each word keeps the spaces before it.
@@ -80,9 +99,8 @@ pub fn Builder.add_spaced_words(edit self, line: Str) -> Span {
 }
 
 fn Builder.begin_word(edit self, gap: Size) {
-  edit text = @manual.text
-  if not text.is_empty() and not text.ends_with("\n") { text.push(' ') }
-  @manual.words.push(Word { start: text.size, end: text.size, width: 0, gap })
+  if @ends_in_word() { @manual.text.push(' ') }
+  @manual.words.push(Word { start: @manual.text.size, end: @manual.text.size, width: 0, gap })
 }
 
 fn Builder.extend_word(edit self, part: Str) {

@@ -1,9 +1,27 @@
-// Reads the marks inside a line: `code`, [[A heading]] and [some text](#name).
-import ./manual { MarkKind }
+// Reads the marks inside a line: *emphasis*, `code`, [[A heading]] and [some text](#name).
+import ./emphasis { Part }
+import ./manual { Emphasis, MarkKind }
 import ./targets { Target }
 
 // `text` is what's shown. A run that has a kind is never blank, so no mark makes its text vanish.
-pub data Run { text: Str, kind: MarkKind? = none }
+pub data Run { text: Str, size_in_file: Size, kind: MarkKind? = none }
+
+// Cuts the text where its emphasis changes, which is never inside code or a reference.
+pub fn parts(text: Str, outer: Emphasis = Emphasis {}) -> List<Part> {
+  if not text.has('*') { return [Part { text, emphasis: outer }] }
+  var masked = ""
+  for run in runs(text) {
+    if run.kind is none { masked.add(run.text) } else { masked.add("x".repeat(run.size_in_file)) }
+  }
+
+  emphasis.split(text, masked, outer)
+}
+
+// A reference can have emphasis of its own.
+pub fn Run.parts(self, outer: Emphasis) -> List<Part> {
+  if @kind is some(:reference(_)) { return parts(@text, outer) }
+  [Part { text: @text, emphasis: outer }]
+}
 
 const openers = ascii_set("`[")
 const brackets = ascii_set("[]")
@@ -14,41 +32,44 @@ pub fn runs(text: Str) -> List<Run> {
   while text.bytes[at..].find_in(openers) is some(skipped) {
     at += skipped
     rest = text[at..]
-    (run, size) = code(rest) else heading_reference(rest) else named_reference(rest) else {
+    run = code(rest) else heading_reference(rest) else named_reference(rest) else {
       at += 1
       continue
     }
 
-    found.push(Run { text: text[plain_start..at] })
+    found.push(plain(text[plain_start..at]))
+    at += run.size_in_file
     found.push(run)
-    at += size
     plain_start = at
   }
 
-  found.push(Run { text: text[plain_start..] })
+  found.push(plain(text[plain_start..]))
   found
 }
 
-// Each of these reads a mark at the start of the text, and returns it with its size in the file.
-fn code(text: Str) -> (Run, Size)? {
+fn plain(text: Str) -> Run { Run { text, size_in_file: text.size } }
+
+// Each of these reads a mark at the start of the text.
+fn code(text: Str) -> Run? {
   (inside, some(rest)) = (try text.strip_prefix("`")).cut('`') else return none
   if inside.is_blank() { return none }
-  (Run { text: inside, kind: :code }, text.size - rest.size)
+  Run { text: inside, size_in_file: text.size - rest.size, kind: :code }
 }
 
-fn heading_reference(text: Str) -> (Run, Size)? {
+fn heading_reference(text: Str) -> Run? {
   (title, rest) = try until_bracket(try text.strip_prefix("[["))
   after = try rest.strip_prefix("]]")
-  (Run { text: title, kind: :reference(Target { text: title.trim() }) }, text.size - after.size)
+  target = Target { text: parts(title.trim()).map(part => part.text).join("") }
+  Run { text: title, size_in_file: text.size - after.size, kind: :reference(target) }
 }
 
-fn named_reference(text: Str) -> (Run, Size)? {
+fn named_reference(text: Str) -> Run? {
   (shown, rest) = try until_bracket(try text.strip_prefix("["))
   target = try rest.strip_prefix("](#")
   name_end = try target.bytes.find_in(name_ends)
   after = try target[name_end..].strip_prefix(")")
   anchor = Target { text: target[..name_end], is_anchor: true }
-  (Run { text: shown, kind: :reference(anchor) }, text.size - after.size)
+  Run { text: shown, size_in_file: text.size - after.size, kind: :reference(anchor) }
 }
 
 // Stopping at either bracket keeps a line full of unclosed ones from being scanned again and again.

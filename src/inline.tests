@@ -47,6 +47,7 @@ test "emphasis opens and closes at the ends of words, and can nest" {
     ("**a *b* c** d", "a b c d", "a b c", "b"),
     ("**a *b*** c", "a b c", "a b", "b"),
     ("*a *b* c*", "a b c", "", "a b c"),
+    ("*pre-\nand* post", "pre- and post", "", "pre- and"),
     ("*a *b* c", "*a b c", "", "b"),
     ("*a** 4*5 b*", "a** 4*5 b", "", "a** 4*5 b"),
     ("*[the **big** one](#a)*", "the big one", "big", "the big one"),

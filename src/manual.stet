@@ -97,13 +97,19 @@ pub type MarkKind = code | reference(Target)
 // `span` is a part of the manual's text. A reference is broken if it leads to no heading.
 pub data Mark { span: Span, kind: MarkKind, is_broken: Bool = false }
 
+pub data Emphasis { is_italic: Bool = false, is_bold: Bool = false }
+
+// Asterisks were left out just before `place`, and the text has this emphasis until the next were.
+pub data EmphasisChange { place: Size, emphasis: Emphasis }
+
 pub data Manual {
   // Every word in order, with one space between words and a line break between blocks. An offset in
   // this text names the same place at any width.
   text: Text = "",
   words: List<Word> = [],
   blocks: List<Block> = [],
-  marks: List<Mark> = [],  // in order
+  marks: List<Mark> = [],                       // in order
+  emphasis_changes: List<EmphasisChange> = [],  // in order
   targets: Targets = Targets.new(),
 }
 
@@ -185,4 +191,9 @@ pub fn Manual.marks_in(self, text: Span) -> [Mark] {
 
 pub fn Manual.mark_at(self, place: Size) -> read Mark? {
   @marks_in(Span { start: place, end: place + 1 }).first()
+}
+
+// Returns the change that gives a place its emphasis.
+pub fn Manual.change_for(self, place: Size) -> EmphasisChange? {
+  @emphasis_changes.get(@emphasis_changes.partition_point(change => change.place <= place) - 1)
 }

@@ -1,5 +1,6 @@
 // Finds a block's opening, which is what's left of it when the user zooms out once.
 import unicode
+import ./emphasis { is_quote_or_bracket }
 import ./manual { Manual, Shape, Span }
 
 // Returns the index of the word after the opening.
@@ -27,7 +28,7 @@ fn sentence_end(manual: Manual, words: Span) -> Size {
   for next in words.start + 1..words.end {
     word = manual.words[next - 1]
     text = manual.text[word.start..word.end]
-    if not can_end(text) or not can_begin(manual.text[manual.words[next].start..]) { continue }
+    if not can_end(text) or not can_begin(manual, manual.words[next].start) { continue }
     is_label = next == words.start + 1 and labels.has(bare(text))
     is_inside_mark = manual.mark_at(word.end) is some(mark) and mark.span.start < word.end
     if not is_label and not is_inside_mark { return next }
@@ -50,13 +51,8 @@ fn bare(word: Str) -> Text {
   unicode.split_suffix_where(trimmed, char => char != ' ').1.lower_ascii()
 }
 
-// Quotes, brackets and emphasis, and the no-break spaces that come with them.
-fn is_wrapper(char: Char) -> Bool {
-  match unicode.category(char) {
-    :open_punctuation | :close_punctuation | :initial_punctuation | :final_punctuation => true
-    else => char is ' ' | '"' | '\'' | '*' | '_'
-  }
-}
+// Quotes, brackets, emphasis that isn't a mark, and the no-break spaces that come with them.
+fn is_wrapper(char: Char) -> Bool { is_quote_or_bracket(char) or char is ' ' | '*' | '_' }
 
 fn is_stop(char: Char) -> Bool { char is '.' | '!' | '?' | '।' | '؟' | '۔' | '。' }
 
@@ -65,6 +61,10 @@ fn can_end(word: Str) -> Bool {
   is_stop(last) and not (last == '.' and abbreviations.has(bare(word)))
 }
 
-fn can_begin(text: Str) -> Bool {
-  text.chars.first() is some(char) and not unicode.is_lower(char) and not char.is_digit()
+// Like a quote, an asterisk lets any word begin a sentence.
+fn can_begin(manual: Manual, place: Size) -> Bool {
+  if manual.change_for(place)?.place == place { return true }
+  manual.text[place..].chars.first() is some(char)
+    and not unicode.is_lower(char)
+    and not char.is_digit()
 }

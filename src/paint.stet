@@ -1,7 +1,7 @@
 // Draws the reader's lines and its status line, and chooses their styles.
 import unicode
 import extra/tui { Frame, Style }
-import ./manual { Span }
+import ./manual { Emphasis, Span }
 import ./page { Piece, Role }
 import ./reader { Reader }
 import ./targets { Targets }
@@ -51,12 +51,14 @@ fn put_piece(edit frame: Frame, reader: Reader, row: Size, piece: Piece) {
 }
 
 fn text_style(reader: Reader, role: Role, part: Span) -> Style {
+  emphasis = reader.manual.change_for(part.start)?.emphasis else Emphasis {}
+
   // The underline is for terminals that have no color.
   if part.overlaps_any(reader.matches.value) {
-    return Style { color: :black, background: :yellow, underline: true }
+    return emphasized(Style { color: :black, background: :yellow, underline: true }, emphasis)
   }
 
-  plain = role_style(role)
+  plain = emphasized(role_style(role), emphasis)
   mark = reader.manual.marks_in(part).first() else return plain
   match mark.kind {
     :code => Style { ..plain, color: role_style(:example).color }
@@ -64,6 +66,10 @@ fn text_style(reader: Reader, role: Role, part: Span) -> Style {
       Style { ..plain, color: if mark.is_broken { :red } else { :magenta }, underline: true }
     }
   }
+}
+
+fn emphasized(style: Style, emphasis: Emphasis) -> Style {
+  Style { ..style, bold: style.bold or emphasis.is_bold, italic: emphasis.is_italic }
 }
 
 // A rule that has the headings above the reading position, and how far through the manual that is.

@@ -179,7 +179,7 @@ fn is_split_word(before: Str, after: Str) -> Bool {
   before.last_bytes(5).trim_suffix("-").chars.last() is some(letter)
     and unicode.is_letter(letter)
     and unicode.is_letter(next)
-    and after.cut(' ').0 is not "and" | "or" | "to"
+    and after.cut(' ').0.trim_chars("*") is not "and" | "or" | "to"
 }
 
 // Such as 。 or （, which bring their own space.

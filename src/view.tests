@@ -381,6 +381,9 @@ const scraps: List<Text> = [
   "\\",
   "```",
   "`",
+  "*",
+  " *a",
+  "* ",
   "[[",
   "]]",
   "[",

@@ -143,5 +143,5 @@ test "no quotes, brackets or emphasis change where a sentence ends" {
   opening = "{open}Warning!{close} See {open}Fig. A{close} and {open}wait{stop}{close}"
   var window = Window.new("{opening} Then go.", 60, 5)
   window.press("-")
-  expect window.text() == "{opening.replace("\u{a0}", " ")} …"
+  expect window.text() == "{opening.replace("\u{a0}", " ").replace("**", "")} …"
 }

@@ -37,6 +37,8 @@ MANUALS = {
     "word": "x" * 2_000_000,
     "reference": "[[" + "wörd " * 200_000 + "]]",
     "brackets": "[[a [b](# " * 200_000,
+    "emphasis": "*a **b** (*`c`*) " * 200_000,
+    "asterisks": "*(" * 1_000_000 + "a",
 }
 ENDING = "\n\n# End\nThat is all. Finally fit the\nzirconium washer.\n"
 PATIENCE_SECONDS = 30
