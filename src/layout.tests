@@ -180,3 +180,11 @@ test "tabs line up after wide and accented letters" {
 test "nor does a line break at Unicode's other no-break spaces" {
   expect shown("to 10{each("\u{202f}", "\u{2007}")}Nm", 6) == "to\n10 Nm"
 }
+
+test "words after an example's opening backticks are its caption" {
+  var window = Window.new("```Run as root only\nreboot\n```", 30, 5)
+  expect window.text() == "Run as root only\n\n  reboot"
+  window.press("/as root\r")
+  expect window.status().starts_with("Match 1 of 1")
+  expect shown("```{each("sh", " c++ ", "sh\u{a0}")}\nreboot\n```", 30) == "  reboot"
+}
