@@ -188,3 +188,18 @@ test "words after an example's opening backticks are its caption" {
   expect window.status().starts_with("Match 1 of 1")
   expect shown("```{each("sh", " c++ ", "sh\u{a0}")}\nreboot\n```", 30) == "  reboot"
 }
+
+test "a caption looks like a paragraph above its example, wherever that is and at any zoom" {
+  setting = each(Setting.all)
+  caption = each("sh -e", "Stop. Then *wait* for [[it]].", "as\u{a0}root", "止める。待つ。")
+  rest = each("\nreboot\nnow\n```\n  Done.", "\n```", "")
+  var windows = ["```{caption}{rest}", "\n{caption}\n```{rest}"].map(lines => {
+    Window.new("{setting.first}Do{"\n{lines}".replace("\n", "\n{setting.later}")}", 20, 20)
+  })
+
+  for keys in ["", "\t", "-", "-"] {
+    for edit window in windows { window.press(keys) }
+    expect windows[0].text() == windows[1].text()
+    expect windows[0].frame.runs() == windows[1].frame.runs()
+  }
+}
