@@ -108,14 +108,24 @@ fn Builder.extend_word(edit self, part: Str) {
 }
 
 fn Builder.add_char(edit self, char: Char) {
-  // An opening is made of whole words, and no space follows a Chinese or Japanese full stop.
-  if @manual.text.ends_with("。") and unicode.is_letter(char) {
+  if begins_unspaced_word(@manual.text, char) {
     @manual.words.push(Word { start: @manual.text.size, end: @manual.text.size, width: 0, gap: 0 })
   }
 
   // A no-break space has done its job once it's inside a word, and a search is for a plain one.
   @manual.text.push_char(if char == no_break_space { ' ' } else { char })
   @manual.words[@manual.words.size - 1].end = @manual.text.size
+}
+
+// An opening is made of whole words, and no space follows a Chinese or Japanese full stop.
+fn begins_unspaced_word(before: Str, char: Char) -> Bool {
+  before.ends_with("。") and unicode.is_letter(char)
+}
+
+// Words that a no-break space holds together count as several.
+pub fn has_several_words(text: Str) -> Bool {
+  unicode.words(text).size > 1
+    or unicode.char_indices(text).any(((at, char)) => begins_unspaced_word(text[..at], char))
 }
 
 // Sets the widths of the words from this one on, and returns their span.

@@ -1,6 +1,6 @@
 // Reads a manual's marks. Any text is a valid manual: what isn't a mark is shown as it's written.
 import unicode
-import ./builder { Builder, no_break_space }
+import ./builder { Builder, has_several_words, no_break_space }
 import ./cells
 import ./manual { Level, Manual, Marker, Shape, Span, Tone }
 
@@ -133,7 +133,15 @@ fn Parser.read_block(edit self, lines: [Str]) -> Size {
       @read_prose(:item(indent, marker), text, lines)
     }
     :note(_) => @read_note(lines)
-    :fence(ticks) => @read_example(ticks, lines)
+    :fence(ticks) => {
+      // One word here is a language's name.
+      caption = lines[0].trim()[ticks.size..]
+      if has_several_words(caption) {
+        _ = @read_prose(:paragraph(@close_items(lines[0])), caption, lines[..1])
+      }
+
+      @read_example(ticks, lines)
+    }
     :table_row => {
       count = lines.find_where(line => kind_of(line) is not :table_row) else lines.size
       found = cells.read_table(edit @builder, lines[..count])
