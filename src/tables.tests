@@ -82,3 +82,14 @@ test "a cell of Japanese wraps between its sentences, and has no space there oth
   expect shown("| 止める。待つ。 | a |", 30) == "止める。待つ。 │ a"
   expect shown("| 止める。待つ。 | a |", 10) == "止める。│a\n待つ。  │"
 }
+
+test "a table's borders aren't shown, searched or measured" {
+  border = each("|--------------------|--------------------|", "+-----+-----+")
+  source = ["", "| Pin | Use |", "| 1 | GND |", "| - | - |", ""].join("\n{border}\n")
+  expect shown(source, 30) == "Pin │ Use\n────┼────\n1   │ GND\n-   │ -"
+  expect shown(source, 7) == "Pin│Use\n───┼───\n1  │GND\n-  │-"
+  expect shown(source, 6) == "Pin\n  1\nUse\n  GND\n──────\nPin\n  -\nUse\n  -"
+  var window = Window.new(source, 30, 5)
+  window.press("-/---\r")
+  expect window.text() == "Pin │ Use …" and window.status().starts_with("Not found")
+}
