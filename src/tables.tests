@@ -93,3 +93,54 @@ test "a table's borders aren't shown, searched or measured" {
   window.press("-/---\r")
   expect window.text() == "Pin │ Use …" and window.status().starts_with("Not found")
 }
+
+const borders: List<Text> = [
+  "|---|---|---|",
+  "| ------------------------------ |",
+  "+---+---+---+---+---+",
+  "  +------+------",
+  "+ --- + --- +",
+  "|:---:|---:",
+]
+
+type Columns = Int where 1 <= it <= 40
+
+test "no border in or touching a table changes the screen" (
+  picks: [List<u8>; 4],
+  is_in_note: Bool,
+  columns: Columns,
+) {
+  rows = bolts.lines()
+  mark = if is_in_note { "> " } else { "" }
+  var plain = List<Text>(), bordered = List<Text>()
+  for index, lines in ["See:", "{rows[0]}\n{mark}{rows[1]}", "{rows[2]}", "| - | -- | --- |"] {
+    plain.push("{mark}{lines}")
+    bordered.push("{mark}{lines}")
+    for pick in picks[index] { bordered.push("{mark}{borders[pick % borders.size]}") }
+  }
+
+  var expected = Window.new("{plain.join("\n")}\n{mark}Done.", columns, 60)
+  var window = Window.new("{bordered.join("\n")}\n{mark}Done.", columns, 60)
+  for keys in ["", "-", "/-\r"] {
+    expected.press(keys)
+    window.press(keys)
+    expect window.frame.text() == expected.frame.text()
+  }
+}
+
+test "the row just under the header sets the alignment, though there's a border above" {
+  expect shown("+---+\n| abc |\n{each("|-:|", "|---:|", "+---:+")}\n| d |", 9) == "abc\n───\n  d"
+  expect shown("| abc |\n{each("|-|", "|---|", "+---+")}\n| - |", 9) == "abc\n───\n-"
+}
+
+test "a border that touches no row is text" {
+  border = each("|---|---|", "+---+---+")
+  expect shown("{border}\n{border}\n\n| a |", 30) == "{border} {border}\n\na"
+  expect shown("a\n{border}\nb\n| c |", 30) == "a {border} b\n\nc"
+}
+
+test "what isn't quite a border is shown" {
+  for (line, text) in [("+--+---+", "+--+---+"), ("+---+ b", "+---+ b"), ("+ ---", "• ---")] {
+    expect shown("| a |\n{line}", 30) == "a\n\n{text}"
+  }
+}
