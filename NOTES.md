@@ -45,6 +45,9 @@
   and bars are left out, but a step's number never is.
 - A window of one row has no status line, and gives its row to the prompt while a search is typed.
 - A table's cells wrap, and then lose their padding, before it's stacked.
+- Borders that follow one another are all left out if any touches a row, and else all are text. A
+  border may have colons, or mix its forms as in `|---+---|`. Only the line just under the header sets
+  the alignment.
 - A line of an example that's too long wraps after an arrow. Tab stops are four columns apart.
 - Lines of a paragraph are joined by a space, except after a hyphen between letters, or between
   characters of a script without spaces, such as Japanese or Thai, or beside wide punctuation. "pre-"

@@ -2,12 +2,14 @@
 import ./builder { Builder }
 import ./manual { Align, Shape, Span, Table, row_has }
 
-// Adds the words of the table's cells, a row at a time. Every line begins with a bar.
+// Adds the words of the table's cells, a row at a time. Every line is a border or begins with a
+// bar, and not all are borders.
 pub fn read_table(edit builder: Builder, lines: [Str]) -> Table {
   proved require builder.is_between_blocks()
   claim Shape.tabular(result).covers(builder.pending_words())
   claim Shape.tabular(result).ends_by(builder.pending_words().end)
 
+  header = lines.find_where(line => not is_border(line)) else panic("a table has a row")
   var aligns = List<Align>(), rows = List<List<Span>>(), column_count: Size = 0
   for index, line in lines {
     invariant every row in rows {
@@ -18,12 +20,13 @@ pub fn read_table(edit builder: Builder, lines: [Str]) -> Table {
       any row in rows { row_has(row, row.size, word) }
     }
 
-    cells = split_row(line)
-    if index == 1 and cells.all(cell => is_rule(cell.trim())) {
+    cells = if is_border(line) { split_border(line) } else { split_row(line) }
+    if index == header + 1 and cells.all(cell => is_rule(cell.trim())) {
       aligns = cells.map(cell => alignment(cell.trim()))
       continue
     }
 
+    if is_border(line) { continue }
     rows.push(read_row(edit builder, cells))
     column_count = max(column_count, cells.size)
   }
@@ -67,6 +70,17 @@ fn split_row(line: Str) -> List<Text> {
   if cells.size > 1 and cells[cells.size - 1].is_empty() { _ = cells.pop() }
   cells
 }
+
+const border_bytes = ascii_set("|+-: ")
+
+// Such as |---|---| or +---+---+, with three or more dashes in every cell. "+ ---" is a bullet.
+pub fn is_border(line: Str) -> Bool {
+  line.bytes.skip(0, border_bytes) == line.size
+    and (line.trim().starts_with("|") or (line.trim().starts_with("+") and line.count("+") > 1))
+    and split_border(line).all(cell => is_rule(cell.trim()) and cell.contains("---"))
+}
+
+fn split_border(line: Str) -> List<Text> { split_row(line.replace("+", "|")) }
 
 fn is_rule(cell: Str) -> Bool {
   dashes = cell.trim_prefix(":").trim_suffix(":")

@@ -56,6 +56,7 @@ type LineKind =
   | note(Str)
   | fence(Str)
   | table_row
+  | border
   | text
 
 const digits = ascii_set("0123456789")
@@ -65,6 +66,7 @@ fn kind_of(line: Str) -> LineKind {
   if trimmed.is_empty() { return :blank }
   if trimmed == ">" { return :note("") }
   if trimmed.strip_prefix("> ") is some(rest) { return :note(rest) }
+  if cells.is_border(trimmed) { return :border }
   if trimmed[0] == '|' { return :table_row }
 
   ticks = trimmed.bytes.skip(0, "`")
@@ -142,14 +144,23 @@ fn Parser.read_block(edit self, lines: [Str]) -> Size {
 
       @read_example(ticks, lines)
     }
-    :table_row => {
-      count = lines.find_where(line => kind_of(line) is not :table_row) else lines.size
-      found = cells.read_table(edit @builder, lines[..count])
-      @builder.end_block(:tabular(found))
-      count
-    }
-    :text => @read_prose(:paragraph(@close_items(lines[0])), lines[0], lines)
+    :table_row => @read_table(lines)
+    :border if begins_table(lines) => @read_table(lines)
+    :text | :border => @read_prose(:paragraph(@close_items(lines[0])), lines[0], lines)
   }
+}
+
+// A border belongs to a table only if it leads to a row.
+fn begins_table(lines: [Str]) -> Bool {
+  lines.first_where(line => kind_of(line) is not :border) is some(line)
+    and kind_of(line) is :table_row
+}
+
+fn Parser.read_table(edit self, lines: [Str]) -> Size {
+  count = lines.find_where(line => kind_of(line) is not :table_row | :border) else lines.size
+  found = cells.read_table(edit @builder, lines[..count])
+  @builder.end_block(:tabular(found))
+  count
 }
 
 // Closes the items that this line isn't indented under, and returns the indent of what's left.
@@ -165,7 +176,12 @@ fn Parser.close_items(edit self, line: Str) -> Size {
 fn Parser.read_prose(edit self, shape: Shape, first: Str, lines: [Str]) -> Size {
   proved require shape is :paragraph(_) | :item(..)
 
-  more = lines[1..].find_where(line => not @continues_prose(line)) else lines.size - 1
+  var more = lines[1..].find_where(line => not @continues_prose(line)) else lines.size - 1
+  if begins_table(lines[1 + more..]) {
+    // The borders just above a table are its own.
+    while more > 0 and kind_of(lines[more]) is :border { more -= 1 }
+  }
+
   var text: Text = first.trim()
   for line in lines[1..1 + more] {
     if not is_split_word(text, line.trim()) { text.push(' ') }
@@ -207,7 +223,7 @@ pub fn is_unspaced(char: Char) -> Bool {
 
 fn Parser.continues_prose(self, line: Str) -> Bool {
   match @kind_of(line) {
-    :text => true
+    :text | :border => true
 
     // A sentence that ends in a number may have been wrapped just before it. So only the
     // number 1 can interrupt it with a new list.

@@ -101,6 +101,7 @@ const borders: List<Text> = [
   "  +------+------",
   "+ --- + --- +",
   "|:---:|---:",
+  "|-----+-----|",
 ]
 
 type Columns = Int where 1 <= it <= 40

@@ -378,6 +378,7 @@ const scraps: List<Text> = [
   "|",
   "| ",
   "|-:|",
+  "\n+---+\n",
   "\\",
   "```",
   "`",

@@ -37,6 +37,7 @@ MANUALS = {
     "word": "x" * 2_000_000,
     "reference": "[[" + "wörd " * 200_000 + "]]",
     "brackets": "[[a [b](# " * 200_000,
+    "borders": "+---+---+\n" * 200_000 + "text\n" + "|---|---|\n" * 200_000 + "| a | b |",
     "emphasis": "*a **b** (*`c`*) " * 200_000,
     "asterisks": "*(" * 1_000_000 + "a",
 }
