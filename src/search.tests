@@ -250,3 +250,21 @@ test "all of a match's first word comes before the rest of the match" {
   window.press("/c dd\r")
   expect window.text() == "aaaa\nbbbc"
 }
+
+test "a hyphen between two letters is ignored, and any other in a phrase is matched" {
+  (phrase, marked) = each(
+    ("maintenance", "main-tenance"),
+    ("main-tenance", "main-tenance"),
+    ("antiseize", "anti-seize"),
+    ("anti-seize", "anti-seize"),
+    ("anti-", "anti-"),
+    ("-seize", "-seize"),
+    ("-v", "-v"),
+    ("-5", "-5"),
+  )
+
+  source = "Regular main-\ntenance needs anti-seize on a valve. Use -v at -5 C for 5 min."
+  var window = Window.new(source, 80, 5)
+  window.press("/{phrase}\r")
+  expect window.status().starts_with("Match 1 of 1") and window.matched() == marked
+}
