@@ -268,3 +268,74 @@ test "a hyphen between two letters is ignored, and any other in a phrase is matc
   window.press("/{phrase}\r")
   expect window.status().starts_with("Match 1 of 1") and window.matched() == marked
 }
+
+// Whether the byte here is a hyphen between two letters.
+fn joins_letters(text: Str, at: Size) -> Bool {
+  text[at] == '-' and [at - 1, at + 1].all(side => text.get(side) is some('a' | 'b'))
+}
+
+// Whether these parts are the same, for some choice of the hyphens between letters to leave out.
+fn can_be_same(text: Str, part: Span, phrase: Str, at: Size) -> Bool {
+  if part.size() == 0 or at == phrase.size { return part.size() == 0 and at == phrase.size }
+  rest = Span { ..part, start: part.start + 1 }
+  (text[part.start] == phrase[at] and can_be_same(text, rest, phrase, at + 1))
+    or (joins_letters(phrase, at) and can_be_same(text, part, phrase, at + 1))
+    or (at > 0 and joins_letters(text, part.start) and can_be_same(text, rest, phrase, at))
+}
+
+// Every text of up to this many bytes.
+fn hyphenated(size: Size) -> List<Text> {
+  if size == 0 { return [""] }
+  [""] + hyphenated(size - 1).flat_map(text => ["a", "b", "-", "5"].map(last => text + last))
+}
+
+test "every short phrase has just the matches that its hyphens allow, in every short text" {
+  set_time_limit(120s)
+  texts = hyphenated(5).join(";")
+  manual = parse(texts)
+  for phrase in hyphenated(3)[1..] {
+    var expected = List<Span>()
+    for start in 0..texts.size {
+      if texts[start] != phrase[0] or start < (expected.last()?.end else 0) { continue }
+      for end in start + 1..=min(start + 5, texts.size) {
+        part = Span { start, end }
+        if can_be_same(texts, part, phrase, 0) { expected.push(part) }
+      }
+    }
+
+    expect (phrase, find(manual, phrase) == expected) == (phrase, true)
+  }
+}
+
+test "a hyphen is ignored in any script, but a dash or a hyphen before a space isn't" {
+  (source, phrase, count) = each(
+    ("operat-\nor", "operator", 1),
+    ("main-\n**tenance**", "maintenance", 1),
+    ("anti\u{2011}seize anti\u{2010}seize", "antiseize", 2),
+    ("antiseize", "anti\u{2011}seize", 1),
+    ("pre\u{301}-e\u{301}tabli", "PREETABLI", 1),
+    ("पानी-पंप", "पानीपंप", 1),
+    ("main-tenance-free", "mainte-nance-", 1),
+    ("stop—then stop–then", "stopthen", 0),
+    ("stopthen", "stop—then", 0),
+    ("stop—then", "stop-then", 1),
+    ("preand", "pre- and", 0),
+    ("main-\n\ntenance", "maintenance", 0),
+  )
+
+  expect find(parse(source), phrase).size == count
+}
+
+const folding: List<Text> = ["s", "S", "ß", "e", "æ", "a", "f", "i", "ﬃ", "é", "e\u{301}"]
+
+test "a match can begin or end inside a letter such as ß, as the library's can" (
+  picks: List<u8>,
+  part: (u8, u8),
+) {
+  text = picks.map(pick => folding[pick % folding.size]).join("")
+  letters = text_search.fold(text)
+  phrase = letters[part.0 % (letters.size + 1)..].first_bytes(1 + part.1 % 4)
+  first = text_search.find_all(text, phrase).first()
+  expect find(parse(text), phrase).first().map(found => (found.start, found.end))
+    == first.map(found => (found.start, found.end))
+}
