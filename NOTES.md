@@ -75,6 +75,9 @@
   counts.
 - A search ignores a space after a dash or a slash, or beside a script without spaces, since the file
   may only have been wrapped there. So "CP-40" finds "CP- 40", and "-5" also finds "3 - 5".
+- A search ignores a hyphen between two letters, in the manual and in the phrase, but not a dash such
+  as —. In the manual a space may follow it, so "operator" finds "operat- or". Any other hyphen in a
+  phrase has to be matched, as in "anti-", "-v" and "pre- and".
 - All of a match is brought on screen if there are rows enough, but all of its first word comes first.
 - A reference's target is a heading's `{#name}`, or else its title, or else its title without
   punctuation, as in `#whats-inside`. Of two that match, the first wins. One that leads nowhere is red.

@@ -235,7 +235,7 @@ test "a soft hyphen, a variation selector or an Arabic letter mark doesn't hide 
 test "a phrase is found as it's written, whatever character it has" {
   for code in 0xa1..0x10000 {
     char = Char.of(u32(code)) else continue
-    phrase = "a {char} b{char} {char}c- {char}{char} 日"
+    phrase = "a {char} b{char} {char}c- {char}{char} {char}-{char} 日"
     expect (char, find(parse(phrase), phrase).size) == (char, 1)
   }
 }
@@ -324,6 +324,13 @@ test "a hyphen is ignored in any script, but a dash or a hyphen before a space i
   )
 
   expect find(parse(source), phrase).size == count
+}
+
+test "each ASCII character finds itself" {
+  for code in 0x21..0x7f {
+    phrase = "a{Char(u8(code))}"
+    expect (phrase, find(parse(phrase), phrase).size) == (phrase, 1)
+  }
 }
 
 const folding: List<Text> = ["s", "S", "ß", "e", "æ", "a", "f", "i", "ﬃ", "é", "e\u{301}"]
