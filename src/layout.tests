@@ -203,3 +203,7 @@ test "a caption looks like a paragraph above its example, wherever that is and a
     expect windows[0].frame.runs() == windows[1].frame.runs()
   }
 }
+
+test "an ideographic space takes two columns in an example" {
+  expect shown("```\n圧力\u{3000}2.1\nflow  3.4", 20) == "  圧力  2.1\n  flow  3.4"
+}
