@@ -1,3 +1,4 @@
+import unicode
 import ./window { Window, shown }
 
 test "paragraphs are rewrapped to the window" {
@@ -206,4 +207,21 @@ test "a caption looks like a paragraph above its example, wherever that is and a
 
 test "an ideographic space takes two columns in an example" {
   expect shown("```\n圧力\u{3000}2.1\nflow  3.4", 20) == "  圧力  2.1\n  flow  3.4"
+}
+
+test "every kind of space keeps its width in an example, wherever it's written" {
+  setting = each(Setting.all)
+  line = each("a_b", "__b", "a__\tb")
+  source = "{setting.first}Do\n{setting.later}```\n{setting.later}{line}"
+  for code in 0xa1..=0x3000 {
+    space = Char.of(u32(code)) else continue
+    if unicode.category(space) is not :space_separator { continue }
+    expect shown(source.replace("_", "{space}"), 30)
+      == shown(source.replace("_", " ".repeat(unicode.char_width(space))), 30)
+  }
+}
+
+test "outside an example, an ideographic space is like any other" {
+  source = "#_A_\{#a}\n-_a_b\n_-_c\n_\n>_d\n>_\n>_1._e\n\n|_f_|\n|_---_|"
+  expect shown(source.replace("_", "\u{3000}"), 30) == shown(source.replace("_", " "), 30)
 }
