@@ -7,13 +7,15 @@ import ./manual { Level, Manual, Marker, Shape, Span, Tone }
 pub fn parse(source: Str) -> Manual {
   claim result.is_sound()
 
-  cleaned = clean(source)
   var parser = Parser { builder: Builder.new() }
-  parser.read_blocks(cleaned.lines())
+  parser.read_blocks(clean(source))
   parser.builder.finish()
 }
 
 const tab_columns = 4
+
+// It takes two columns in an example, and is a plain space anywhere else.
+const ideographic_space = '\u{3000}'
 
 // Returns the source with LF as its only line ending, and with no tabs or other control characters.
 fn clean(source: Str) -> Text {
@@ -43,7 +45,7 @@ fn clean(source: Str) -> Text {
 
 fn printable(char: Char) -> Char {
   if char == no_break_space or char is '\u{2007}' | '\u{202f}' { return no_break_space }
-  if char.is_space() { return ' ' }
+  if char.is_space() and char != ideographic_space { return ' ' }
   if char is '\u{0}'..='\u{1f}' | '\u{7f}'..='\u{9f}' { '\u{fffd}' } else { char }
 }
 
@@ -53,7 +55,7 @@ type LineKind =
   | blank
   | heading(Level, Str)
   | item(Marker, Str)
-  | note(Str)
+  | note
   | fence(Str)
   | table_row
   | border
@@ -64,8 +66,7 @@ const digits = ascii_set("0123456789")
 fn kind_of(line: Str) -> LineKind {
   trimmed = line.trim()
   if trimmed.is_empty() { return :blank }
-  if trimmed == ">" { return :note("") }
-  if trimmed.strip_prefix("> ") is some(rest) { return :note(rest) }
+  if trimmed == ">" or trimmed.starts_with("> ") { return :note }
   if cells.is_border(trimmed) { return :border }
   if trimmed[0] == '|' { return :table_row }
 
@@ -109,17 +110,19 @@ fn Parser.kind_of(self, line: Str) -> LineKind {
   from line
 
   found = kind_of(line)
-  if @builder.is_in_note() and found is :heading(..) | :note(_) { :text } else { found }
+  if @builder.is_in_note() and found is :heading(..) | :note { :text } else { found }
 }
 
-fn Parser.read_blocks(edit self, lines: [Str]) {
+fn Parser.read_blocks(edit self, source: Str) {
+  plain = source.replace("{ideographic_space}", " ")
+  (lines, written) = (plain.lines(), source.lines())
   var at = 0
-  while at < lines.size { at += @read_block(lines[at..]) }
+  while at < lines.size { at += @read_block(lines[at..], written[at..]) }
 }
 
 // Each method that reads a block is given the lines from the block's first onward, and returns how
-// many of them it has used.
-fn Parser.read_block(edit self, lines: [Str]) -> Size {
+// many of them it has used. `written` is the same lines with their ideographic spaces.
+fn Parser.read_block(edit self, lines: [Str], written: [Str]) -> Size {
   match @kind_of(lines[0]) {
     :blank => 1
     :heading(level, title) => {
@@ -134,7 +137,7 @@ fn Parser.read_block(edit self, lines: [Str]) -> Size {
       @items.push(OpenItem { source_indent, marker_width, text_indent: indent + marker_width + 1 })
       @read_prose(:item(indent, marker), text, lines)
     }
-    :note(_) => @read_note(lines)
+    :note => @read_note(lines, written)
     :fence(ticks) => {
       // One word here is a language's name.
       caption = lines[0].trim()[ticks.size..]
@@ -142,7 +145,7 @@ fn Parser.read_block(edit self, lines: [Str]) -> Size {
         _ = @read_prose(:paragraph(@close_items(lines[0])), caption, lines[..1])
       }
 
-      @read_example(ticks, lines)
+      @read_example(ticks, lines, written)
     }
     :table_row => @read_table(lines)
     :border if begins_table(lines) => @read_table(lines)
@@ -239,17 +242,18 @@ fn Parser.would_begin_list(self, line: Str) -> Bool {
 }
 
 // An example ends at a line of as many backticks as began it, or more, or else where the lines do.
-fn Parser.read_example(edit self, ticks: Str, lines: [Str]) -> Size {
+fn Parser.read_example(edit self, ticks: Str, lines: [Str], written: [Str]) -> Size {
   closing = lines[1..].find_where(
     line => kind_of(line) is :fence(found) and found == line.trim() and found.size >= ticks.size
   )
-  inside = if closing is some(count) { lines[1..1 + count] } else { lines[1..] }
+  inside = if closing is some(count) { written[1..1 + count] } else { written[1..] }
   if inside.find_where(line => not line.is_blank()) is some(first)
       and inside.find_last_where(line => not line.is_blank()) is some(last) {
-    fence_indent = indentation(lines[0])
+    fence_indent = indentation(widened(written[0]))
     var spans = List<Span>()
     for line in inside[first..last + 1] {
-      spans.push(@builder.add_spaced_words(line[min(fence_indent, indentation(line))..]))
+      spaced = widened(line)
+      spans.push(@builder.add_spaced_words(spaced[min(fence_indent, indentation(spaced))..]))
     }
 
     @builder.end_block(:example(spans))
@@ -258,19 +262,22 @@ fn Parser.read_example(edit self, ticks: Str, lines: [Str]) -> Size {
   inside.size + if closing is none { 1 } else { 2 }
 }
 
-fn Parser.read_note(edit self, lines: [Str]) -> Size {
-  var inside = List<Str>()
-  for line in lines {
-    :note(text) = kind_of(line) else break
-    inside.push(text)
+fn widened(line: Str) -> Text { line.replace("{ideographic_space}", "  ") }
+
+fn Parser.read_note(edit self, lines: [Str], written: [Str]) -> Size {
+  count = lines.find_where(line => kind_of(line) is not :note) else lines.size
+  var inside = ""
+  for line in written[..count] {
+    rest = line.cut('>').1 else panic("a note has its mark")
+    inside.add("{rest.strip_prefix(" ") else rest.trim_prefix("{ideographic_space}")}\n")
   }
 
   outer_items = replace(edit @items, [])
-  @builder.begin_note(tone(inside.join(" ")))
+  @builder.begin_note(tone(inside))
   @read_blocks(inside)
   @builder.end_note()
   @items = outer_items
-  inside.size
+  count
 }
 
 // A note's first word says how serious it is.
