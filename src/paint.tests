@@ -36,3 +36,11 @@ test "only a reference that leads nowhere is red" {
   runs = Window.new("[[Later]] `a` [[Nowhere]]\n# Later", 30, 5).frame.runs()[0]
   expect runs.filter(run => run.style.color is :red).map(run => run.text) == ["Nowhere"]
 }
+
+test "the progress is left out at four columns, and not cut to 00%" {
+  var window = Window.new("Hello world", 5, 5)
+  window.press("G")
+  expect window.status() == "100%"
+  window.resize(4, 5)
+  expect window.status() == "────"
+}
