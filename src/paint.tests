@@ -44,3 +44,16 @@ test "the progress is left out at four columns, and not cut to 00%" {
   window.resize(4, 5)
   expect window.status() == "────"
 }
+
+test "at any width and zoom, the status line has all of the progress or none" {
+  (move, percent) = each(("", "5%"), ("l", "10%"), ("G", "100%"))
+  (zoom_out, name) = each(("", ""), ("-", "sentences · "), ("--", "headings · "))
+  progress = name + percent
+  var window = Window.new("a ".repeat(20), 30, 5)
+  window.press(move + zoom_out)
+  for columns in 1..=24 {
+    window.resize(columns, 5)
+    fits = progress.char_count() < columns
+    expect window.status().replace("─", "").trim() == if fits { progress[..] } else { "" }
+  }
+}
