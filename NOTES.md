@@ -44,6 +44,7 @@
 - Margins take at most half of the width, after a note's bar. Where there's no room for them, bullets
   and bars are left out, but a step's number never is.
 - A window of one row has no status line, and gives its row to the prompt while a search is typed.
+- The status line leaves out the progress unless all of it fits, with the zoom's name and a space after.
 - A table's cells wrap, and then lose their padding, before it's stacked.
 - Borders that follow one another are all left out if any touches a row, and else all are text. A
   border may have colons, or mix its forms as in `|---+---|`. Only the line just under the header sets

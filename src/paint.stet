@@ -91,7 +91,9 @@ pub fn status(edit frame: Frame, reader: Reader, notice: Str) {
   }
 
   room = frame.columns - wrap.text_width(progress)
-  frame.put(room, 0, progress, role_style(:rule))
+
+  // Only the space before it may be cut off.
+  if room >= -1 { frame.put(room, 0, progress, role_style(:rule)) }
   trail = fitted_trail(reader.manual.trail(reader.spot.place), room - 2)
   if not trail.is_empty() { frame.put(0, 0, "{trail} ", Style { bold: true }) }
 }
