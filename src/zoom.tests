@@ -145,3 +145,10 @@ test "no quotes, brackets or emphasis change where a sentence ends" {
   window.press("-")
   expect window.text() == "{opening.replace("\u{a0}", " ").replace("**", "")} …"
 }
+
+test "an ellipsis on a line of its own has its note's bar" {
+  var window = Window.new("> Warning: unscrew it. More.", 22, 5)
+  window.press("-")
+  expect window.text() == "▌ Warning: unscrew it.\n▌                    …"
+  expect window.frame.runs()[1][0].style.color == :red
+}
