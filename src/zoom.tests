@@ -152,3 +152,19 @@ test "an ellipsis on a line of its own has its note's bar" {
   expect window.text() == "▌ Warning: unscrew it.\n▌                    …"
   expect window.frame.runs()[1][0].style.color == :red
 }
+
+test "every line of a note has its bar, at any width and zoom" {
+  inside = each(
+    "Unscrew it. More.",
+    "Stop it. Go.\n\n- Undo it. Go.\n1. Refit it. Go.",
+    "```As root. Go.\nreboot now\nwait",
+    "| a b c d |\n| e |",
+  )
+
+  var window = Window.new("> {inside.replace("\n", "\n> ")}", 30, 60)
+  window.press(each("", "-", "--"))
+  for columns in 4..=24 {
+    window.resize(columns, 60)
+    for line in window.text().lines() { expect line.starts_with("▌") }
+  }
+}
