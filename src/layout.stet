@@ -111,19 +111,21 @@ fn shown_lines(manual: Manual, index: Size, width: Width, detail: Detail) -> Lis
   shown = detail.shown_words(manual, index)
   if shown == block.words { return block_lines(manual, block, width) }
   var lines = block_lines(manual, zoom.shortened(block, shown.end), width)
-  add_ellipsis(edit lines, width)
+  add_ellipsis(edit lines, block.note, width)
   lines
 }
 
 // Shows that a block goes on beyond its last line here.
-fn add_ellipsis(edit lines: List<Line>, width: Width) {
+fn add_ellipsis(edit lines: List<Line>, note: Note?, width: Width) {
   claim overlays(lines, old lines)
 
   end = lines[lines.size - 1].width()
   if end < width {
     lines[lines.size - 1].push(ornament(min(end + 1, width - 1), "…", :rule))
   } else {
-    lines.push(Line { pieces: [ornament(width - 1, "…", :rule)] })
+    var line = blank_line(note, width)
+    line.push(ornament(width - 1, "…", :rule))
+    lines.push(line)
   }
 }
 
@@ -134,7 +136,12 @@ fn line_between(above: Block, below: Block, width: Width, scale: Zoom) -> Line? 
 
   if above.note != below.note { return Line {} }
   if above.shape is :item(..) and below.shape is :item(..) { return none }
-  if below.note is some(note) and has_room_for_bar(width) { return Line { pieces: [bar(note)] } }
+  blank_line(below.note, width)
+}
+
+// Inside a note, even a line with no text has the bar.
+fn blank_line(inside: Note?, width: Width) -> Line {
+  if inside is some(note) and has_room_for_bar(width) { return Line { pieces: [bar(note)] } }
   Line {}
 }
 
