@@ -118,3 +118,34 @@ test "the help opens over the manual, and closing it returns to the same word" {
   window.press("q")
   expect window.word() == "lip"
 }
+
+const sample: [u8] = embed "../samples/pump.md"
+
+test "the arrows, Page Up, Page Down, Home, End and = do what their other keys do" {
+  (before, key, other) = each(
+    ("", "\x1b[A", "k"),
+    ("", "\x1b[B", "j"),
+    ("", "\x1b[C", "l"),
+    ("", "\x1b[D", "h"),
+    ("", "\x1b[5~", "b"),
+    ("", "\x1b[6~", " "),
+    ("", "\x1b[H", "g"),
+    ("", "\x1b[F", "G"),
+    ("-", "=", "+"),
+  )
+
+  screens = [key, other, ""].map(keys => {
+    var window = Window.new(sample.utf8_lossy(), 40, 10)
+    window.press("/soapy\r{before}{keys}")
+    (window.text(), window.word(), window.status())
+  })
+
+  expect screens[0] == screens[1]
+  expect screens[0].0 != screens[2].0 or screens[0].1 != screens[2].1
+}
+
+test "Escape abandons a search that's being typed" {
+  var window = Window.new("Fit the new seal.", 30, 5)
+  for keys in ["/seal", "\x1b", "l"] { window.press(keys) }
+  expect not window.status().starts_with("/") and window.matched() == "" and window.word() == "the"
+}

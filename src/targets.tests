@@ -60,3 +60,7 @@ test "punctuation that's no part of a number can be left out" {
 
   expect opened(reference, [heading]) == heading
 }
+
+test "a heading's name outranks another's title" {
+  expect opened("[x](#seals)", ["Seals", "Gaskets \{#seals}"]) == "Gaskets"
+}
