@@ -1,29 +1,11 @@
 # Notes
 
 ## Open questions
-- SPEC.md doesn't say what the marks are. They follow Markdown, since many manuals are already
-  written in it.
-- SPEC.md doesn't say what collapses a section. Here zooming out does, and one section at a time can
-  be opened without zooming back in.
-- SPEC.md doesn't say what the reading position is. Here it's a highlighted word that the keys move.
-- Rule 3 has a limit that isn't this program's: the terminal library draws only the first 16
-  characters of one cluster, such as a letter with more than 15 accents. Is that acceptable?
-- Rule 1 has three limits. A window one column wide shows nothing for a double-width character, a word
-  of only invisible characters has no highlight, and the search prompt takes the row of a one-row
-  window. Should a placeholder be drawn, and the prompt share its row?
-- Rule 4 gives way to rule 1: if a match begins in a word that fills the window, its end can be off
-  the screen. Should the match come first?
-- Chinese, Japanese and Thai aren't split into their real words. So a table is stacked when a whole
-  sentence won't fit its column. Should such a cell wrap between any two characters instead?
-- A hyphen at the end of a line is kept, so "maintenance" doesn't find "main-" and "tenance" on two
-  lines. Nor does "very hot" find `**very** hot`, since emphasis isn't a mark. Should a search ignore
-  hyphens and asterisks? It would then not tell "-5" from "5".
-- Only a table's second row can be its row of dashes. One elsewhere is text, which can make the table
-  stack, and a second row of `| - | - |` is never data. Should borders be left out anywhere?
-- What follows the backticks that open an example is taken as a language's name and isn't shown, even
-  if it's several words. Should it be a caption?
+None.
 
 ## Rules that must always hold
+README.md gives their limits, which the owner has accepted.
+
 1. The word I'm reading stays on screen, however I resize the window.
 2. If I zoom out and back in, I'm on the same word.
 3. At full zoom I can read and find every word of the manual, at any width. Only marks are left out,
@@ -39,11 +21,11 @@
 - A word is what lies between spaces, and a letter after 。 begins one too. One that's wider than the
   room it has is broken across lines, and all of it is kept on screen if there are rows enough. A
   no-break space holds two words together.
-- A window one column wide can't show a double-width character. A cluster of letters that's wider
-  than that and than its room, as in Hindi, is broken between its characters.
+- A cluster of letters that's wider than two columns and than its room, as in Hindi, is broken between
+  its characters.
 - Margins take at most half of the width, after a note's bar. Where there's no room for them, bullets
   and bars are left out, but a step's number never is.
-- A window of one row has no status line, and gives its row to the prompt while a search is typed.
+- A window of one row has no status line.
 - The status line leaves out the progress unless all of it fits, with the zoom's name and a space after.
 - A table's cells wrap, and then lose their padding, before it's stacked.
 - Borders that follow one another are all left out if any touches a row, and else all are text. A

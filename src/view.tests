@@ -448,7 +448,7 @@ test "all of a jumble's text reaches the screen" (picks: List<u8>, columns: Colu
   if manual.words.is_empty() or columns == 1 { return }
   screen = Window.new(source, columns, 200).text()
 
-  // A frame drops a cluster's characters after the sixteenth, as NOTES.md says.
+  // A frame drops a cluster's characters after the sixteenth, as README.md says.
   if unicode.graphemes(screen).any(cluster => cluster.char_count() == 16) { return }
   var drawn = ink(screen)
   for char in ink(manual.text.replace("\n", "")) {
