@@ -19,6 +19,10 @@ test "leaving out punctuation doesn't turn one number into another" {
   expect opened("[[Whats inside]]", headings) == "What's inside?"
 }
 
+test "nor does it turn one Roman number into another" {
+  expect opened("[[Phase III]]", ["Phase I/II"]) is none
+}
+
 // Each is another number, though many have the same digits.
 const numbered: List<Text> = [
   "112", "1.12", "11.2", "1.1.2", "1,12", "1/12", "1:12", "1-12", "1 12", "1-1.2", "-112", ".112",
