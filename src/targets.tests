@@ -20,13 +20,13 @@ test "leaving out punctuation doesn't turn one number into another" {
 }
 
 test "nor does it turn one Roman number into another" {
-  expect opened("[[Phase III]]", ["Phase I/II"]) is none
+  expect opened(each("[[Phase III]]", "[a](#phase-ii/i)"), ["Phase I/II"]) is none
 }
 
 // Each is another number, though many have the same digits.
 const numbered: List<Text> = [
   "112", "1.12", "11.2", "1.1.2", "1,12", "1/12", "1:12", "1-12", "1 12", "1-1.2", "-112", ".112",
-  "-.112", "±112", "112½", "112²", "①", "②",
+  "-.112", "±112", "112½", "112²", "①", "②", "XIV", "X.IV", "XI.V", "X.I.V", "X/IV", "X-IV",
 ]
 
 test "a reference opens the heading with its own number, and no other" {
@@ -58,8 +58,11 @@ test "punctuation that's no part of a number can be left out" {
     ("[[CP 40]]", "CP-40"),
     ("[[5 V rail]]", "+5 V rail"),
     ("[[Fig 1.5]]", "Fig. 1.5."),
+    ("[[IV DC IO]]", "IV. D.C. I/O"),
     ("[a](#step-3-10-20-bar)", "Step 3: 10-20 bar"),
     ("[a](#-15-tools)", "🔧 1.5 Tools"),
+    ("[a](#phase-iii)", "Phase I/II"),
+    ("[a](#phase-i/ii-tests)", "Phase I/II: tests"),
   )
 
   expect opened(reference, [heading]) == heading
