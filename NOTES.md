@@ -67,6 +67,8 @@ README.md gives their limits, which the owner has accepted.
 - A number in a title includes the punctuation between its digits, a minus sign or a point before
   them, and the likes of ½ and ②. In a `#` target, a hyphen between digits may stand for a space, but
   it counts as punctuation for rule 7.
+- Roman numerals of I, V and X keep the punctuation between them too, so `[[III]]` doesn't open "I.II",
+  nor `[[IV line]]` "I.V. line". Between them a hyphen is the same as a space.
 - Tab visits only the references that the zoom shows. It counts as a jump if it scrolls.
 - A search doesn't match Japanese or Korean in its decomposed form with the usual one.
 - Control characters and bytes that aren't UTF-8 are shown as �. A file with no text is refused.

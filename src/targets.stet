@@ -42,7 +42,7 @@ pub fn Targets.find(self, target: Target) -> Size? {
 data BareTitle { slug: Text, numbers: List<Text>, is_anchor: Bool = false }
 
 fn BareTitle.of(title: Str) -> BareTitle {
-  BareTitle { slug: slug(title), numbers: numbers(title) }
+  BareTitle { slug: slug(title), numbers: numbers(title) + roman_numbers(title) }
 }
 
 // An anchor has hyphens for spaces, so it can't tell the number "1-5" from the two in "1 5".
@@ -81,6 +81,21 @@ fn numbers(text: Str) -> List<Text> {
 
     last = char
     punctuation.clear()
+  }
+
+  found
+}
+
+// Returns each word such as "I.II", whose numerals would run together without their punctuation.
+// A slug keeps them apart at a hyphen.
+fn roman_numbers(text: Str) -> List<Text> {
+  var found = List<Text>()
+  for word in text_search.fold(text).replace("-", " ").words() {
+    parts = unicode.split_where(word, unicode.is_punctuation_or_symbol)
+      .filter(part => not part.is_empty())
+    if parts.count(part => part.chars.all(char => char is 'i' | 'v' | 'x')) > 1 {
+      found.push(unicode.trim_where(word, unicode.is_punctuation_or_symbol))
+    }
   }
 
   found
