@@ -1,7 +1,10 @@
 # Notes
 
 ## Open questions
-None.
+- Should a window of one row say "That passage has changed"? Its row goes to the word (rule 1), so
+  today the message is seen only if the window grows before the next key.
+- Should bookmarks follow a symbolic link that's pointed at another file? Today that's another manual,
+  with its own bookmarks. `r` goes over to it, and carries only the position and the steps.
 
 ## Rules that must always hold
 README.md gives their limits, which the owner has accepted.
@@ -16,6 +19,11 @@ README.md gives their limits, which the owner has accepted.
 6. Going back puts me exactly where I was before the jump.
 7. A reference never takes me to a section with another number. The one exception is a `#` target with
    no punctuation between its digits: `#112-fuses` leads to "11.2 Fuses", if there's no "112 Fuses".
+8. A bookmark or a saved place takes me to the very word I left, or tells me that its passage has
+   changed.
+9. A saved bookmark goes only when I remove it, despite a revision, a second window or a crash.
+10. A manual is never written to, and nothing is saved outside `$HOME/.local/state/reflow`.
+11. Reading never depends on saving.
 
 ## Other rules
 - A word is what lies between spaces, and a letter after 。 begins one too. One that's wider than the
@@ -72,4 +80,24 @@ README.md gives their limits, which the owner has accepted.
 - Tab visits only the references that the zoom shows. It counts as a jump if it scrolls.
 - A search doesn't match Japanese or Korean in its decomposed form with the usual one.
 - Control characters and bytes that aren't UTF-8 are shown as �. A file with no text is refused.
-- Nothing is saved, so each run starts at the top.
+- Passages of different kinds can be alike, such as a heading and a bullet. Case and punctuation
+  count. Outside an example, a space doesn't count after a dash or a slash that ends a longer word, or
+  beside a script without spaces, since the file may only have been wrapped there.
+- A heading is under its own title, and titles are compared as passages are.
+- "Before" a revision means the last time that the manual was opened or reloaded and the passage was
+  found. A changed bookmark keeps the title and words that it had then, and the changed ones are listed
+  in the order that they had.
+- A place on a step's number follows it when it's renumbered. It has changed if the step has no number.
+- The open section is carried over with the zoom. If a revision leaves the zoom hiding a word that it
+  showed, the word's section is opened.
+- If the reading position has changed, `r` says "That passage has changed · Reloaded".
+- `m` goes by what its own window shows, so it never takes away a bookmark that I can't see. Another
+  window's changes show after `m`, `'`, `d` or `r`. Bookmarks that come to be on one word count as one.
+- An entry that's taller than the window shows as much of its start as keeps its word on screen. The
+  list stays open when its last entry is removed, and other keys do nothing in it.
+- A change that couldn't be saved is tried again with the next save, and on closing. A save waits 2 s
+  at most for another window's.
+- Damaged data is kept beside the new, with "damaged" in its name. A window that's open at the time
+  saves the bookmarks that it knows. What can't be read at all also says "Can't read saved places",
+  but is left as it is, so nothing is saved.
+- Nothing is saved for a manual that comes from a pipe, and it can't be reloaded.
