@@ -6,6 +6,7 @@ import ./manual {
   are_tiled,
 }
 import ./opening
+import ./passages { Passages }
 import ./wrap
 
 pub const no_break_space = '\u{a0}'
@@ -187,5 +188,6 @@ pub fn Builder.finish(take self) -> Manual {
     mark.is_broken = mark.kind is :reference(target) and @manual.targets.find(target) is none
   }
 
+  @manual.passages = Passages.of(@manual)
   take @manual
 }

@@ -2,11 +2,13 @@
 // and every release.
 import siphash
 
-pub type Digest = u64
+pub type Digest = Int
 
 const key: [u8; 16] = [0; 16]
 
 // `before` is the digest of whatever these bytes follow.
-pub fn digest(bytes: [u8], before: Digest = 0) -> Digest { siphash.siphash13(key, before, bytes) }
+pub fn digest(bytes: [u8], before: Digest = 0) -> Digest {
+  Int.wrap(siphash.siphash13(key, u64.wrap(before), bytes))
+}
 
-expect digest("Drain it.") == 12388001679179255116
+expect digest("Drain it.") == -6058742394530296500

@@ -1,4 +1,5 @@
 // A manual with its marks taken out. Nothing here depends on the window's size.
+import ./passages { Passages }
 import ./targets { Target, Targets }
 
 // The positions from `start` up to but not including `end`, in a text or a list.
@@ -111,6 +112,7 @@ pub data Manual {
   marks: List<Mark> = [],                       // in order
   emphasis_changes: List<EmphasisChange> = [],  // in order
   targets: Targets = Targets.new(),
+  passages: Passages = Passages.new(),
 }
 
 // The blocks are whole, and share out the first `count` words in order.

@@ -17,35 +17,45 @@ pub data Identity {
   rank: Size,       // how many of those come before it
 }
 
-// The two maps have indexes in `all`, in order.
+// `index` is that of a passage with this wording and chain.
+data Entry { wording: Digest, chain: Digest, index: Size }
+
 pub type Passages {
   pub readonly all: List<Passage> = [],
-  by_wording: Map<Digest, List<Size>> = Map(),
-  by_wording_and_chain: Map<(Digest, Digest), List<Size>> = Map(),
+  // Where each of the manual's words ends in its passage's wording. A step's number ends at 0.
+  pub readonly word_ends: List<Size> = [],
+  // An entry for each passage, sorted by its fields. A map would take twice the memory.
+  entries: List<Entry> = [],
 }
 
 pub fn Passages.new() -> Passages { Passages {} }
 
 pub fn Passages.of(manual: Manual) -> Passages {
-  var all = List<Passage>(), headings = List<(Level, Digest)>()
+  var all = List<Passage>(), word_ends = List<Size>(), headings = List<(Level, Digest)>()
   for block in manual.blocks {
     has_number = block.shape is :item(_, :number)
     for words in passage_spans(block) {
       text = Span { ..words, start: words.start + if has_number { 1 } else { 0 } }
-      wording = digest(wording_of(manual, text, is_example: block.shape is :example(_)))
+      if has_number { word_ends.push(0) }
+      wording = digest(wording_of(manual, text, block.shape is :example(_), edit word_ends))
       if block.shape is :heading(level) {
         headings.retain(((outer, _)) => outer < level)
-        headings.push((level, digest(wording.le_bytes(), before: chain_of(headings))))
+        headings.push((level, digest(u64.wrap(wording).le_bytes(), before: chain_of(headings))))
       }
 
       all.push(Passage { words, has_number, wording, chain: chain_of(headings) })
     }
   }
 
-  indexes: List<Size> = List.filled_by(all.size, index => index)
-  by_wording = indexes.group_by(index => all[index].wording)
-  by_wording_and_chain = indexes.group_by(index => (all[index].wording, all[index].chain))
-  Passages { all, by_wording, by_wording_and_chain }
+  var entries = List.filled_by(all.size, index => Entry {
+    wording: all[index].wording,
+    chain: all[index].chain,
+    index,
+  })
+
+  entries.sort_by_int(entry => entry.chain)
+  entries.sort_by_int(entry => entry.wording)
+  Passages { all, word_ends, entries }
 }
 
 // Each heading has the chain that ends with it.
@@ -61,7 +71,8 @@ fn passage_spans(block: Block) -> List<Span> {
   spans.filter(words => words.size() > 0)
 }
 
-fn wording_of(manual: Manual, words: Span, is_example: Bool) -> Text {
+// Joins the words, and adds where each ends to `ends`.
+fn wording_of(manual: Manual, words: Span, is_example: Bool, edit ends: List<Size>) -> Text {
   var wording = "", previous: Str? = none
   for word in manual.words_in(words) {
     text = manual.text[word.start..word.end]
@@ -70,6 +81,7 @@ fn wording_of(manual: Manual, words: Span, is_example: Bool) -> Text {
     }
 
     wording.add(text)
+    ends.push(wording.size)
     previous = text
   }
 
@@ -85,18 +97,34 @@ fn may_be_wrapped(before: Str, after: Str) -> Bool {
     or is_unspaced(next)
 }
 
+// Returns the index of the passage that has the word at this index.
+pub fn Passages.index_of(self, word: Size) -> Size {
+  @all.partition_point(passage => passage.words.start <= word) - 1
+}
+
+fn Passages.alike(self, wording: Digest) -> [Entry] {
+  later = @entries[@entries.partition_point(entry => entry.wording < wording)..]
+  later[..later.partition_point(entry => entry.wording <= wording)]
+}
+
+// Of passages that are alike, returns those under this chain of titles.
+fn under(alike: [Entry], chain: Digest) -> [Entry] {
+  later = alike[alike.partition_point(entry => entry.chain < chain)..]
+  later[..later.partition_point(entry => entry.chain <= chain)]
+}
+
 pub fn Passages.identify(self, index: Size) -> Identity {
   Passage { wording, chain, .. } = @all[index]
-  alike = @by_wording.get(wording) else panic("it's like itself")
-  peers = @by_wording_and_chain.get((wording, chain)) else panic("it's like itself")
-  rank = peers.partition_point(peer => peer < index)
+  alike = @alike(wording)
+  peers = under(alike, chain)
+  rank = peers.partition_point(peer => peer.index < index)
   Identity { wording, chain, is_unique: alike.size == 1, count: peers.size, rank }
 }
 
 // Returns the index of a passage from any revision, or none if it has changed.
 pub fn Passages.find(self, wanted: Identity) -> Size? {
-  alike = try @by_wording.get(wanted.wording)
-  if wanted.is_unique and alike.size == 1 { return alike[0] }
-  peers = try @by_wording_and_chain.get((wanted.wording, wanted.chain))
-  if peers.size == wanted.count { peers.get(wanted.rank) } else { none }
+  alike = @alike(wanted.wording)
+  if wanted.is_unique and alike.size == 1 { return alike[0].index }
+  peers = under(alike, wanted.chain)
+  if peers.size == wanted.count { peers.get(wanted.rank)?.index } else { none }
 }

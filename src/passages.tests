@@ -1,16 +1,14 @@
 import ./parse { parse }
 
-fn passages_of(source: Str) -> Passages { Passages.of(parse(source)) }
-
 // Which passage of the revised manual the one at this index has become.
 fn carried(before: Str, index: Size, after: Str) -> Size? {
-  passages_of(after).find(passages_of(before).identify(index))
+  parse(after).passages.find(parse(before).passages.identify(index))
 }
 
 test "each heading, paragraph, item, row and line of an example is a passage" {
   manual =
     parse("# A b\nc\nd\n\n- e\n  1. f\n> g\n\n|h|i|\n|-|-|\n| | |\n| |j|\n```k l\nm  n\n\no\n```")
-  expect Passages.of(manual).all.map(passage => "{manual.text_of(passage.words)}")
+  expect manual.passages.all.map(passage => "{manual.text_of(passage.words)}")
     == ["A b", "c d", "e", "1. f", "g", "h i", "j", "k l", "m n", "o"]
 }
 
