@@ -1,11 +1,15 @@
 // The state of the interface around the reader, and what it tells the user.
+import file_details
 import ./manual { Direction }
 import ./parse { parse }
 import ./reader { Reader }
 
 const help: [u8] = embed "help.md"
 
+const changed_notice = "That passage has changed"
+
 pub data App {
+  file: Path,
   reader: Reader,
   // The help is a manual too, and takes the reader's place. Meanwhile the user's own waits here.
   set_aside: Reader? = none,
@@ -58,4 +62,19 @@ pub fn App.go_back(edit self) {
 
 pub fn App.go_forward(edit self) {
   if not @reader.go_forward() { @notice = "Nothing to go forward to" }
+}
+
+pub fn App.reload(edit self) {
+  // A pipe has nothing more to give, and waiting on one would freeze the screen.
+  source: List<u8> = file_details.open_regular_file(@file).read_all() catch _ { [] }
+  manual = parse(source.utf8_lossy())
+  if manual.words.is_empty() {
+    @notice = "Can't reload"
+    return
+  }
+
+  // In a narrow window the end of a notice is cut off, so the warning comes first.
+  has_changed = @reader.position().has_changed(manual)
+  @notice = if has_changed { "{changed_notice} · Reloaded" } else { "Reloaded" }
+  @reader = @reader.revised(manual)
 }

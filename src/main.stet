@@ -41,7 +41,12 @@ fn main() -> u8 {
   if manual.words.is_empty() { return io.report(1, "reflow: there's no text in that file") }
 
   // The view gives it the window's real size.
-  var app = App { reader: Reader.new(manual, 80, 24), notice: "Press ? for help" }
+  var app = App {
+    file: options.file.path(),
+    reader: Reader.new(manual, 80, 24),
+    notice: "Press ? for help",
+  }
+
   ending = run_on_screen(edit app) catch e {
     return io.report(1, "reflow: can't use the terminal: {e}")
   }

@@ -3,6 +3,7 @@
 import ./layout { has_blocks, keeps_columns, lay_out }
 import ./manual { Direction, Manual, Mark, Span, Word }
 import ./page { Line, Page, has_word }
+import ./position { Position }
 import ./search
 import ./targets { Target }
 import ./viewport { Height }
@@ -77,12 +78,37 @@ pub proof fn tables_stack_only_when_they_must(reader: Reader, index: Size) {
   }
 }
 
-pub fn Reader.new(take manual: Manual, width: Width, height: Height) -> Reader {
+pub fn Reader.new(
+  take manual: Manual,
+  width: Width,
+  height: Height,
+  spot: Spot = Spot {},
+) -> Reader {
   require manual.words.size > 0
   proved require manual.is_sound()
 
-  page = Frozen.of(lay_out(manual, width, Detail {}))
-  Reader { manual: Frozen.of(manual), width, height, page }
+  page = Frozen.of(lay_out(manual, width, spot.detail))
+  Reader { manual: Frozen.of(manual), spot, width, height, page }
+}
+
+pub fn Reader.position(self) -> Position { Position.of(@manual.value, @spot) }
+
+// Returns a reader of another revision, at the same position. It has the steps back and forward
+// whose passages haven't changed, and no search.
+pub fn Reader.revised(self, take manual: Manual) -> Reader {
+  require manual.words.size > 0
+  proved require manual.is_sound()
+
+  spot = @position().spot_in(manual)
+  (past, future) = (@carried(@past, manual), @carried(@future, manual))
+  Reader { ..Reader.new(manual, @width, @height, spot), past, future }
+}
+
+fn Reader.carried(self, steps: [Spot], revision: Manual) -> List<Spot> {
+  steps
+    .map(step => Position.of(@manual.value, step))
+    .filter(position => not position.has_changed(revision))
+    .map(position => position.spot_in(revision))
 }
 
 pub fn Reader.resize(edit self, width: Width, height: Height) {

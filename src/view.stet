@@ -61,6 +61,7 @@ fn press(edit app: App, key: Key, mods: Mods) -> Bool {
     :char('n') => app.next_match(:forward)
     :char('N') => app.next_match(:backward)
     :escape => reader.clear_search()
+    :char('r') if app.set_aside is none => app.reload()
     :char('?') => app.toggle_help()
     :char('q') if app.set_aside is not none => app.toggle_help()
     :char('q') => ui.quit()

@@ -246,6 +246,22 @@ test "going back undoes any jump" (
   }
 }
 
+test "reloading a file that's the same leaves the spot and every step as they were" (
+  parts: List<Part>,
+  presses: List<Press>,
+) {
+  source = Draft.of(parts).source.repeat(2)
+  var reader = copy after_pressing(source, 30, 8, presses).app.reader
+  var reloaded = reader.revised(parse(source))
+  while reader.go_forward() {
+    expect reloaded.go_forward() and reloaded.spot == reader.spot
+  }
+
+  expect not reloaded.go_forward() and reloaded.spot == reader.spot
+  while reader.go_back() { expect reloaded.go_back() and reloaded.spot == reader.spot }
+  expect not reloaded.go_back()
+}
+
 type Action = press(Press) | resize(Columns, Rows) | back | forward
 
 // The screen is only expected to look the same again in a window of the same size.

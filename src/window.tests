@@ -10,7 +10,7 @@ pub type Window { pub readonly app: App, session: ui.Session, pub readonly frame
 
 pub fn Window.new(source: Str, columns: Int, rows: Int) -> Window {
   var window = Window {
-    app: App { reader: Reader.new(parse(source), 80, 24) },
+    app: App { file: "manual.md", reader: Reader.new(parse(source), 80, 24) },
     session: ui.Session.new((columns, rows)),
     frame: Frame.new((columns, rows)),
   }
@@ -64,3 +64,18 @@ pub fn shown(source: Str, columns: Int) -> Text { Window.new(source, columns, 10
 
 // A paragraph of the words w1, w2 and so on.
 pub fn numbered_words(count: Size) -> Text { List.filled_by(count, i => "w{i + 1}").join(" ") }
+
+// The titles above the reading position.
+pub fn Window.section(self) -> Text { @app.reader.manual.trail(@app.reader.spot.place).join(" › ") }
+
+// Two procedures with the same title, and a step in common.
+pub const pump_and_motor = """
+  # Pump
+  ## Removal
+  1. Drain it.
+  2. Undo the four bolts.
+  # Motor
+  ## Removal
+  1. Drain it.
+  2. Lift it clear.
+  """
