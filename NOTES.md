@@ -100,4 +100,4 @@ README.md gives their limits, which the owner has accepted.
 - Damaged data is kept beside the new, with "damaged" in its name. A window that's open at the time
   saves the bookmarks that it knows. What can't be read at all also says "Can't read saved places",
   but is left as it is, so nothing is saved.
-- Nothing is saved for a manual that comes from a pipe, and it can't be reloaded.
+- A manual that comes from a pipe can't be reloaded. Nothing is saved for it if the pipe has no name.

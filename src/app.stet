@@ -1,8 +1,10 @@
 // The state of the interface around the reader, and what it tells the user.
 import file_details
-import ./manual { Direction }
+import ./manual { Direction, Manual }
 import ./parse { parse }
-import ./reader { Reader }
+import ./places { Places }
+import ./reader { Reader, Spot }
+import ./store { Store }
 
 const help: [u8] = embed "help.md"
 
@@ -11,12 +13,35 @@ const changed_notice = "That passage has changed"
 pub data App {
   file: Path,
   reader: Reader,
+  places: Places = Places.new(none),
   // The help is a manual too, and takes the reader's place. Meanwhile the user's own waits here.
   set_aside: Reader? = none,
   // What has been typed after the slash, while a search is being entered.
   query: Text? = none,
   // Shown on the status line until the next key.
   notice: Text = "",
+}
+
+// Opens the manual that was read from this file, where it was last left.
+pub fn App.open(file: Path, take manual: Manual) -> App {
+  require manual.words.size > 0
+  proved require manual.is_sound()
+
+  var places = Places.new(Store.of(file)), spot = Spot {}, notice = "Press ? for help"
+  if not places.read() { notice = "Can't read saved places" }
+  if places.known.position is some(position) {
+    spot = position.spot_in(manual)
+    if position.has_changed(manual) { notice = changed_notice }
+  }
+
+  // The view gives it the window's real size.
+  App { file, reader: Reader.new(manual, 80, 24, spot), places, notice }
+}
+
+// Saves the position in the user's own manual, and never that in the help.
+pub fn App.save_position(edit self) {
+  position = @set_aside?.position() else @reader.position()
+  _ = @places.change([:leave(position)])
 }
 
 pub fn App.toggle_help(edit self) {

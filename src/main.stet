@@ -8,7 +8,6 @@ import terminal
 import extra/term_ui as ui
 import ./app { App }
 import ./parse { parse }
-import ./reader { Reader }
 import ./view
 
 // Shows the manual in FILE, laid out for the window's width.
@@ -19,14 +18,19 @@ Options is cli.Cli { file as "FILE" }
 // How long the program has to finish after a signal such as SIGTERM.
 const time_to_stop = 5s
 
-// Takes over the terminal, runs the view until it ends, and then puts the terminal back.
+// Takes over the terminal, runs the view until it ends, saves the position and puts the terminal
+// back.
 fn run_on_screen(edit app: App) -> ui.Ending {
   // With the mouse left to the terminal, an example can be selected and copied.
   options = ui.Options { uses_mouse: false, uses_alt: false }
   (ending, received) = terminal.full_screen(time_to_stop, screen => with ScreenIo = screen.io() {
-    ui.run(edit app, options, (edit draft, edit provider) => with ui.View = edit provider {
+    how = ui.run(edit app, options, (edit draft, edit provider) => with ui.View = edit provider {
       view.show(edit draft)
     })
+
+    // This comes before the terminal is put back, which can fail once it has been closed.
+    as_cleanup(() => app.save_position())
+    how
   })
 
   // If a signal stopped the program, it exits by that signal once main has returned.
@@ -40,13 +44,7 @@ fn main() -> u8 {
   manual = parse(source.utf8_lossy())
   if manual.words.is_empty() { return io.report(1, "reflow: there's no text in that file") }
 
-  // The view gives it the window's real size.
-  var app = App {
-    file: options.file.path(),
-    reader: Reader.new(manual, 80, 24),
-    notice: "Press ? for help",
-  }
-
+  var app = App.open(options.file.path(), manual)
   ending = run_on_screen(edit app) catch e {
     return io.report(1, "reflow: can't use the terminal: {e}")
   }

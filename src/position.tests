@@ -3,16 +3,11 @@ import ./window { Window, pump_and_motor }
 
 with Fs, Disk, FileInfo, FileControl = FakeDisk.new()
 
-fn reload(edit window: Window, revision: Str) {
-  Fs.write_file("manual.md", revision)
-  window.press("r")
-}
-
 test "r keeps the word and the steps, and drops the search and a step that has changed" {
   var window = Window.new(pump_and_motor, 60, 30)
   window.press("/four\r/lift\r")
   revision = "A new paragraph.\n\n{pump_and_motor}"
-  reload(edit window, revision)
+  window.reload(revision)
   expect window.status().starts_with("Reloaded ") and window.text().starts_with("A new paragraph.")
   expect window.word() == "Lift" and window.matched() == ""
   for (key, word) in [("[", "four"), ("]", "Lift")] {
@@ -20,7 +15,7 @@ test "r keeps the word and the steps, and drops the search and a step that has c
     expect window.word() == word
   }
 
-  reload(edit window, revision.replace("four", "six"))
+  window.reload(revision.replace("four", "six"))
   window.press("[")
   expect window.word() == "Pump"
 }
@@ -28,7 +23,7 @@ test "r keeps the word and the steps, and drops the search and a step that has c
 test "r carries the steps forward too, without those that have changed" {
   var window = Window.new(pump_and_motor, 60, 30)
   window.press("/four\r/lift\r[[")
-  reload(edit window, "New.\n{pump_and_motor.replace("four", "six")}")
+  window.reload("New.\n{pump_and_motor.replace("four", "six")}")
   window.press("]")
   expect window.word() == "Lift"
 }
@@ -49,7 +44,7 @@ test "if the passage that's being read has changed, r says so and goes to its he
   var window = Window.new(pump_and_motor, 60, 30)
   window.press("{each("", "-", "--")}/lift\r")
   scale = window.app.reader.spot.detail.zoom
-  reload(edit window, pump_and_motor.replace("clear", "out"))
+  window.reload(pump_and_motor.replace("clear", "out"))
   expect window.status().starts_with("That passage has changed · Reloaded")
   expect window.word() == "Removal" and window.section() == "Motor › Removal"
   expect window.app.reader.spot.detail.zoom == scale and window.text().contains("Lift it out.")
@@ -60,7 +55,7 @@ test "r keeps the zoom, the open section and the word that the zoom hides" {
   var window = Window.new(pump_and_motor, 60, 30)
   window.press(keys)
   (text, word) = (window.text(), window.word())
-  reload(edit window, "# New\n{pump_and_motor}")
+  window.reload("# New\n{pump_and_motor}")
   expect window.text() == "  New\n{text}" and window.word() == word
 
   var unrevised = Window.new(pump_and_motor, 60, 30)
@@ -72,14 +67,14 @@ test "r keeps the zoom, the open section and the word that the zoom hides" {
 test "a word that was shown is still shown when its passage moves under a heading" {
   var window = Window.new("Wear gloves.\n# Pump", 60, 30)
   window.press("--l")
-  reload(edit window, "# Pump\nWear gloves.")
+  window.reload("# Pump\nWear gloves.")
   expect window.word() == "gloves."
 }
 
 test "r does nothing in the help" {
   var window = Window.new(pump_and_motor, 60, 30)
   window.press("?")
-  reload(edit window, "Something else")
+  window.reload("Something else")
   expect window.text().starts_with("Help") and not window.status().contains("Reloaded")
   window.press("q")
   expect window.word() == "Pump"

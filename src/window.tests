@@ -1,4 +1,5 @@
 // A helper for tests: the whole program in a window, with no terminal.
+import io
 import extra/term_ui as ui
 import extra/tui { Frame }
 import ./app { App }
@@ -8,9 +9,32 @@ import ./view
 
 pub type Window { pub readonly app: App, session: ui.Session, pub readonly frame: Frame }
 
+// A window that saves nothing.
 pub fn Window.new(source: Str, columns: Int, rows: Int) -> Window {
+  Window.showing(
+    App { file: "manual.md", reader: Reader.new(parse(source), 80, 24) },
+    columns,
+    rows,
+  )
+}
+
+// Writes manual.md, and opens it with whatever has been saved. The test provides a disk and HOME.
+pub fn Window.open(source: Str) -> Window {
+  io.save("manual.md", source)
+  Window.showing(App.open("manual.md", parse(source)), 60, 30)
+}
+
+pub fn Window.close(edit self) { @app.save_position() }
+
+// Revises the file, and presses r.
+pub fn Window.reload(edit self, revision: Str) {
+  io.save("manual.md", revision)
+  @press("r")
+}
+
+fn Window.showing(take app: App, columns: Int, rows: Int) -> Window {
   var window = Window {
-    app: App { file: "manual.md", reader: Reader.new(parse(source), 80, 24) },
+    app,
     session: ui.Session.new((columns, rows)),
     frame: Frame.new((columns, rows)),
   }

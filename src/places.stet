@@ -1,0 +1,37 @@
+// One window's copy of what's saved for its manual. It goes on working when nothing can be saved.
+import ./saved { Change, Saved }
+import ./store { Store }
+
+pub type Places {
+  store: Store?,
+  // What was last read or written, with the unsaved changes made to it.
+  pub readonly known: Saved = Saved {},
+  unsaved: List<Change> = [],
+}
+
+pub fn Places.new(take store: Store?) -> Places { Places { store } }
+
+// Takes in what other windows have saved. Returns false if that's damaged or can't be read.
+pub fn Places.read(edit self) -> Bool {
+  store = @store else return true
+  match store.read() catch _ { return false } {
+    :missing => {}
+    :damaged(_) => return false
+    :intact(saved) => {
+      @known = saved
+      @known.apply(@unsaved)
+    }
+  }
+
+  true
+}
+
+// Makes the changes, and saves them with any earlier ones that weren't. Returns false if it can't.
+pub fn Places.change(edit self, changes: [Change]) -> Bool {
+  @known.apply(changes)
+  @unsaved.extend(changes)
+  store = @store else return false
+  @known = store.update(@known, @unsaved) catch _ { return false }
+  @unsaved.clear()
+  true
+}

@@ -1,0 +1,36 @@
+// What's saved for one manual, how it changes, and its bytes.
+import bytes { Bytes }
+import ./digest { digest }
+import ./position { Position }
+
+// `position` is where the last window to close was.
+pub data Saved { position: Position? = none }
+
+Saved is Bytes { is_saved = true }
+
+// A window saves its changes and never its own copy of the whole, which may be out of date.
+pub type Change = leave(Position)
+
+pub fn Saved.apply(edit self, changes: [Change]) {
+  for change in changes {
+    match change {
+      :leave(position) => @position = position
+    }
+  }
+}
+
+// A checksum comes first, since damage that still decoded could move a place to another word.
+const checksum_size = 8
+
+pub fn Saved.encode(self) -> List<u8> {
+  body = bytes.encode(self)
+  concat([checksum(body), body])
+}
+
+// Returns none if the bytes are damaged.
+pub fn decode(contents: [u8]) -> Saved? {
+  body = try contents.slice(checksum_size, contents.size)
+  if contents.starts_with(checksum(body)) { bytes.try_decode<Saved>(body) } else { none }
+}
+
+fn checksum(body: [u8]) -> [u8; checksum_size] { u64.wrap(digest(body)).le_bytes() }
