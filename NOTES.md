@@ -97,7 +97,7 @@ README.md gives their limits, which the owner has accepted.
   list stays open when its last entry is removed, and other keys do nothing in it.
 - A change that couldn't be saved is tried again with the next save, and on closing. A save waits 2 s
   at most for another window's.
-- Damaged data is kept beside the new, with "damaged" in its name. A window that's open at the time
-  saves the bookmarks that it knows. What can't be read at all also says "Can't read saved places",
+- Damaged data is kept beside the new, with "damaged" in its name. The first window to save after it
+  starts from the bookmarks that it knows. What can't be read at all also says "Can't read saved places",
   but is left as it is, so nothing is saved.
 - A manual that comes from a pipe can't be reloaded. Nothing is saved for it if the pipe has no name.

@@ -1,9 +1,11 @@
 // The state of the interface around the reader, and what it tells the user.
 import file_details
-import ./manual { Direction, Manual }
+import ./bookmarks { Bookmark, Entry }
+import ./manual { Direction, Manual, Span }
 import ./parse { parse }
 import ./places { Places }
 import ./reader { Reader, Spot }
+import ./saved { Change }
 import ./store { Store }
 
 const help: [u8] = embed "help.md"
@@ -14,6 +16,8 @@ pub data App {
   file: Path,
   reader: Reader,
   places: Places = Places.new(none),
+  // The bookmarks, as they are in the user's own manual.
+  entries: List<Entry> = [],
   // The help is a manual too, and takes the reader's place. Meanwhile the user's own waits here.
   set_aside: Reader? = none,
   // What has been typed after the slash, while a search is being entered.
@@ -35,7 +39,9 @@ pub fn App.open(file: Path, take manual: Manual) -> App {
   }
 
   // The view gives it the window's real size.
-  App { file, reader: Reader.new(manual, 80, 24, spot), places, notice }
+  var app = App { file, reader: Reader.new(manual, 80, 24, spot), places, notice }
+  app.list_entries()
+  app
 }
 
 // Saves the position in the user's own manual, and never that in the help.
@@ -102,4 +108,50 @@ pub fn App.reload(edit self) {
   has_changed = @reader.position().has_changed(manual)
   @notice = if has_changed { "{changed_notice} · Reloaded" } else { "Reloaded" }
   @reader = @reader.revised(manual)
+  _ = @places.read()
+  @list_entries()
+}
+
+fn App.list_entries(edit self) {
+  @entries = bookmarks.entries(@places.known.bookmarks, @reader.manual.value)
+}
+
+// The words to color, in order. The help has none.
+pub fn App.bookmarked_words(self) -> List<Span> {
+  if @set_aside is none { @entries.filter_map(entry => entry.word) } else { [] }
+}
+
+// It goes by what this window shows, or else it could undo a change that the user hasn't seen.
+pub fn App.toggle_bookmark(edit self) {
+  word = @reader.word().span()
+  if @entries.first_where(entry => entry.word == word) is some(entry) {
+    return @remove_bookmark(entry)
+  }
+
+  var changes = List<Change>()
+  if @read_bookmarks_on(word).is_empty() {
+    id = Random.below(Int.max_value())
+    changes.push(:add(Bookmark.at(@reader.manual.value, word.start, id)))
+  }
+
+  @change_bookmarks(changes, "Bookmarked")
+}
+
+fn App.remove_bookmark(edit self, entry: Entry) {
+  var ids: List<Int> = [entry.bookmark.id]
+  if entry.word is some(word) { ids.append(@read_bookmarks_on(word)) }
+  @change_bookmarks(ids.map(id => Change.remove(id)), "Bookmark removed")
+}
+
+// Returns the ids of the bookmarks that are on a word now, whichever windows made them.
+fn App.read_bookmarks_on(edit self, word: Span) -> List<Int> {
+  _ = @places.read()
+  @places.known.bookmarks
+    .filter(bookmark => bookmark.entry(@reader.manual.value).word == word)
+    .map(bookmark => bookmark.id)
+}
+
+fn App.change_bookmarks(edit self, changes: [Change], success: Str) {
+  @notice = if @places.change(changes) { success } else { "Can't save" }
+  @list_entries()
 }

@@ -16,6 +16,7 @@ Press q to go back to your manual. The highlighted word is your place.
 | Enter | Follow a reference, or open or close a section |
 | [ or Backspace | Go back to before the last jump |
 | ] | Go forward again |
+| m | Bookmark the word, or remove its bookmark |
 | r | Read the file again, and keep your place |
 | q | Quit |
 

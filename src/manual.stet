@@ -24,6 +24,8 @@ pub type Direction = forward | backward
 // is the space before the word when it doesn't begin a line.
 pub data Word { start: Size, end: Size, width: Size, gap: Size } where start <= end
 
+pub fn Word.span(self) -> Span { Span { start: @start, end: @end } }
+
 pub type Level = Int where 1 <= it <= 6
 
 // A numbered item's first word is its number, so that it can be searched for and is never left out.

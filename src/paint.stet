@@ -19,16 +19,17 @@ table role_style(role: Role) -> Style {
   :note_bar(:warning) => Style { color: :red }
 }
 
-pub fn text(edit frame: Frame, reader: Reader) {
+// `bookmarked` is in order.
+pub fn text(edit frame: Frame, reader: Reader, bookmarked: [Span]) {
   // A lookup costs as much as its whole target, however little of the reference is on the screen.
   claim Targets.find never called
 
   for row, line in reader.screen() {
-    for piece in line.pieces { put_piece(edit frame, reader, row, piece) }
+    for piece in line.pieces { put_piece(edit frame, reader, bookmarked, row, piece) }
   }
 }
 
-fn put_piece(edit frame: Frame, reader: Reader, row: Size, piece: Piece) {
+fn put_piece(edit frame: Frame, reader: Reader, bookmarked: [Span], row: Size, piece: Piece) {
   match piece.content {
     :ornament(ornament) => frame.put(piece.column, row, ornament, role_style(piece.role))
     :text(span) => {
@@ -37,11 +38,9 @@ fn put_piece(edit frame: Frame, reader: Reader, row: Size, piece: Piece) {
       for grapheme in unicode.graphemes(reader.manual.text[span.start..span.end]) {
         // A match, or even a word, can begin inside a grapheme.
         part = Span { start: place, end: place + grapheme.size }
-        style = Style {
-          ..text_style(reader, piece.role, part),
-          reverse: part.overlaps(Span { start: word.start, end: word.end }),
-        }
-
+        var style = text_style(reader, piece.role, part)
+        if part.overlaps_any(bookmarked) { style = with_bookmark(style) }
+        style.reverse = part.overlaps(word.span())
         frame.put(column, row, grapheme, style)
         column += wrap.text_width(grapheme)
         place = part.end
@@ -66,6 +65,12 @@ fn text_style(reader: Reader, role: Role, part: Span) -> Style {
       Style { ..plain, color: if mark.is_broken { :red } else { :magenta }, underline: true }
     }
   }
+}
+
+// A match keeps its background, so that a word can be seen to be both.
+fn with_bookmark(style: Style) -> Style {
+  if style.background is not :usual { return Style { ..style, color: :blue } }
+  Style { ..style, color: :white, background: :blue }
 }
 
 fn emphasized(style: Style, emphasis: Emphasis) -> Style {

@@ -1,17 +1,11 @@
 import io
 import system { FakeDisk, FakeEnv }
-import ./window { Window, pump_and_motor }
+import ./window { Window, pump_and_motor, visit }
 
 with Env = FakeEnv { vars: Map.of_pairs([("HOME", "/home/ann")]) },
   Fs, Disk, FileInfo, FileControl = FakeDisk.new()
 
 const folder: Path = "/home/ann/.local/state/reflow"
-
-fn visit(source: Str, keys: Str) {
-  var window = Window.open(source)
-  window.press(keys)
-  window.close()
-}
 
 fn overwrite_saved(contents: Str) {
   for name in io.list_names(folder) {
@@ -77,4 +71,53 @@ test "what can't be read just now isn't overwritten" {
   window.close()
   Fs.denied = []
   expect Window.open(pump_and_motor).word() == "four"
+}
+
+test "after damage a new bookmark is saved, and a window that finds damage saves those it knows" {
+  var early = Window.open(pump_and_motor)
+  early.press("/four\rm")
+  overwrite_saved("junk")
+  visit(pump_and_motor, "/lift\rm")
+  expect Window.open(pump_and_motor).bookmarked() == "Lift" and folder_has("junk")
+
+  early.press("/motor\rm")
+  overwrite_saved("junk")
+  early.close()
+  expect Window.open(pump_and_motor).bookmarked() == "Motor|Lift"
+}
+
+test "with no home to save in, a bookmark lasts for the run" {
+  Fs.write_file("plain", "")
+  Env.vars = if each(true, false) { Map() } else { Map.of_pairs([("HOME", "plain")]) }
+  var window = Window.open(pump_and_motor)
+  expect window.status().starts_with("Press ? for help")
+  window.press("m")
+  expect window.status().starts_with("Can't save") and window.bookmarked() == "Pump"
+  window.reload("New.\n{pump_and_motor}")
+  expect window.bookmarked() == "Pump"
+  window.press("m")
+  expect window.status().starts_with("Can't save") and window.bookmarked() == ""
+  window.close()
+}
+
+test "changes that a full disk refused last for the run, and are saved once there's room" {
+  visit(pump_and_motor, "m")
+  var window = Window.open(pump_and_motor)
+  Fs.free_bytes = 0
+  window.press("mlm")
+  expect window.status().starts_with("Can't save") and window.bookmarked() == "Removal"
+  Fs.free_bytes = 1_000_000
+  visit(pump_and_motor, "Gm")
+  expect Window.open(pump_and_motor).bookmarked() == "Pump|clear."
+  window.close()
+  expect Window.open(pump_and_motor).bookmarked() == "Removal|clear."
+}
+
+test "a window that keeps its turn stops another from saving, but not from reading" {
+  visit(pump_and_motor, "m")
+  name = io.list_names(folder).first_where(name => name.ends_with(".lock")) else panic("no lock")
+  _lock = io.lock("{folder}/{name}")
+  var window = Window.open(pump_and_motor)
+  window.press("lm")
+  expect window.status().starts_with("Can't save") and window.bookmarked() == "Pump|Removal"
 }

@@ -1,20 +1,25 @@
 // What's saved for one manual, how it changes, and its bytes.
 import bytes { Bytes }
+import ./bookmarks { Bookmark }
 import ./digest { digest }
 import ./position { Position }
 
 // `position` is where the last window to close was.
-pub data Saved { position: Position? = none }
+pub data Saved { position: Position? = none, bookmarks: List<Bookmark> = [] }
 
 Saved is Bytes { is_saved = true }
 
 // A window saves its changes and never its own copy of the whole, which may be out of date.
-pub type Change = leave(Position)
+pub type Change = leave(Position) | add(Bookmark) | remove(id: Int)
 
 pub fn Saved.apply(edit self, changes: [Change]) {
   for change in changes {
     match change {
       :leave(position) => @position = position
+
+      // A save that seemed to fail may have worked, and is tried again.
+      :add(new) => if not @bookmarks.any(bookmark => bookmark.id == new.id) { @bookmarks.push(new) }
+      :remove(id) => @bookmarks.retain(bookmark => bookmark.id != id)
     }
   }
 }

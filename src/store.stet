@@ -35,12 +35,12 @@ pub fn Store.update(self, known: Saved, changes: [Change]) -> Saved {
   io.make_folders(@folder)
   _lock = io.lock("{@folder}/{@name}.lock", wait: longest_wait)
   var current = match @read() {
-    :missing => known
+    :missing => copy known
     :intact(intact) => intact
     :damaged(contents) => {
       // It's named for its contents, so that it never replaces what was set aside before.
       io.save_private("{@folder}/{@name}.damaged-{name_for(contents)}", contents)
-      known
+      copy known
     }
   }
 

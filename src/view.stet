@@ -13,7 +13,7 @@ pub fn show(edit app: App) {
     status_rows = if rows > 1 or app.query is not none { 1 } else { 0 }
     if Width.of(columns) is some(width) and Height.of(rows - status_rows) is some(height) {
       app.reader.resize(width, height)
-      ui.canvas((edit frame) => paint.text(edit frame, app.reader))
+      ui.canvas((edit frame) => paint.text(edit frame, app.reader, app.bookmarked_words()))
     }
 
     if app.query is not none {
@@ -61,6 +61,7 @@ fn press(edit app: App, key: Key, mods: Mods) -> Bool {
     :char('n') => app.next_match(:forward)
     :char('N') => app.next_match(:backward)
     :escape => reader.clear_search()
+    :char('m') if app.set_aside is none => app.toggle_bookmark()
     :char('r') if app.set_aside is none => app.reload()
     :char('?') => app.toggle_help()
     :char('q') if app.set_aside is not none => app.toggle_help()

@@ -24,6 +24,13 @@ pub fn Window.open(source: Str) -> Window {
   Window.showing(App.open("manual.md", parse(source)), 60, 30)
 }
 
+// A whole run, from opening to closing.
+pub fn visit(source: Str, keys: Str) {
+  var window = Window.open(source)
+  window.press(keys)
+  window.close()
+}
+
 pub fn Window.close(edit self) { @app.save_position() }
 
 // Revises the file, and presses r.
@@ -81,6 +88,14 @@ pub fn Window.matched(self) -> Text {
     .flat_map(row => row.filter(run => run.style.background is :yellow))
     .map(run => run.text)
     .join("")
+}
+
+// The text that has a bookmark's color, with a bar between its parts.
+pub fn Window.bookmarked(self) -> Text {
+  @frame.runs()
+    .flat_map(row => row.filter(run => run.style.background is :blue))
+    .map(run => run.text)
+    .join("|")
 }
 
 // The whole manual as it looks at this width.
