@@ -40,7 +40,7 @@ pub fn App.open(file: Path, take manual: Manual) -> App {
 
   // The view gives it the window's real size.
   var app = App { file, reader: Reader.new(manual, 80, 24, spot), places, notice }
-  app.list_entries()
+  app.carry_bookmarks()
   app
 }
 
@@ -104,11 +104,31 @@ pub fn App.reload(edit self) {
     return
   }
 
+  // A link that has been pointed at another file leads to another manual's saved places.
+  if Store.of(@file) is some(store) and not @places.is_in(store) {
+    @save_position()
+    @places = Places.new(store)
+  }
+
   // In a narrow window the end of a notice is cut off, so the warning comes first.
   has_changed = @reader.position().has_changed(manual)
   @notice = if has_changed { "{changed_notice} · Reloaded" } else { "Reloaded" }
   @reader = @reader.revised(manual)
   _ = @places.read()
+  @carry_bookmarks()
+}
+
+// Saves the bookmarks as they are in this revision, so that the next is compared with it. This is
+// only for a file that has just been read, since a window can have an older one than they came
+// from.
+fn App.carry_bookmarks(edit self) {
+  var changes = List<Change>()
+  for bookmark in @places.known.bookmarks {
+    carried = bookmark.carried(@reader.manual.value) else continue
+    if carried != bookmark { changes.push(:carry(carried)) }
+  }
+
+  if not changes.is_empty() { _ = @places.change(changes) }
   @list_entries()
 }
 

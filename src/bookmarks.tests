@@ -1,3 +1,5 @@
+import file_details
+import io
 import system { FakeDisk, FakeEnv }
 import ./window { Window, pump_and_motor, visit }
 
@@ -61,4 +63,53 @@ test "two bookmarks that wrapping puts on one word are removed together" {
   expect window.word() == "CP-40" and window.app.entries.size == 1
   window.press("m")
   expect Window.open("The CP-\n40 pump").bookmarked() == ""
+}
+
+// Opens this revision or reloads it, and saves nothing on closing, as after a crash.
+fn look_at(edit window: Window, revision: Str, is_reload: Bool) {
+  if is_reload { window.reload(revision) } else { window = Window.open(revision) }
+}
+
+test "a passage that gained a twin isn't taken for it when it's deleted" {
+  is_reload = each(true, false)
+  var window = Window.open("# Pump\nDrain it.\n# Motor")
+  window.press("lm")
+  look_at(edit window, "# Pump\nDrain it.\n# Motor\nDrain it.", is_reload)
+  expect Window.open("# Pump\n# Motor\nDrain it.").bookmarked() == ""
+}
+
+test "a passage that moved isn't taken for a new one where it used to be" {
+  is_reload = each(true, false)
+  var window = Window.open("# Pump\nDrain it.\n# Motor")
+  window.press("lm")
+  look_at(edit window, "# Pump\n# Motor\nDrain it.", is_reload)
+  look_at(edit window, "# Pump\nDrain it.\n# Motor\nDrain it.", is_reload)
+  window.press("Gh")
+  expect window.bookmarked() == "Drain" and window.app.entries[0].bookmark.title == "Motor"
+}
+
+test "a window on an old revision can remove a bookmark that has been carried beyond it" {
+  var stale = Window.open("# Pump\nDrain it.")
+  stale.press("lm")
+  visit("# Fan\nDrain it.", "")
+  visit("# Fan\nDrain it.\n# Motor\nDrain it.", "gm")
+  stale.press("m")
+  expect Window.open("# Fan\nDrain it.\n# Motor\nDrain it.").bookmarked() == "Fan"
+}
+
+fn link_to(file: Path) {
+  io.remove("manual.md")
+  file_details.make_symlink(file, "manual.md")
+}
+
+test "r through a link that has been pointed elsewhere keeps each file's bookmarks apart" {
+  link_to("first.md")
+  var window = Window.open(pump_and_motor)
+  window.press("m")
+  link_to("second.md")
+  window.reload(pump_and_motor)
+  window.press("lm")
+  expect window.bookmarked() == "Removal" and Window.open(pump_and_motor).bookmarked() == "Removal"
+  link_to("first.md")
+  expect Window.open(pump_and_motor).bookmarked() == "Pump"
 }

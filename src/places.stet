@@ -11,6 +11,8 @@ pub type Places {
 
 pub fn Places.new(take store: Store?) -> Places { Places { store } }
 
+pub fn Places.is_in(self, store: Store) -> Bool { @store?.name == store.name }
+
 // Takes in what other windows have saved. Returns false if that's damaged or can't be read.
 pub fn Places.read(edit self) -> Bool {
   store = @store else return true

@@ -10,7 +10,11 @@ pub data Saved { position: Position? = none, bookmarks: List<Bookmark> = [] }
 Saved is Bytes { is_saved = true }
 
 // A window saves its changes and never its own copy of the whole, which may be out of date.
-pub type Change = leave(Position) | add(Bookmark) | remove(id: Int)
+pub type Change =
+  | leave(Position)
+  | add(Bookmark)
+  | carry(Bookmark)  // into a new revision, unless it has been removed meanwhile
+  | remove(id: Int)
 
 pub fn Saved.apply(edit self, changes: [Change]) {
   for change in changes {
@@ -19,6 +23,9 @@ pub fn Saved.apply(edit self, changes: [Change]) {
 
       // A save that seemed to fail may have worked, and is tried again.
       :add(new) => if not @bookmarks.any(bookmark => bookmark.id == new.id) { @bookmarks.push(new) }
+      :carry(new) => if @bookmarks.find_where(bookmark => bookmark.id == new.id) is some(at) {
+        @bookmarks[at] = new
+      }
       :remove(id) => @bookmarks.retain(bookmark => bookmark.id != id)
     }
   }

@@ -7,7 +7,7 @@ import ./saved { Change, Saved, decode }
 // A window that was stopped while it saved mustn't freeze the others.
 const longest_wait = 2s
 
-pub type Store { folder: Path, name: Text }
+pub type Store { folder: Path, pub readonly name: Text }
 
 // Returns none if there's no home folder, or if the manual has no real path, as with a pipe.
 pub fn Store.of(manual: Path) -> Store? {
