@@ -11,6 +11,7 @@ import ./store { Store }
 const help: [u8] = embed "help.md"
 
 const changed_notice = "That passage has changed"
+pub const no_bookmarks = "No bookmarks"
 
 pub data App {
   file: Path,
@@ -22,6 +23,8 @@ pub data App {
   set_aside: Reader? = none,
   // What has been typed after the slash, while a search is being entered.
   query: Text? = none,
+  // The index of the selected entry, while the list of bookmarks is open.
+  selected: Size? = none,
   // Shown on the status line until the next key.
   notice: Text = "",
 }
@@ -174,4 +177,26 @@ fn App.read_bookmarks_on(edit self, word: Span) -> List<Int> {
 fn App.change_bookmarks(edit self, changes: [Change], success: Str) {
   @notice = if @places.change(changes) { success } else { "Can't save" }
   @list_entries()
+}
+
+pub fn App.open_list(edit self) {
+  _ = @places.read()
+  @list_entries()
+  if @entries.is_empty() { @notice = no_bookmarks } else { @selected = 0 }
+}
+
+// Selects the nearest entry to this index.
+pub fn App.select(edit self, index: Int) { @selected = max(min(index, @entries.size - 1), 0) }
+
+pub fn App.remove_entry(edit self, index: Size) {
+  entry = @entries.get(index) else return
+  @remove_bookmark(entry)
+  @select(index)
+}
+
+pub fn App.go_to_entry(edit self, index: Size) {
+  entry = @entries.get(index) else return
+  @selected = none
+  if entry.word is none { @notice = changed_notice }
+  @reader.jump_to_word(entry.word?.start else entry.bookmark.anchor.fallback(@reader.manual.value))
 }

@@ -17,6 +17,7 @@ Press q to go back to your manual. The highlighted word is your place.
 | [ or Backspace | Go back to before the last jump |
 | ] | Go forward again |
 | m | Bookmark the word, or remove its bookmark |
+| ' | List the bookmarks. See [[Bookmarks]] |
 | r | Read the file again, and keep your place |
 | q | Quit |
 
@@ -28,3 +29,10 @@ moving, you're on the same word.
 
 While you're zoomed out, one section at a time can be open in full. Enter opens the one that you're
 in, and so does a search or a reference that leads into it.
+
+## Bookmarks
+In the list, ↓ ↑ or j k select a bookmark, Enter goes to it and d removes it. Esc or q closes the
+list.
+
+Your bookmarks and your place are saved, and follow their words when the manual is revised. If a
+passage has changed, you're told so and taken to its heading.

@@ -1,6 +1,7 @@
-// Draws the reader's lines and its status line, and chooses their styles.
+// Draws the reader's lines, the list of bookmarks and the status line, and chooses their styles.
 import unicode
 import extra/tui { Frame, Style }
+import ./listing { Row }
 import ./manual { Emphasis, Span }
 import ./page { Piece, Role }
 import ./reader { Reader }
@@ -75,6 +76,14 @@ fn with_bookmark(style: Style) -> Style {
 
 fn emphasized(style: Style, emphasis: Emphasis) -> Style {
   Style { ..style, bold: style.bold or emphasis.is_bold, italic: emphasis.is_italic }
+}
+
+pub fn list(edit frame: Frame, rows: [Row], selected: Size) {
+  for y, row in rows {
+    is_selected = row.index == selected
+    frame.put(0, y, row.title, Style { ..role_style(:heading), reverse: is_selected })
+    frame.put(wrap.text_width(row.title), y, row.rest, Style { reverse: is_selected })
+  }
 }
 
 // A rule that has the headings above the reading position, and how far through the manual that is.

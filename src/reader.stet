@@ -42,6 +42,7 @@ pub type Reader {
     jump_to_start,
     jump_to_end,
     jump_to_section,
+    jump_to_word,
     search,
     next_match,
     next_reference,
@@ -435,4 +436,15 @@ pub fn Reader.jump_to_section(edit self, section: Size) {
   var spot = Spot { ..@spot, place: @manual.start_of(@manual.blocks[section]), row: 0 }
   if not spot.detail.is_in_full(section) { spot.detail.opened = section }
   @jump(spot)
+}
+
+// Goes to the word that has this place, as a search for it would.
+pub fn Reader.jump_to_word(edit self, place: Size) {
+  spec word = (old @manual).words[(old @manual).word_at(place)]
+  claim @spot.place == word.start and @exposes(word.span())
+  claim @can_return(old self)
+
+  origin = @spot
+  @bring_into_view(@manual.words[@manual.word_at(place)].span())
+  @remember(origin)
 }

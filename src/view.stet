@@ -1,7 +1,8 @@
 // What each key does, and how the screen is divided.
 import extra/term_ui as ui
-import extra/tui { Key, Mods }
-import ./app { App }
+import extra/tui { Frame, Key, Mods, Style }
+import ./app { App, no_bookmarks }
+import ./listing
 import ./paint
 import ./viewport { Height }
 import ./wrap { Width }
@@ -13,19 +14,43 @@ pub fn show(edit app: App) {
     status_rows = if rows > 1 or app.query is not none { 1 } else { 0 }
     if Width.of(columns) is some(width) and Height.of(rows - status_rows) is some(height) {
       app.reader.resize(width, height)
-      ui.canvas((edit frame) => paint.text(edit frame, app.reader, app.bookmarked_words()))
+      ui.canvas((edit frame) => paint_body(edit frame, app))
     }
 
     if app.query is not none {
       search_prompt(edit app)
     } else if status_rows > 0 {
-      ui.canvas(height: :fixed(1), (edit frame) => paint.status(edit frame, app.reader, app.notice))
+      ui.canvas(
+        height: :fixed(1),
+        (edit frame) => paint.status(edit frame, app.reader, notice(app)),
+      )
     }
   })
 
   if app.query is none {
     ui.on_event(event => event is :key(key, mods) and press(edit app, key, mods))
   }
+}
+
+fn paint_body(edit frame: Frame, app: App) {
+  reader = app.reader
+  selected = app.selected else return paint.text(edit frame, reader, app.bookmarked_words())
+  if app.entries.is_empty() { return frame.put(0, 0, no_bookmarks, Style {}) }
+  rows = listing.screen(app.entries, selected, reader.width, reader.height)
+  paint.list(edit frame, rows, selected)
+}
+
+// Under the list, the titles above the reading position would seem to be an entry's.
+fn notice(app: App) -> Text {
+  if app.selected is some(index) and app.notice.is_empty() {
+    return if app.entries.is_empty() {
+      "Esc closes"
+    } else {
+      "Bookmark {index + 1} of {app.entries.size}"
+    }
+  }
+
+  app.notice
 }
 
 fn search_prompt(edit app: App) {
@@ -41,6 +66,7 @@ fn search_prompt(edit app: App) {
 fn press(edit app: App, key: Key, mods: Mods) -> Bool {
   if mods is not :plain | :shift { return false }
   app.notice.clear()
+  if app.selected is some(index) { return press_in_list(edit app, key, index) }
   edit reader = app.reader
   match key {
     :down | :char('j') => reader.move_by_line(:forward)
@@ -62,10 +88,24 @@ fn press(edit app: App, key: Key, mods: Mods) -> Bool {
     :char('N') => app.next_match(:backward)
     :escape => reader.clear_search()
     :char('m') if app.set_aside is none => app.toggle_bookmark()
+    :char('\'') if app.set_aside is none => app.open_list()
     :char('r') if app.set_aside is none => app.reload()
     :char('?') => app.toggle_help()
     :char('q') if app.set_aside is not none => app.toggle_help()
     :char('q') => ui.quit()
+    else => return false
+  }
+
+  true
+}
+
+fn press_in_list(edit app: App, key: Key, selected: Size) -> Bool {
+  match key {
+    :down | :char('j') => app.select(selected + 1)
+    :up | :char('k') => app.select(selected - 1)
+    :enter => app.go_to_entry(selected)
+    :char('d') => app.remove_entry(selected)
+    :escape | :char('q') => app.selected = none
     else => return false
   }
 
