@@ -1,10 +1,12 @@
+import clock { FakeRandom }
 import file_details
 import io
 import system { FakeDisk, FakeEnv }
 import ./window { Window, pump_and_motor, visit }
 
 with Env = FakeEnv { vars: Map.of_pairs([("HOME", "/home/ann")]) },
-  Fs, Disk, FileInfo, FileControl = FakeDisk.new()
+  Fs, Disk, FileInfo, FileControl = FakeDisk.new(),
+  Random = FakeRandom.new()  // Generated results would give two bookmarks the same 63-bit id.
 
 test "m bookmarks the whole highlighted word, or removes its bookmark, and saves that at once" {
   var window = Window.open(pump_and_motor)
@@ -112,4 +114,48 @@ test "r through a link that has been pointed elsewhere keeps each file's bookmar
   expect window.bookmarked() == "Removal" and Window.open(pump_and_motor).bookmarked() == "Removal"
   link_to("first.md")
   expect Window.open(pump_and_motor).bookmarked() == "Pump"
+}
+
+type Name = pump | motor | seal | valve
+
+// Each name is a paragraph, and a revision has any of them in any order.
+type Step = toggle(Name) | list | reopen | revise(List<Name>)
+
+fn source_of(names: [Name]) -> Text { "Top\n\n{Set.of(names).map(name => name.name).join("\n\n")}" }
+
+test "two windows on any revisions agree with one plain set of bookmarks" (
+  steps: List<(Bool, Step)>,
+) {
+  var source = source_of(Name.all), expected = Set<Text>()
+  var windows = [Window.open(source), Window.open(source)]
+  for (is_first, step) in steps.first_items(20) {
+    edit window = windows[if is_first { 0 } else { 1 }]
+    match step {
+      :toggle(name) => {
+        window.press("g/{name.name}\r")
+        window.press("\x1b")
+        if window.word() != name.name { continue }
+        was_marked = window.bookmarked().contains(name.name)
+        if was_marked { _ = expected.swap_remove(name.name) } else { expected.add(name.name) }
+        window.press("m")
+      }
+      :list => {
+        window.press("'")
+        entries = if expected.is_empty() { "" } else { window.text().replace(" (changed)", "") }
+        expect entries.lines().sorted().join(" ") == expected.keys().sorted().join(" ")
+        window.press("\x1b")
+      }
+      :reopen => {
+        window.close()
+        window = Window.open(source)
+      }
+      :revise(names) => {
+        source = source_of(names)
+        window.reload(source)
+      }
+    }
+  }
+
+  marked = Name.all.map(name => name.name).filter(name => expected.has(name))
+  expect Window.open(source_of(Name.all)).bookmarked() == marked.join("|")
 }

@@ -1,9 +1,11 @@
 // Whole runs of the real main, as processes on a simulated machine.
 import file_details
+import tasks
 import extra/term_ui as ui
 import extra/tui
 import server/scenarios { HostProcess, becomes_true, main_host, start_command, write_file }
 import ./main
+import ./window { pump_and_motor }
 
 const sample: [u8] = embed "../samples/pump.md"
 
@@ -50,5 +52,74 @@ test "however a run ends, the next one resumes, even through a link" with scenar
 
     write_file("copy.md", sample)
     expect word(start("copy.md")) == "CP-40"
+  })
+}
+
+// What a new run lists, without the titles.
+fn listed() -> List<Text> {
+  reader = start("pump.md")
+  press(reader, "'", "Bookmark 1 of")
+  screen(reader).text().lines().filter_map(line => line.cut_text(": ").1).map(words => "{words}")
+}
+
+test "two windows see each other's bookmarks, and a killed one's changes stay" with scenarios {
+  scenarios.run(main.main, autostart: false, settings: ["HOME=/home/ann"], () => {
+    write_file("pump.md", pump_and_motor)
+    (first, second) = (start("pump.md"), start("pump.md"))
+    press(first, "/four\rm", "Bookmarked")
+    press(second, "/lift\rm", "Bookmarked")
+    for reader in [first, second] {
+      press(reader, "'", "Removal: four bolts.\nRemoval: Lift it clear.")
+    }
+
+    press(first, "jd", "Bookmark removed")
+    first.signal(:kill)
+    second.type_text("q/motor\rq")
+    expect second.wait_for_exit(1s) == 0
+    expect word(start("pump.md")) == "Motor" and listed() == ["four bolts."]
+  })
+}
+
+// Presses m on this phrase and quits, whatever goes wrong. Returns whether it said `success`.
+fn try_to_toggle(reader: HostProcess, phrase: Str, success: Str) -> Bool {
+  reader.type_text("/{phrase}\rm")
+  is_saved = becomes_true(10s, () => screen(reader).text().contains(success))
+  reader.type_text("q")
+  _ = reader.wait_for_exit(10s)
+  is_saved
+}
+
+test "whatever fails while two windows save, no bookmark that was saved is lost" with scenarios {
+  set_time_limit(120s)
+  scenarios.run(main.main, autostart: false, settings: ["HOME=/home/ann"], () => {
+    write_file("pump.md", pump_and_motor)
+    first = start("pump.md")
+    press(first, "m/motor\rm", "Bookmarked")
+    press(first, "/pump\r", "Match 1 of 1")  // That notice mustn't count for the next bookmark.
+    second = start("pump.md")
+    jobs = [(first, "lift", "Bookmarked"), (second, "motor", "Bookmark removed")]
+    saved = simulate(() => tasks.map_index(2, i => try_to_toggle(jobs[i].0, jobs[i].1, jobs[i].2)))
+
+    kept = listed()
+    expect kept.has("Pump")
+    if saved[0] { expect kept.has("Lift it clear.") }
+    if saved[1] { expect not kept.has("Motor") }
+  })
+}
+
+test "whatever fails while a revision is opened, its bookmarks are kept" with scenarios {
+  set_time_limit(120s)
+  scenarios.run(main.main, autostart: false, settings: ["HOME=/home/ann"], () => {
+    write_file("pump.md", pump_and_motor)
+    first = start("pump.md")
+    expect try_to_toggle(first, "four", "Bookmarked")
+    write_file("pump.md", "New.\n{pump_and_motor}")
+    simulate(() => {
+      reader = start_command("pump.md", has_terminal: true)
+      reader.type_text("q")
+      _ = reader.wait_for_exit(10s)
+    })
+
+    expect listed() == ["four bolts."]
   })
 }
