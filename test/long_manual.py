@@ -1,13 +1,6 @@
 #!/usr/bin/env python3
 """Drives the built program through very large manuals, on a terminal that's resized as it runs."""
-import fcntl
-import os
-import pty
-import re
-import select
-import struct
-import termios
-import time
+from driver import Reader
 
 CHAPTER = """
 ## Unit {n}
@@ -42,49 +35,14 @@ MANUALS = {
     "asterisks": "*(" * 1_000_000 + "a",
 }
 ENDING = "\n\n# End\nThat is all. Finally fit the\nzirconium washer.\n"
-PATIENCE_SECONDS = 30
 
 
-def set_size(terminal, columns, rows):
-    fcntl.ioctl(terminal, termios.TIOCSWINSZ, struct.pack("HHHH", rows, columns, 0, 0))
-
-
-class Reader:
-    def __init__(self, path):
-        self.slowest = 0
-        self.pid, self.terminal = pty.fork()
-        if self.pid == 0:
-            set_size(0, 80, 24)
-            os.execve(os.environ["PROGRAM"], ["reflow", path], {"TERM": "xterm"})
-
-    def resize(self, columns, rows):
-        # What was drawn at the old size mustn't count as the answer to this.
-        while select.select([self.terminal], [], [], 0.3)[0]:
-            os.read(self.terminal, 1 << 16)
-        set_size(self.terminal, columns, rows)
-
-    def expect(self, keys, text):
-        """Types the keys and then Ctrl-L, which redraws everything, and waits for the text."""
-        start = time.monotonic()
-        os.write(self.terminal, keys.encode() + (b"\x0c" if keys else b""))
-        output = b""
-        while text.encode() not in re.sub(rb"\x1b\[[0-9;?]*[a-zA-Z]", b"", output):
-            ready, _, _ = select.select([self.terminal], [], [], PATIENCE_SECONDS)
-            assert ready, f"{keys!r} didn't show {text!r}, but {output[-2000:]!r}"
-            output += os.read(self.terminal, 1 << 16)
-        self.slowest = max(self.slowest, time.monotonic() - start)
-
-    def quit(self):
-        os.write(self.terminal, b"q")
-        output = b""
-        try:
-            while chunk := os.read(self.terminal, 1 << 16):
-                output += chunk
-        except OSError:  # This is how Linux reports that the other end has closed.
-            pass
-        _, status, usage = os.wait4(self.pid, 0)
-        assert status == 0 and b"panic" not in output, output[-2000:]
-        return usage.ru_maxrss // 1024
+def seconds_to_open(path, home):
+    """It's the processor's time, which a busy machine changes less."""
+    reader = Reader(path, home)
+    reader.expect("", "Press ? for help")
+    usage = reader.quit()
+    return usage.ru_utime + usage.ru_stime
 
 
 for name, source in MANUALS.items():
@@ -100,4 +58,18 @@ for name, source in MANUALS.items():
     reader.expect("", "zirconium")
     reader.resize(60, 20)
     reader.expect("[[[", "Nothing to go back to")
-    print(f"{name}: the slowest step took {reader.slowest:.2f} s, in {reader.quit()} MB")
+    reader.expect("mGm'", "Bookmark 1 of 2")
+    reader.expect("j\rr", "Reloaded")
+    megabytes = reader.quit().ru_maxrss // 1024
+    print(f"{name}: the slowest step took {reader.slowest:.2f} s, in {megabytes} MB")
+
+# Most of these bookmarks are in passages that have 30,000 others like them.
+reader = Reader("chapters", "many")
+reader.expect("", "Press ? for help")
+reader.expect(" m" * 100 + "'", "Bookmark 1 of 100")
+reader.expect("\rl", "Unit")
+reader.quit()
+plain = min(seconds_to_open("chapters", None) for _ in range(3))
+bookmarked = min(seconds_to_open("chapters", "many") for _ in range(3))
+print(f"opening took {plain:.2f} s, and {bookmarked:.2f} s with 100 bookmarks")
+assert bookmarked <= 2 * plain
