@@ -27,6 +27,23 @@ pub type Passages {
   // An entry for each passage, sorted by its fields. A map would take twice the memory.
   entries: List<Entry> = [],
 }
+  claim every entry in @entries {
+    entry.index < @all.size and entry == entry_for(@all[entry.index], entry.index)
+  }
+  claim every index, passage in @all { @entries.has(entry_for(passage, index)) }
+  claim every j in 0..@entries.size {
+    every i in 0..j { @entries[i].is_before(@entries[j]) }
+  }
+
+fn entry_for(passage: Passage, index: Size) -> Entry {
+  Entry { wording: passage.wording, chain: passage.chain, index }
+}
+
+spec fn Entry.is_before(self, other: Entry) -> Bool {
+  @wording < other.wording
+    or (@wording == other.wording
+      and (@chain < other.chain or (@chain == other.chain and @index < other.index)))
+}
 
 pub fn Passages.new() -> Passages { Passages {} }
 
@@ -47,12 +64,11 @@ pub fn Passages.of(manual: Manual) -> Passages {
     }
   }
 
-  var entries = List.filled_by(all.size, index => Entry {
-    wording: all[index].wording,
-    chain: all[index].chain,
-    index,
-  })
+  Passages.indexed(all, word_ends)
+}
 
+fn Passages.indexed(take all: List<Passage>, take word_ends: List<Size>) -> Passages {
+  var entries = List.filled_by(all.size, index => entry_for(all[index], index))
   entries.sort_by_int(entry => entry.chain)
   entries.sort_by_int(entry => entry.wording)
   Passages { all, word_ends, entries }
@@ -113,7 +129,21 @@ fn under(alike: [Entry], chain: Digest) -> [Entry] {
   later[..later.partition_point(entry => entry.chain <= chain)]
 }
 
+spec fn Passages.is_unique(self, index: Size) -> Bool {
+  index < @all.size
+    and every other, passage in @all { other == index or passage.wording != @all[index].wording }
+}
+
+// In a manual that hasn't been revised, every passage is found, and is never taken for its twin.
+pub proof fn finds_itself(passages: Passages, index: Size) {
+  require index < passages.all.size
+  claim passages.find(passages.identify(index)) == index
+}
+
 pub fn Passages.identify(self, index: Size) -> Identity {
+  claim result.wording == @all[index].wording and result.chain == @all[index].chain
+  claim result.is_unique == @is_unique(index)
+
   Passage { wording, chain, .. } = @all[index]
   alike = @alike(wording)
   peers = under(alike, chain)
@@ -123,6 +153,20 @@ pub fn Passages.identify(self, index: Size) -> Identity {
 
 // Returns the index of a passage from any revision, or none if it has changed.
 pub fn Passages.find(self, wanted: Identity) -> Size? {
+  // What's found has the same words. It's under other titles only if nothing was or is like it.
+  claim if result is some(index) {
+    index < @all.size
+      and @all[index].wording == wanted.wording
+      and (@all[index].chain == wanted.chain or (wanted.is_unique and @is_unique(index)))
+  }
+
+  // One that had and has no other like it is found, wherever it is.
+  claim every index, passage in @all {
+    if wanted.is_unique and passage.wording == wanted.wording and @is_unique(index) {
+      result == index
+    }
+  }
+
   alike = @alike(wanted.wording)
   if wanted.is_unique and alike.size == 1 { return alike[0].index }
   peers = under(alike, wanted.chain)

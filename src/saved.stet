@@ -16,7 +16,26 @@ pub type Change =
   | carry(Bookmark)  // into a new revision, unless it has been removed meanwhile
   | remove(id: Int)
 
+pub spec fn Saved.has_bookmark(self, id: Int) -> Bool {
+  any bookmark in @bookmarks { bookmark.id == id }
+}
+
+spec fn adds(changes: [Change], id: Int) -> Bool {
+  any change in changes { change is :add(new) and new.id == id }
+}
+
 pub fn Saved.apply(edit self, changes: [Change]) {
+  // A bookmark goes only when it's removed, and comes only when it's added.
+  claim every id: Int {
+    if (old self).has_bookmark(id) or adds(changes, id) {
+      @has_bookmark(id) or changes.has(:remove(id))
+    }
+  }
+
+  claim every id: Int {
+    if @has_bookmark(id) { (old self).has_bookmark(id) or adds(changes, id) }
+  }
+
   for change in changes {
     match change {
       :leave(position) => @position = position

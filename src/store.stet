@@ -32,6 +32,10 @@ pub fn Store.read(self) -> Contents {
 // Makes the changes to what's saved now, and returns the result. If that's missing or damaged, it
 // starts from `known`.
 pub fn Store.update(self, known: Saved, changes: [Change]) -> Saved {
+  // It takes its turn first, and never writes over what it couldn't read.
+  claim before Store.read(_) { io.lock returned _ }
+  claim before io.save_private(_, _) { Store.read returned _ }
+
   io.make_folders(@folder)
   _lock = io.lock("{@folder}/{@name}.lock", wait: longest_wait)
   var current = match @read() {
