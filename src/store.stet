@@ -1,4 +1,5 @@
 // The file that has what's saved for one manual. Windows take turns to change it.
+import file_details
 import io
 import settings
 import ./digest { digest }
@@ -21,7 +22,8 @@ fn name_for(contents: [u8]) -> Text { u64.wrap(digest(contents)).hex(16) }
 pub type Contents = missing | intact(Saved) | damaged(List<u8>)
 
 pub fn Store.read(self) -> Contents {
-  contents = io.read("{@folder}/{@name}") catch e {
+  // Unlike io.read, this can't wait forever on a pipe.
+  contents = file_details.open_regular_file("{@folder}/{@name}").read_all() catch e {
     if e.reason is :missing | :not_folder { return :missing }
     fail e
   }

@@ -62,3 +62,13 @@ os.remove("manual.md")
 os.mkfifo("manual.md")
 reader.expect("r", "Can't reload")
 reader.quit()
+
+# Nor does one in the place of what was saved.
+os.remove("manual.md")
+Path("manual.md").write_text(WORDS)
+for saved in Path("shared/.local/state/reflow").iterdir():
+    saved.unlink()
+    os.mkfifo(saved)
+reader = Reader("manual.md", "shared")
+reader.expect("", "Can't read saved places")
+reader.quit()
