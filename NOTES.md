@@ -7,7 +7,8 @@
   with its own bookmarks. `r` goes over to it, and carries only the position and the steps.
 
 ## Rules that must always hold
-README.md gives their limits, which the owner has accepted.
+README.md gives their limits. The owner has accepted them, except for the two new ones on rule 8: no
+message in one row, and the 64-bit hash.
 
 1. The word I'm reading stays on screen, however I resize the window.
 2. If I zoom out and back in, I'm on the same word.
