@@ -1,14 +1,11 @@
 # Notes
 
 ## Open questions
-- Should a window of one row say "That passage has changed"? Its row goes to the word (rule 1), so
-  today the message is seen only if the window grows before the next key.
-- Should bookmarks follow a symbolic link that's pointed at another file? Today that's another manual,
-  with its own bookmarks. `r` goes over to it, and carries only the position and the steps.
+- Should a pinned header give way to a match that fits in the window, but not beneath the header? Today
+  it does, since rule 4 says that I'm shown the phrase.
 
 ## Rules that must always hold
-README.md gives their limits. The owner has accepted them, except for the two new ones on rule 8: no
-message in one row, and the 64-bit hash.
+README.md gives their limits, which the owner has accepted.
 
 1. The word I'm reading stays on screen, however I resize the window.
 2. If I zoom out and back in, I'm on the same word.
@@ -25,6 +22,7 @@ message in one row, and the 64-bit hash.
 9. A saved bookmark goes only when I remove it, despite a revision, a second window or a crash.
 10. A manual is never written to, and nothing is saved outside `$HOME/.local/state/reflow`.
 11. Reading never depends on saving.
+12. A pinned header belongs to the rows beneath it, and each of its labels stands over its own column.
 
 ## Other rules
 - A word is what lies between spaces, and a letter after 。 begins one too. One that's wider than the
@@ -53,6 +51,15 @@ message in one row, and the 64-bit hash.
 - For emphasis, a no-break space and 。 end a word, < and > are brackets, and a symbol such as ® is
   punctuation. An asterisk that's alone in quotes or brackets, as in (*), is never a mark.
 - In a stacked table, only the first stack's labels have the header's italics and colors.
+- A header is pinned as soon as its first line scrolls off, whole and with its rule. If that would leave
+  no row for the table, nothing is pinned (rule 1). A table that the zoom shortens has nothing pinned.
+- A pinned header never covers the reading position. The text scrolls back instead, as far as the
+  header's own place if I'm in the header.
+- A table's last row scrolls off together with its pinned header, and a rule between rows isn't shown
+  just under the pinned one. At the manual's end, either can leave the window's last rows empty.
+- Pages overlap by a line, and two lines stay in sight as I move, in the rows beneath a pinned header.
+- If a match that I go to fits in the window, but not beneath the header, nothing is pinned (rule 4).
+  The header is back once there's room for both, or I move, zoom, reload or clear the matches.
 - A section runs from one heading to the next of any level.
 - Zooming out once keeps the first sentence of each paragraph, item and note, a table's header and an
   example's first line. Common abbreviations don't end a sentence, nor does a full stop before a
@@ -102,3 +109,5 @@ message in one row, and the 64-bit hash.
   starts from the bookmarks that it knows. What can't be read at all also says "Can't read saved places",
   but is left as it is, so nothing is saved.
 - A manual that comes from a pipe can't be reloaded. Nothing is saved for it if the pipe has no name.
+- A symbolic link that's pointed at another file leads to another manual, with its own bookmarks. `r`
+  goes over to it, and carries only the position and the steps.
