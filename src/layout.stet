@@ -2,7 +2,8 @@
 import ./columns
 import ./manual { Block, Level, Manual, Marker, Note, Span }
 import ./page {
-  Line, Page, Piece, Role, affordable_margin, carries, flow, has_words, indent, ornament, overlays,
+  GridLines, Line, Page, Piece, Role, affordable_margin, carries, flow, has_words, indent, ornament,
+  overlays,
 }
 import ./tables
 import ./wrap { Width }
@@ -77,6 +78,7 @@ pub fn lay_out(manual: Manual, width: Width, detail: Detail) -> Page {
   claim has_blocks(result, manual, width, detail)
 
   var lines = List<Line>(), block_starts = List<Size>(), last_shown: Size? = none
+  var grids = List<GridLines>()
   for index, block in manual.blocks {
     invariant every done in 0..index {
       has_block(lines, block_starts[done], manual, done, width, detail)
@@ -94,9 +96,19 @@ pub fn lay_out(manual: Manual, width: Width, detail: Detail) -> Page {
       lines.append(shown_lines(manual, index, width, detail))
       last_shown = index
     }
+
+    if block.shape is :tabular(_) and detail.is_in_full(block.section) {
+      if grid_from(lines, block_starts[index]) is some(grid) { grids.push(grid) }
+    }
   }
 
-  Page { lines, block_starts }
+  Page { lines, block_starts, grids }
+}
+
+// The lines from `start` on are one table's. Returns none if it's stacked, or is only a header.
+fn grid_from(lines: [Line], start: Size) -> GridLines? {
+  rule = try lines[start..].find_where(line => line.is_grid_rule())
+  GridLines { start, body: start + rule + 1, end: lines.size }
 }
 
 // Lays out as much of the block at this index as the zoom shows.

@@ -1,4 +1,5 @@
 import unicode
+import ./parse { parse }
 import ./window { Window, shown }
 
 test "paragraphs are rewrapped to the window" {
@@ -224,4 +225,19 @@ test "every kind of space keeps its width in an example, wherever it's written" 
 test "outside an example, an ideographic space is like any other" {
   source = "#_A_\{#a}\n-_a_b\n_-_c\n_\n>_d\n>_\n>_1._e\n\n|_f_|\n|_---_|"
   expect shown(source.replace("_", "\u{3000}"), 30) == shown(source.replace("_", " "), 30)
+}
+
+test "a page knows the lines of each table that's in columns, and of its header" {
+  source = "Intro\n\n| a | b c |\n| 1 | 2 |\n| 3 | 4 |\n\n> | d |\n> | 5 |\n>\n> Note\n\n| alone |"
+  wide = lay_out(parse(source), 20, Detail {})
+  first = GridLines { start: 2, body: 4, end: 6 }
+  expect wide.grids == [first, GridLines { start: 7, body: 9, end: 10 }]
+  for line in -1..=6 {
+    expect wide.grid_at(line) == if 2 <= line < 6 { first } else { none }
+  }
+
+  // A header can wrap. A stack has none to pin, and nor has a table that the zoom shortens.
+  expect lay_out(parse(source), 3, Detail {}).grids[0].header().size() == 3
+  expect lay_out(parse("| a | b |\n| 1 | 2 |\n| 3 | 4 |"), 2, Detail {}).grids.is_empty()
+  expect lay_out(parse("| |\n| 1 |\n| 2 |"), 20, Detail { zoom: :sentences }).grids.is_empty()
 }

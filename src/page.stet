@@ -3,7 +3,7 @@ import ./manual { Manual, Span, Tone, Word }
 import ./wrap { Width }
 
 // What a piece is for, which decides its style.
-pub type Role = body | heading | label | example | rule | marker | note_bar(Tone)
+pub type Role = body | heading | label | example | rule | grid_rule | marker | note_bar(Tone)
 
 pub type Content =
   | text(Span)      // a part of the manual's text
@@ -93,7 +93,12 @@ fn Line.shows_any_of(self, text: Span) -> Bool {
   @pieces.any(piece => piece.span() is some(span) and span.overlaps(text))
 }
 
-pub fn rule(take strokes: Text) -> Line { Line { pieces: [ornament(0, strokes, :rule)] } }
+pub fn rule(take strokes: Text, role: Role = :rule) -> Line {
+  Line { pieces: [ornament(0, strokes, role)] }
+}
+
+// Whether it's the rule under the header, or between two rows, of a table that's in columns.
+pub fn Line.is_grid_rule(self) -> Bool { @pieces.any(piece => piece.role is :grid_rule) }
 
 fn Piece.text(self, manual: Manual) -> Str {
   match @content {
@@ -141,8 +146,22 @@ fn Line.place(self) -> Size? {
   @pieces.first_where(piece => piece.span() is not none)?.span()?.start
 }
 
-// `block_starts` has the first line of each of the manual's blocks.
-pub data Page { lines: List<Line> = [], block_starts: List<Size> = [] }
+// The lines of a table that's in columns. The header and its rule are those before `body`.
+pub data GridLines { start: Size, body: Size, end: Size } where start < body <= end
+
+pub fn GridLines.header(self) -> Span { Span { start: @start, end: @body } }
+
+pub data Page {
+  lines: List<Line> = [],
+  block_starts: List<Size> = [],  // the first line of each of the manual's blocks
+  grids: List<GridLines> = [],    // the tables whose headers can be pinned, in order
+}
+
+// Returns the table that has this line.
+pub fn Page.grid_at(self, line: Int) -> GridLines? {
+  grid = try @grids.get(@grids.partition_point(grid => grid.end <= line))
+  if grid.start <= line { grid } else { none }
+}
 
 pub fn Page.lines_from(self, block: Size) -> [Line] { @lines[@block_starts[block]..] }
 

@@ -13,7 +13,7 @@ table role_style(role: Role) -> Style {
   :heading            => Style { bold: true, color: :cyan }
   :label              => Style { bold: true }
   :example            => Style { color: :green }
-  :rule               => Style { dim: true }
+  :rule or :grid_rule => Style { dim: true }
   :marker             => Style { color: :cyan }
   :note_bar(:plain)   => Style { color: :blue }
   :note_bar(:caution) => Style { color: :yellow }

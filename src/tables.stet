@@ -119,7 +119,10 @@ fn grid_lines(manual: Manual, contents: Table, grid: Grid) -> List<Line> {
   for index, row in take rows {
     invariant every i in 0..index { carries(lines, all_rows[i]) }
 
-    if index == 1 or (index > 1 and rules_every_row) { page.append(edit lines, [page.rule(rule)]) }
+    if index == 1 or (index > 1 and rules_every_row) {
+      page.append(edit lines, [page.rule(rule, :grid_rule)])
+    }
+
     page.append(edit lines, row)
   }
 
