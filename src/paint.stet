@@ -25,12 +25,27 @@ pub fn text(edit frame: Frame, reader: Reader, bookmarked: [Span]) {
   // A lookup costs as much as its whole target, however little of the reference is on the screen.
   claim Targets.find never called
 
+  // A pinned header is only a copy, so no match or bookmark is colored in it.
+  pinned = reader.pinned()
+  for row, line in pinned {
+    for piece in line.pieces { put_piece(edit frame, reader, [], [], row, piece) }
+  }
+
   for row, line in reader.screen() {
-    for piece in line.pieces { put_piece(edit frame, reader, bookmarked, row, piece) }
+    for piece in line.pieces {
+      put_piece(edit frame, reader, reader.matches.value, bookmarked, pinned.size + row, piece)
+    }
   }
 }
 
-fn put_piece(edit frame: Frame, reader: Reader, bookmarked: [Span], row: Size, piece: Piece) {
+fn put_piece(
+  edit frame: Frame,
+  reader: Reader,
+  matches: [Span],
+  bookmarked: [Span],
+  row: Size,
+  piece: Piece,
+) {
   match piece.content {
     :ornament(ornament) => frame.put(piece.column, row, ornament, role_style(piece.role))
     :text(span) => {
@@ -39,7 +54,7 @@ fn put_piece(edit frame: Frame, reader: Reader, bookmarked: [Span], row: Size, p
       for grapheme in unicode.graphemes(reader.manual.text[span.start..span.end]) {
         // A match, or even a word, can begin inside a grapheme.
         part = Span { start: place, end: place + grapheme.size }
-        var style = text_style(reader, piece.role, part)
+        var style = text_style(reader, matches, piece.role, part)
         if part.overlaps_any(bookmarked) { style = with_bookmark(style) }
         style.reverse = part.overlaps(word.span())
         frame.put(column, row, grapheme, style)
@@ -50,11 +65,11 @@ fn put_piece(edit frame: Frame, reader: Reader, bookmarked: [Span], row: Size, p
   }
 }
 
-fn text_style(reader: Reader, role: Role, part: Span) -> Style {
+fn text_style(reader: Reader, matches: [Span], role: Role, part: Span) -> Style {
   emphasis = reader.manual.change_for(part.start)?.emphasis else Emphasis {}
 
   // The underline is for terminals that have no color.
-  if part.overlaps_any(reader.matches.value) {
+  if part.overlaps_any(matches) {
     return emphasized(Style { color: :black, background: :yellow, underline: true }, emphasis)
   }
 

@@ -3,6 +3,7 @@
 import ./layout { has_blocks, keeps_columns, lay_out }
 import ./manual { Direction, Manual, Mark, Span, Word }
 import ./page { Line, Page, has_word }
+import ./pinning { View }
 import ./position { Position }
 import ./search
 import ./targets { Target }
@@ -15,8 +16,15 @@ const scroll_margin = 2
 
 // Where the user is. `place` is an offset in the manual's text, inside a word. `row` is the screen
 // row that it's on when the window allows, so a window that shrinks and grows again looks as it
-// did.
-pub data Spot { place: Size = 0, row: Size = 0, detail: Detail = Detail {} }
+// did. `tall_match` is the match that was gone to, if a pinned header would have hidden part of it.
+pub data Spot {
+  place: Size = 0,
+  row: Size = 0,
+  detail: Detail = Detail {},
+  tall_match: Span? = none,
+}
+
+fn Spot.moved(self, place: Size, row: Size) -> Spot { Spot { place, row, detail: @detail } }
 
 // The large fields are Frozen because the state is copied for each key.
 pub type Reader {
@@ -148,16 +156,33 @@ fn Reader.word_lines(self) -> Span {
   Span { start: @line_of(word.start), end: @line_of(word.end - 1) + 1 }
 }
 
-fn Reader.visible(self) -> Span {
-  viewport.visible_lines(@page.lines.size, @height, @line(), @spot.row, @word_lines())
+fn Reader.view(self) -> View {
+  line = @line()
+  plain = viewport.visible_lines(@page.lines.size, @height, line, @spot.row, @word_lines())
+  if @spot.tall_match is some(text) and @is_crowded_out(text) { return View { lines: plain } }
+  pinning.view(@page.value, @height, plain, line)
 }
 
-// The lines to draw, from the top of the window.
+fn Reader.headroom(self, line: Int) -> Size { pinning.headroom(@page.value, @height, line) }
+
+// This part of a block fits in the window, but not beneath its table's header.
+fn Reader.is_crowded_out(self, text: Span) -> Bool {
+  lines = @lines_of(text)
+  lines.size() <= @height < lines.size() + @headroom(lines.start)
+}
+
+// The lines to draw at the top of the window, as a copy of a header that has scrolled off.
+pub fn Reader.pinned(self) -> [Line] {
+  pinned = @view().pinned
+  @page.lines[pinned.start..pinned.end]
+}
+
+// The lines to draw beneath those that are pinned.
 pub fn Reader.screen(self) -> [Line] {
   // The reading position is on the screen, whatever the window's size.
-  claim result.size <= @height and result.any(line => line.shows(@cursor()))
+  claim @pinned().size + result.size <= @height and result.any(line => line.shows(@cursor()))
 
-  visible = @visible()
+  visible = @view().lines
   @page.lines[visible.start..visible.end]
 }
 
@@ -184,30 +209,37 @@ pub fn Reader.move_by_line(edit self, direction: Direction) {
 fn Reader.step_to(edit self, place: Size) {
   margin = min(scroll_margin, (@height - 1) / 2)
   line = @line_of(place)
-  row = line - @visible().start
-  @spot.row = if line > @line() {
-    min(row, @height - 1 - margin)
-  } else if line < @line() {
-    max(row, margin)
-  } else {
-    row
-  }
-
-  @spot.place = place
+  row = @view().row_of(line)
+  @spot = @spot.moved(
+    place,
+    if line > @line() {
+      min(row, @height - 1 - margin)
+    } else if line < @line() {
+      max(row, margin)
+    } else {
+      row
+    },
+  )
 }
 
 // Turns the page, with a line of overlap. The reading position goes to where reading continues.
 pub fn Reader.move_by_page(edit self, direction: Direction) {
-  step = max(@height - 1, 1)
-  top = @visible().start + if direction is :forward { step } else { -step }
+  view = @view()
+
+  // Going forward, `top` is to be just beneath any pinned header. Going back, that may cover it.
+  top = match direction {
+    :forward => view.lines.start + max(@height - view.pinned.size() - 1, 1)
+    :backward => view.lines.start - max(@height - 1, 1)
+  }
+
   line = match direction {
     :forward => @page.first_stop_from(max(top, @line() + 1))
     :backward => @page.last_stop_before(min(top + @height, @line()))
   }
 
   if line is some(stop) {
-    @spot.place = @page.place_on(stop)
-    @spot.row = max(stop - top, 0)
+    headroom = if direction is :forward { @headroom(top) } else { 0 }
+    @spot = @spot.moved(@page.place_on(stop), max(headroom + stop - top, 0))
   } else {
     @move_by_line(direction)
   }
@@ -217,7 +249,7 @@ pub fn Reader.jump_to_start(edit self) {
   claim @spot.place == 0 and @spot.detail == old @spot.detail
   claim @can_return(old self)
 
-  @jump(Spot { ..@spot, place: 0, row: 0 })
+  @jump(@spot.moved(0, 0))
 }
 
 pub fn Reader.jump_to_end(edit self) {
@@ -226,7 +258,7 @@ pub fn Reader.jump_to_end(edit self) {
   // In a table, the last word on the page needn't be the last in the file.
   text = @page.last_text()
   word = @manual.words[@manual.word_at(text.end - 1)]
-  @jump(Spot { ..@spot, place: max(word.start, text.start), row: @height - 1 })
+  @jump(@spot.moved(max(word.start, text.start), @height - 1))
 }
 
 fn Reader.jump(edit self, spot: Spot) {
@@ -338,7 +370,10 @@ pub fn Reader.next_match(edit self, direction: Direction) -> Size? {
   @go_to_match(@spot.place, direction)
 }
 
-pub fn Reader.clear_search(edit self) { @matches = Frozen.of([]) }
+pub fn Reader.clear_search(edit self) {
+  @matches = Frozen.of([])
+  @spot.tall_match = none
+}
 
 fn Reader.go_to_match(edit self, beyond: Int, direction: Direction) -> Size? {
   claim (result is none) == @matches.is_empty() and @matches == old @matches
@@ -349,8 +384,16 @@ fn Reader.go_to_match(edit self, beyond: Int, direction: Direction) -> Size? {
   index = try search.next(@matches.value, beyond, direction)
   origin = @spot
   @bring_into_view(@matches[index])
+  @make_room_for(@matches[index])
   @remember(origin)
   index
+}
+
+// Showing all of the match at the reading position comes before pinning a header.
+fn Reader.make_room_for(edit self, found: Span) {
+  if not @is_crowded_out(found) { return }
+  @spot.tall_match = found
+  @spot.row = viewport.row_showing(@lines_of(found), @line(), @height, @spot.row)
 }
 
 // The reading position is at the start of this match, if there is one, and the zoom doesn't hide
@@ -374,18 +417,21 @@ fn Reader.bring_into_view(edit self, text: Span) {
   claim @has_history_of(old self)
   claim if (old self).exposes(text) { @spot.detail == old @spot.detail }
 
-  var spot = Spot { ..@spot, place: text.start }
+  var spot = @spot.moved(text.start, @spot.row)
   if not @exposes(text) { spot.detail.opened = @manual.section_at(text.start) }
-  was_visible = if spot.detail == @spot.detail { @visible() } else { Span { start: 0, end: 0 } }
+  before: View? = if spot.detail == @spot.detail { @view() } else { none }
   @go_to(spot)
 
   line = @line_of(text.start)
   lines = @lines_of(text)
-  @spot.row = if was_visible.includes(lines) {
-    line - was_visible.start
+  wanted = if before is some(view) and view.lines.includes(lines) {
+    view.row_of(line)
   } else {
-    viewport.row_showing(lines, line, @height, @landing_row())
+    @landing_row()
   }
+
+  with_header = Span { ..lines, start: lines.start - @headroom(lines.start) }
+  @spot.row = viewport.row_showing(with_header, line, @height, wanted)
 }
 
 fn Reader.offers(self, mark: Mark) -> Bool { mark.kind is :reference(_) and @exposes(mark.span) }
@@ -398,7 +444,7 @@ pub fn Reader.next_reference(edit self, direction: Direction) -> Bool {
   }
 
   claim @spot.detail == old @spot.detail and (result or @spot == old @spot)
-  claim if result and @visible() != (old self).visible() {
+  claim if result and @view() != (old self).view() {
     @can_return(old self)
   } else {
     @has_history_of(old self)
@@ -407,11 +453,11 @@ pub fn Reader.next_reference(edit self, direction: Direction) -> Bool {
   shown = @manual.marks.filter(mark => @offers(mark)).map(mark => mark.span)
   index = search.next(shown, @cursor(), direction) else return false
   origin = @spot
-  was_visible = @visible()
+  before = @view()
   @bring_into_view(shown[index])
 
   // Picking a reference on the screen is a step, like an arrow key's. Leaving the screen is a jump.
-  if @visible() != was_visible { @remember(origin) }
+  if @view() != before { @remember(origin) }
   true
 }
 
@@ -433,7 +479,7 @@ pub fn Reader.jump_to_section(edit self, section: Size) {
     and @spot.detail.is_in_full(section)
   claim @can_return(old self)
 
-  var spot = Spot { ..@spot, place: @manual.start_of(@manual.blocks[section]), row: 0 }
+  var spot = @spot.moved(@manual.start_of(@manual.blocks[section]), 0)
   if not spot.detail.is_in_full(section) { spot.detail.opened = section }
   @jump(spot)
 }
