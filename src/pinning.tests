@@ -127,3 +127,26 @@ test "pages overlap by a line beneath the header" {
   window.press("b")
   expect window.text() == before
 }
+
+test "moving up keeps two lines in sight beneath the header, until it's back in its place" {
+  var window = searched(charts(), "Bolt 41")
+  window.press("kk")
+  for n in reverse 1..=36 {
+    window.press("k")
+    expect window.text().starts_with("{pinned}Bolt {n} ")
+  }
+
+  window.press("kkk")
+  expect window.word() == "Fastener" and window.text().starts_with("━━━━━━━\n\n{pinned}Bolt 1 ")
+}
+
+test "the header stays for the last row, and goes with it" {
+  var window = searched(charts(), "Bolt 55")
+  while not window.text().starts_with("{pinned}Bolt 60 ") {
+    expect window.text().starts_with(pinned)
+    window.press("j")
+  }
+
+  window.press("j")
+  expect window.text().starts_with("\nFuses\n")
+}

@@ -207,19 +207,18 @@ pub fn Reader.move_by_line(edit self, direction: Direction) {
 
 // Moves to a place nearby, and scrolls as little as it can.
 fn Reader.step_to(edit self, place: Size) {
-  margin = min(scroll_margin, (@height - 1) / 2)
+  view = @view()
+  margin = min(scroll_margin, (@height - view.pinned.size() - 1) / 2)
   line = @line_of(place)
-  row = @view().row_of(line)
-  @spot = @spot.moved(
-    place,
-    if line > @line() {
-      min(row, @height - 1 - margin)
-    } else if line < @line() {
-      max(row, margin)
-    } else {
-      row
-    },
-  )
+  row = if line > @line() {
+    min(view.row_of(line), @height - 1 - margin)
+  } else if line < @line() {
+    max(view.row_of(line), @headroom(line - margin) + margin)
+  } else {
+    view.row_of(line)
+  }
+
+  @spot = @spot.moved(place, row)
 }
 
 // Turns the page, with a line of overlap. The reading position goes to where reading continues.
