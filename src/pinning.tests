@@ -1,5 +1,5 @@
 import system { FakeDisk, FakeEnv }
-import ./window { Window }
+import ./window { Window, shown }
 
 with Env = FakeEnv {}, Fs, Disk, FileInfo, FileControl = FakeDisk.new()
 
@@ -149,4 +149,209 @@ test "the header stays for the last row, and goes with it" {
 
   window.press("j")
   expect window.text().starts_with("\nFuses\n")
+}
+
+test "the pinned header has the styles that it has in its own place" {
+  var window = Window.new(charts("| *Fastener* | `Size` | [[Fuses]] | [[Oil]] |", "> "), 40, 20)
+  own = window.frame.runs()[3..5]
+  window.press("/Bolt 41\r")
+  expect window.frame.runs()[..2] == own and own[0].any(run => run.style.italic)
+
+  // Its references aren't copied.
+  window.press("\t")
+  expect window.word() == "Fuses" and window.text().count("Fastener") == 1
+  window.press("[")
+  expect window.word() == "Bolt"
+}
+
+test "the help pins its header, and doesn't double the rule under it" {
+  var window = Window.new("Text", 40, 8)
+  window.press("?/Zoom out or in\r")
+  for _ in 0..10 {
+    lines = window.text().lines()
+    expect lines[0].starts_with("Key ") and lines[1].contains("┼") and lines[2].contains("│")
+    window.press("j")
+  }
+}
+
+test "the list of bookmarks has nothing pinned" {
+  var window = searched(charts(), "Bolt 41")
+  window.press("m'")
+  expect window.text().starts_with("Torques: Bolt 41") and not window.text().contains("Fastener")
+}
+
+test "a table's last rows aren't left without their header at the manual's end" {
+  var window = Window.new("| a |\n| 1 |\n| 2 |\n| 3 |\n\nEnd", 20, each(4, 5))
+  window.press("G")
+  expect window.text() == "\nEnd"
+  window.resize(20, 6)
+  expect window.text() == "a\n─\n3\n\nEnd"
+}
+
+// The rest are tried on generated tables, windows and keys.
+
+type Columns = Int where 6 <= it <= 40
+type Rows = Int where 1 <= it <= 12
+type RowCount = Int where 1 <= it <= 9
+type Few = Int where 0 <= it <= 3
+
+// `fillers` says how many more words the cells have, in turn.
+data Chart { rows: RowCount, fillers: [Few; 5], is_in_note: Bool, paragraphs_after: Few }
+
+const chart_names = "abc"
+
+// Every word begins with the table's name, which is a capital in the header. A cell's first word
+// goes on with its row and its column, as in a42.
+fn Chart.source(self, name: Char) -> Text {
+  var source = ""
+  for row in 0..=@rows {
+    letter = if row == 0 { "{name}".upper_ascii() } else { "{name}" }
+    cells = List.filled_by(3, column => {
+      "{letter}{row}{column}{" {letter}x".repeat(@fillers[(3 * row + column) % 5])}"
+    })
+
+    mark = if @is_in_note { "> " } else { "" }
+    source.add("{mark}| {cells.join(" | ")} |\n")
+    if row == 0 { source.add("{mark}|-|:-:|-:|\n") }
+  }
+
+  source
+}
+
+fn manual_of(tables: [Chart]) -> Text {
+  var source = "# Z\n"
+  for index, name in chart_names.char_list()[..tables.size] {
+    source.add("{tables[index].source(name)}\n{"z\n\n".repeat(tables[index].paragraphs_after)}")
+  }
+
+  source
+}
+
+// `find` searches for a few words, from the one at an index.
+type Action = press(u8) | find(u8, Few) | resize(Columns, Rows)
+
+const keys: List<Text> = [
+  "j", "jjj", "k", "kkk", "l", "h", " ", "b", "g", "G", "n", "N", "[", "]", "-", "+", "\r", "\x1b",
+]
+
+fn Action.apply(self, edit window: Window) {
+  match self {
+    :press(pick) => window.press(keys[pick % keys.size])
+    :resize(columns, rows) => window.resize(columns, rows)
+    :find(pick, length) => {
+      words = window.app.reader.manual.text.words().list()
+      phrase = words[pick % words.size..].first_items(1 + 3 * length).join(" ")
+      window.press("/{phrase}\r")
+    }
+  }
+}
+
+// `whole` is the lines of one table, as a very tall window shows them.
+fn check_table(window: Window, name: Char, whole: [Str]) {
+  rule = whole.find_where(line => line.contains("┼")) else return
+  (header, body) = (whole[..rule + 1], whole[rule + 1..])
+  screen = window.text().lines()
+  label = "{name}00".upper_ascii()
+  expect window.text().count(label) <= 1
+
+  reader = window.app.reader
+  first = screen.find_where(line => line.contains("{name}")) else {
+    // With none of its rows beneath it, a header is at the bottom or has been left by the zoom.
+    at = screen.find_where(line => line.contains(label)) else return
+    expect at + header.size >= reader.height or reader.spot.detail.zoom is not :full
+    return
+  }
+
+  // The rows are an unbroken part of the table, and all of the header is just above them.
+  last = screen.find_last_where(line => line.contains("{name}")) else first
+  expect body.join("\n").contains(screen[first..last + 1].join("\n"))
+  if first >= header.size {
+    expect screen[first - header.size..first] == header
+    return
+  }
+
+  // Only the word, or a match, can take the header's rows.
+  needed = if reader.spot.tall_match is some(found) {
+    reader.page.lines_of(reader.manual.block_at(found.start), found).size()
+  } else {
+    1
+  }
+
+  expect header.size + needed > reader.height
+  expect header.size >= reader.height or needed <= reader.height
+}
+
+test "a table's rows are beneath its own header, whatever the keys and the window" (
+  tables: [Chart; 3],
+  actions: List<Action>,
+  size: (Columns, Rows),
+) {
+  var window = Window.new(manual_of(tables), size.0, size.1)
+  for action in actions.first_items(20) {
+    action.apply(edit window)
+    expect not window.word().is_empty()
+    for index, name in chart_names.char_list() {
+      check_table(window, name, shown(tables[index].source(name), window.frame.columns).lines())
+    }
+  }
+}
+
+test "each label stands over its own column" (chart: Chart, columns: Columns, rows: Rows) {
+  var window = Window.new(chart.source('a'), columns, rows)
+  for _ in 0..3 * chart.rows {
+    window.press("j")
+    lines = window.text().lines()
+    if not lines[0].contains("A00") or not lines[0].contains("│") { continue }
+    for line in lines.filter(line => line.contains("a")) {
+      for column, cell in line.split_text("│").list() {
+        above = lines[0].split_text("│").list()[column]
+        expect above.contains("A0{column}")
+        expect column == 2 or cell.char_count() == above.char_count()
+        expect cell.words().all(word => word is "▌" | "ax" or word.ends_with("{column}"))
+      }
+    }
+  }
+}
+
+test "turning the pages hides no row behind a header" (
+  tables: [Chart; 3],
+  size: (Columns, Rows),
+  is_forward: Bool,
+) {
+  source = manual_of(tables)
+  var window = Window.new(source, size.0, size.1), seen = Set<Text>()
+  if not is_forward { window.press("G") }
+  loop {
+    for word in window.text().replace("│", " ").words() { seen.add(word) }
+    before = window.app.reader.spot
+    window.press(if is_forward { " " } else { "b" })
+    if window.app.reader.spot == before { break }
+  }
+
+  for word in window.app.reader.manual.text.words() { expect seen.has(word) }
+}
+
+test "no header hides part of a match that fits in the window" (
+  chart: Chart,
+  actions: List<Action>,
+  columns: Columns,
+  choice: (u8, Few),
+  spare_rows: Few,
+) {
+  source = manual_of([chart])
+  var tall = Window.new(source, columns, 300)
+  words = tall.app.reader.manual.text.words().list()[1..4 + 3 * chart.rows]
+  rest = words[choice.0 % words.size..]
+  if rest[0].ends_with("x") { return }
+  search = "/{rest.first_items(2 + 3 * choice.1).join(" ")}\r"
+  tall.press(search)
+  marked = tall.frame.runs().map(row => row.any(run => run.style.background is :yellow))
+  first = marked.find(true) else panic("it isn't found")
+  last = marked.find_last_where(is_marked => is_marked) else first
+
+  var window = Window.new(source, columns, 8)
+  for action in actions.first_items(5) { action.apply(edit window) }
+  window.resize(columns, last - first + 2 + spare_rows)
+  window.press(search)
+  expect window.matched() == tall.matched()
 }
