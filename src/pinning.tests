@@ -113,6 +113,12 @@ test "the header gives way to a match that needs its rows" {
   expect window.text().starts_with(pinned)
 }
 
+test "a match that goes on higher up in the next cell isn't covered by the header" {
+  source = "| A | B |\n{"| one | two |\n".repeat(20)}| six ten end | top |\n".repeat(2)
+  window = searched(source, "end top", 7, 6)
+  expect window.text() == "A  │B\n───┼───\nsix│top\nten│\nend│"
+}
+
 test "the header doesn't give way to a match that's taller than the window" {
   window = searched(charts(), "241 Bolt 42 M8 142 242 Bolt 43 M8 143 243 Bolt 44", 40, 4)
   expect window.text().starts_with(pinned) and window.word() == "241"
@@ -292,6 +298,23 @@ test "a table's rows are beneath its own header, whatever the keys and the windo
     expect not window.word().is_empty()
     for index, name in chart_names.char_list() {
       check_table(window, name, shown(tables[index].source(name), window.frame.columns).lines())
+    }
+  }
+}
+
+test "a table's rows are beneath its own header at every line, down and up" (
+  tables: [Chart; 2],
+  size: (Columns, Rows),
+) {
+  var window = Window.new(manual_of(tables), size.0, size.1)
+  wholes = [shown(tables[0].source('a'), size.0), shown(tables[1].source('b'), size.0)]
+  for key in ["j", "k"] {
+    loop {
+      check_table(window, 'a', wholes[0].lines())
+      check_table(window, 'b', wholes[1].lines())
+      before = window.app.reader.spot
+      window.press(key)
+      if window.app.reader.spot == before { break }
     }
   }
 }
