@@ -74,8 +74,26 @@ pub spec fn has_blocks(laid_out: Page, manual: Manual, width: Int, detail: Detai
   }
 }
 
+// The grid's lines are all those of one table, and its header ends with the first rule.
+pub spec fn is_one_table(
+  lines: [Line],
+  grid: GridLines,
+  manual: Manual,
+  width: Width,
+  detail: Detail,
+) -> Bool {
+  grid.end <= lines.size
+    and lines[grid.body - 1].is_grid_rule()
+    and (every at in grid.start..grid.body - 1 { not lines[at].is_grid_rule() })
+    and any index in 0..manual.blocks.size {
+      manual.blocks[index].shape is :tabular(_)
+        and lines[grid.start..grid.end] == shown_lines(manual, index, width, detail)
+    }
+}
+
 pub fn lay_out(manual: Manual, width: Width, detail: Detail) -> Page {
   claim has_blocks(result, manual, width, detail)
+  claim every grid in result.grids { is_one_table(result.lines, grid, manual, width, detail) }
 
   var lines = List<Line>(), block_starts = List<Size>(), last_shown: Size? = none
   var grids = List<GridLines>()
@@ -83,6 +101,8 @@ pub fn lay_out(manual: Manual, width: Width, detail: Detail) -> Page {
     invariant every done in 0..index {
       has_block(lines, block_starts[done], manual, done, width, detail)
     }
+
+    invariant every grid in grids { is_one_table(lines, grid, manual, width, detail) }
 
     is_shown = detail.shown_words(manual, index).size() > 0
     if is_shown and last_shown is some(above) {

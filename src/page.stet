@@ -159,6 +159,8 @@ pub data Page {
 
 // Returns the table that has this line.
 pub fn Page.grid_at(self, line: Int) -> GridLines? {
+  claim if result is some(grid) { @grids.has(grid) and grid.start <= line < grid.end }
+
   grid = try @grids.get(@grids.partition_point(grid => grid.end <= line))
   if grid.start <= line { grid } else { none }
 }

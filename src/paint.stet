@@ -4,7 +4,7 @@ import extra/tui { Frame, Style }
 import ./listing { Row }
 import ./manual { Emphasis, Span }
 import ./page { Piece, Role }
-import ./reader { Reader }
+import ./reader { Reader, Screen }
 import ./targets { Targets }
 import ./wrap
 
@@ -25,13 +25,14 @@ pub fn text(edit frame: Frame, reader: Reader, bookmarked: [Span]) {
   // A lookup costs as much as its whole target, however little of the reference is on the screen.
   claim Targets.find never called
 
+  Screen { pinned, lines } = reader.screen()
+
   // A pinned header is only a copy, so no match or bookmark is colored in it.
-  pinned = reader.pinned()
   for row, line in pinned {
     for piece in line.pieces { put_piece(edit frame, reader, [], [], row, piece) }
   }
 
-  for row, line in reader.screen() {
+  for row, line in lines {
     for piece in line.pieces {
       put_piece(edit frame, reader, reader.matches.value, bookmarked, pinned.size + row, piece)
     }

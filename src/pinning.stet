@@ -13,6 +13,20 @@ pub fn View.row_of(self, line: Size) -> Int { @pinned.size() + line - @lines.sta
 // `plain` is the lines that would be on the screen with nothing pinned, and `line` is the one with
 // the reading position. The header covers the first of them, so that the others stay on their rows.
 pub fn view(page: Page, height: Height, plain: Span, line: Size) -> View {
+  require plain.has(line) and plain.end <= page.lines.size and plain.size() <= height
+
+  // The reading position is never covered, and all of this fits in the window.
+  claim result.lines.has(line) and result.pinned.size() + result.lines.size() <= height
+
+  // What's pinned is the header of the table that the next line is in. It isn't among the lines.
+  claim result.pinned.size() == 0 or any grid in page.grids {
+    result.pinned == grid.header() and grid.body <= result.lines.start < grid.end
+  }
+
+  // Nothing changes unless the top is inside a table.
+  claim result == View { lines: plain }
+    or any grid in page.grids { grid.start < plain.start < grid.end }
+
   grid = pinnable_at(page, height, plain.start) else return View { lines: plain }
   header = grid.header()
   var first = plain.start + header.size()

@@ -39,7 +39,7 @@ test "the pinned header follows the width, and a stack has none" {
   window.resize(23, 20)
   expect window.text().starts_with("Fastener│Size│Dry│Oiled\n")
   window.resize(22, 20)
-  expect not window.text().contains("│") and window.app.reader.pinned().is_empty()
+  expect not window.text().contains("│") and window.app.reader.screen().pinned.is_empty()
   window.resize(40, 20)
   expect window.text().starts_with(pinned)
 }

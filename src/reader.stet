@@ -1,6 +1,6 @@
 // The reading position, and what the user can do to it. This module knows nothing about keys or
 // the terminal.
-import ./layout { has_blocks, keeps_columns, lay_out }
+import ./layout { has_blocks, is_one_table, keeps_columns, lay_out }
 import ./manual { Direction, Manual, Mark, Span, Word }
 import ./page { Line, Page, has_word }
 import ./pinning { View }
@@ -40,6 +40,10 @@ pub type Reader {
 }
   // The layout is never out of date.
   claim @page.value == lay_out(@manual.value, @width, @spot.detail)
+  // Each header that it can pin is one table's own.
+  claim every grid in @page.grids {
+    is_one_table(@page.lines, grid, @manual.value, @width, @spot.detail)
+  }
   // It has every word that the zoom shows, and stacks a table only if it has to.
   claim @manual.is_sound() and has_blocks(@page.value, @manual.value, @width, @spot.detail)
   claim every method { identical(@manual, old @manual) }
@@ -171,19 +175,27 @@ fn Reader.is_crowded_out(self, text: Span) -> Bool {
   lines.size() <= @height < lines.size() + @headroom(lines.start)
 }
 
-// The lines to draw at the top of the window, as a copy of a header that has scrolled off.
-pub fn Reader.pinned(self) -> [Line] {
-  pinned = @view().pinned
-  @page.lines[pinned.start..pinned.end]
-}
+// The lines to draw, from the top of the window. `pinned` is a header that has scrolled off.
+pub data Screen { pinned: [Line], lines: [Line] }
 
-// The lines to draw beneath those that are pinned.
-pub fn Reader.screen(self) -> [Line] {
+pub fn Reader.screen(self) -> Screen {
   // The reading position is on the screen, whatever the window's size.
-  claim @pinned().size + result.size <= @height and result.any(line => line.shows(@cursor()))
+  claim result.pinned.size + result.lines.size <= @height
+  claim result.lines.any(line => line.shows(@cursor()))
 
-  visible = @view().lines
-  @page.lines[visible.start..visible.end]
+  // A pinned header is that of the rows beneath it, and comes from the same layout of their table.
+  claim result.pinned.is_empty() or any grid in @page.grids {
+    is_one_table(@page.lines, grid, @manual.value, @width, @spot.detail)
+      and result.pinned == @page.lines[grid.start..grid.body]
+      and grid.body <= @view().lines.start < grid.end
+      and result.lines == @page.lines[@view().lines.start..@view().lines.end]
+  }
+
+  view = @view()
+  Screen {
+    pinned: @page.lines[view.pinned.start..view.pinned.end],
+    lines: @page.lines[view.lines.start..view.lines.end],
+  }
 }
 
 pub fn Reader.move_by_word(edit self, direction: Direction) {

@@ -111,7 +111,7 @@ test "turning the pages passes over no line of text" (
   if not is_forward { window.press("G") }
   loop {
     before = window.app.reader.spot
-    for line in window.app.reader.screen() {
+    for line in window.app.reader.screen().lines {
       for piece in line.pieces {
         if piece.content is :text(span) {
           seen.extend(List.filled_by(span.size(), i => span.start + i))
@@ -211,13 +211,13 @@ test "a phrase that runs across cells is all shown, if the window has rows enoug
   // A very tall window shows how many rows the match needs.
   var tall = Reader.new(parse(draft.source), columns, 10_000)
   found = tall.search(phrase.join(" ")) else panic("it isn't found")
-  screen = tall.screen()
+  screen = tall.screen().lines
   first = screen.find_where(line => shows_some(line, tall.matches[found])) else panic("it's hidden")
   last = screen.find_last_where(line => shows_some(line, tall.matches[found])) else first
 
   var window = after_pressing(draft.source, columns, last - first + 2, presses)
   window.press("++/{typed(phrase.join(" "))}\r")
-  expect window.app.reader.screen() == screen[first..last + 1]
+  expect window.app.reader.screen().lines == screen[first..last + 1]
 
   // Cells that are side by side mix their lines, so the order isn't compared.
   expect window.matched().replace(" ", "").char_list().sorted()
@@ -447,7 +447,7 @@ test "no jumble of marks and odd characters stops the reader" (
   for scale in Zoom.all {
     reader.set_zoom(scale)
     _ = reader.next_match(:forward)
-    expect reader.screen().any(line => line.shows(reader.cursor()))
+    expect reader.screen().lines.any(line => line.shows(reader.cursor()))
   }
 
   window.press("G--\r++g")

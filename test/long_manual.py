@@ -63,6 +63,20 @@ for name, source in MANUALS.items():
     megabytes = reader.quit().ru_maxrss // 1024
     print(f"{name}: the slowest step took {reader.slowest:.2f} s, in {megabytes} MB")
 
+# Far down a table, its header is still in sight.
+with open("chart", "w", encoding="utf-8") as file:
+    file.write("| Fastener | Dry |\n" + "".join(f"| Bolt {n} | {n} |\n" for n in range(400_000)))
+reader = Reader("chart")
+reader.expect("", "Press ? for help")
+reader.expect("/Bolt 399000\r", "Match 1 of 1")
+reader.resize(30, 10)
+reader.expect("", "Fastener")
+reader.expect("G", "399999")
+reader.resize(40, 10)
+reader.expect("", "Fastener")
+reader.quit()
+print(f"chart: the slowest step took {reader.slowest:.2f} s")
+
 # Most of these bookmarks are in passages that have 30,000 others like them.
 reader = Reader("chapters", "many")
 reader.expect("", "Press ? for help")
