@@ -71,3 +71,32 @@ test "punctuation that's no part of a number can be left out" {
 test "a heading's name outranks another's title" {
   expect opened("[x](#seals)", ["Seals", "Gaskets \{#seals}"]) == "Gaskets"
 }
+
+test "an exact name or title beats an earlier one in another case or with other accents" {
+  headings = [
+    "Option -r",
+    "Option -R",
+    "5 mW",
+    "5 MW",
+    "Resume",
+    "Résumé",
+    "Read \{#r}",
+    "Reset \{#R}",
+    "Seals",
+    "Gaskets \{#seals}",
+  ]
+
+  (reference, heading) = each(
+    ("[[Option -R]]", "Option -R"),
+    ("[[5 MW]]", "5 MW"),
+    ("[[Résumé]]", "Résumé"),
+    ("[x](#R)", "Reset"),
+    ("[[Option -r]]", "Option -r"),
+    ("[x](#r)", "Read"),
+    ("[[OPTION -R]]", "Option -r"),
+    ("[[Seals]]", "Seals"),
+    ("[x](#seals)", "Gaskets"),
+  )
+
+  expect opened(reference, headings) == heading
+}
