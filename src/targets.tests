@@ -1,4 +1,4 @@
-import ./window { Window }
+import ./window { Window, shown }
 
 // Presses Enter on the reference, and returns the heading that it opens. One that opens none has to
 // be red, say so and stay put.
@@ -99,4 +99,67 @@ test "an exact name or title beats an earlier one in another case or with other 
   )
 
   expect opened(reference, headings) == heading
+}
+
+// No two are the same, though each resembles the others.
+const lookalikes: List<Text> = [
+  "Re-set",
+  "re-set",
+  "RE-SET",
+  "Ré-set",
+  "Rè-set",
+  "Re–set",
+  "Ｒe-set",
+  "Re-set?",
+  "Re-set!",
+  "Re-ſet",
+  "Re-s\u{200c}et",
+]
+
+type Lookalike = Int where 0 <= it < 11
+
+// Ways to write the same letters, case, accents and punctuation.
+type Writing = plain | bold | spaced | decomposed | hyphenated
+
+fn Writing.of_title(self, lookalike: Text) -> Text {
+  match self {
+    :plain => "{lookalike} it"
+    :bold => "**{lookalike}** *it*"
+    :spaced => " {lookalike} \u{a0} it "
+    :decomposed => "{lookalike.replace("é", "e\u{301}")} it"
+    :hyphenated => "{lookalike} i\u{ad}t"
+  }
+}
+
+test "a reference that repeats a title opens it, however either is written" (
+  others: List<(Lookalike, Writing)>,
+  own: Lookalike,
+  writings: (Writing, Writing),
+) {
+  title = writings.0.of_title(lookalikes[own])
+  headings = others
+    .filter(((other, _)) => other != own)
+    .map(((other, writing)) => writing.of_title(lookalikes[other]))
+  reference = "[[{writings.1.of_title(lookalikes[own])}]]"
+  expect opened(reference, headings + [title]) == shown("### {title}", 60)
+}
+
+test "among any lookalikes, an exact name comes first and then an exact title" (
+  drawn: List<(Lookalike, Lookalike?)>,
+  wanted: Lookalike,
+  is_anchor: Bool,
+) {
+  var source = if is_anchor { "[x](#{lookalikes[wanted]})" } else { "[[{lookalikes[wanted]}]]" }
+  for index, (title, name) in drawn {
+    source.add("\n# {lookalikes[title]}")
+    if name is some(given) { source.add(" \{#{lookalikes[given]}}") }
+    source.add("\n{index}")
+  }
+
+  exact = drawn.find_where(((_, name)) => name == wanted)
+    else drawn.find_where(((title, _)) => title == wanted)
+    else return
+  var window = Window.new(source, 60, 2)
+  window.press("\rl")
+  expect window.word() == "{exact}"
 }
