@@ -23,6 +23,8 @@ README.md gives their limits, which the owner has accepted.
 10. A manual is never written to, and nothing is saved outside `$HOME/.local/state/reflow`.
 11. Reading never depends on saving.
 12. A pinned header belongs to the rows beneath it, and each of its labels stands over its own column.
+13. A reference that repeats a heading's name or title exactly never opens a heading that only
+    resembles it.
 
 ## Other rules
 - A word is what lies between spaces, and a letter after 。 begins one too. One that's wider than the
@@ -78,8 +80,11 @@ README.md gives their limits, which the owner has accepted.
   as —. In the manual a space may follow it, so "operator" finds "operat- or". Any other hyphen in a
   phrase has to be matched, as in "anti-", "-v" and "pre- and".
 - All of a match is brought on screen if there are rows enough, but all of its first word comes first.
-- A reference's target is a heading's `{#name}`, or else its title, or else its title without
-  punctuation, as in `#whats-inside`. Of two that match, the first wins. One that leads nowhere is red.
+- A reference's target is a heading's exact `{#name}`, or else its exact title, or else its name and
+  then its title in any case and with any accents, or else its title without punctuation, as in
+  `#whats-inside`. Of two that match, the first wins. One that leads nowhere is red.
+- Exact means the same letters, case, accents and punctuation, whatever the marks and the amount of
+  space. How an accent is encoded doesn't count, nor does an invisible character other than a joiner.
 - A number in a title includes the punctuation between its digits, a minus sign or a point before
   them, and the likes of ½ and ②. In a `#` target, a hyphen between digits may stand for a space, but
   it counts as punctuation for rule 7.

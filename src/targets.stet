@@ -8,6 +8,8 @@ pub data Target { text: Text, is_anchor: Bool = false }
 // Each map leads to a section. They're tried in this order, so that "C" and "C++" can be told apart
 // though they have one slug. If two headings have the same key, the first keeps it.
 pub type Targets {
+  by_exact_name: Map<Text, Size> = Map(),
+  by_exact_title: Map<Text, Size> = Map(),
   by_name: Map<Text, Size> = Map(),
   by_title: Map<Text, Size> = Map(),
   by_bare_title: Map<BareTitle, Size> = Map(),
@@ -17,8 +19,13 @@ pub type Targets {
 pub fn Targets.new() -> Targets { Targets {} }
 
 pub fn Targets.add(edit self, section: Size, title: Str, name: Str?) {
-  if name is some(given) { _ = @by_name.get_or_insert(key(given), section) }
-  _ = @by_title.get_or_insert(key(title), section)
+  if name is some(given) {
+    _ = @by_exact_name.get_or_insert(exact_key(given), section)
+    _ = @by_name.get_or_insert(folded_key(given), section)
+  }
+
+  _ = @by_exact_title.get_or_insert(exact_key(title), section)
+  _ = @by_title.get_or_insert(folded_key(title), section)
   bare = BareTitle.of(title)
   _ = @by_bare_title.get_or_insert(bare, section)
   _ = @by_bare_title.get_or_insert(bare.for_anchor(), section)
@@ -26,8 +33,10 @@ pub fn Targets.add(edit self, section: Size, title: Str, name: Str?) {
 }
 
 pub fn Targets.find(self, target: Target) -> Size? {
-  exact = @by_name.get(key(target.text)) else @by_title.get(key(target.text))
-  if exact is some(section) { return section }
+  exact = exact_key(target.text)
+  if (@by_exact_name.get(exact) else @by_exact_title.get(exact)) is some(section) { return section }
+  folded = folded_key(target.text)
+  if (@by_name.get(folded) else @by_title.get(folded)) is some(section) { return section }
   bare = BareTitle.of(target.text)
   if bare.slug.is_empty() { return none }
   if not target.is_anchor { return @by_bare_title.get(bare) }
@@ -50,7 +59,19 @@ fn BareTitle.for_anchor(self) -> BareTitle {
   BareTitle { slug: @slug, numbers: [@numbers.join("-")], is_anchor: true }
 }
 
-fn key(text: Str) -> Text { unicode.words(text_search.fold(text)).join(" ") }
+// Texts have the same one if they have the same letters, case, accents and punctuation.
+fn exact_key(text: Str) -> Text {
+  var visible = ""
+  for char in text.chars {
+    // A joiner is invisible too, but is part of a word's spelling in Persian and Hindi.
+    is_joiner = char is '\u{200c}' | '\u{200d}'
+    if is_joiner or not unicode.is_default_ignorable(char) { visible.push_char(char) }
+  }
+
+  unicode.words(unicode.nfc(visible)).join(" ")
+}
+
+fn folded_key(text: Str) -> Text { unicode.words(text_search.fold(text)).join(" ") }
 
 // "What's inside?" becomes "whats-inside", as it does in a link to a Markdown heading.
 fn slug(text: Str) -> Text {
