@@ -12,6 +12,22 @@ fn opened(reference: Str, headings: [Str]) -> Text? {
   if is_red { none } else { window.text() }
 }
 
+// Follows each reference and comes back, and returns the titles above each place that it opened.
+// The manual mustn't begin with a reference.
+fn followed(source: Str) -> List<Text> {
+  var window = Window.new(source, 60, 10), sections = List<Text>()
+  for _ in 0..window.app.reader.manual.marks.count(mark => mark.kind is :reference(_)) {
+    window.press("\t")
+    before = window.app.reader.spot
+    window.press("\r")
+    sections.push(window.section())
+    window.press("[")
+    expect window.app.reader.spot == before
+  }
+
+  sections
+}
+
 test "leaving out punctuation doesn't turn one number into another" {
   headings = ["11.2 Fuses", "Step 1.5", "What's inside?"]
   expect opened(each("[[1.12 Fuses]]", "[a](#1.12-fuses)", "[[Step 15]]"), headings) is none
@@ -162,4 +178,20 @@ test "among any lookalikes, an exact name comes first and then an exact title" (
   var window = Window.new(source, 60, 2)
   window.press("\rl")
   expect window.word() == "{exact}"
+}
+
+test "backticks in a reference aren't shown, searched or part of its target" {
+  source = """
+    See [[`B-` terminal]], [[`--force`]] and [[`>`]].
+    # `B+` terminal
+    # `B-` terminal
+    # Force
+    # `--force`
+    # `>`
+    """
+  expect followed(source) == ["B- terminal", "--force", ">"]
+  var window = Window.new(source, 60, 2)
+  expect window.text() == "See B- terminal, --force and >."
+  window.press("/see B- terminal\r")
+  expect window.status().starts_with("Match 1 of 1")
 }
