@@ -195,3 +195,19 @@ test "backticks in a reference aren't shown, searched or part of its target" {
   window.press("/see B- terminal\r")
   expect window.status().starts_with("Match 1 of 1")
 }
+
+const scraps: List<Text> = ["`", "`", "`a`", "*", "**", " ", " ", "a", "B-", "+", ">", "(", "Go. "]
+
+test "a reference's marks are read as a heading's are" (picks: List<u8>) {
+  title = picks.first_items(12).map(pick => scraps[pick % scraps.size]).join("")
+  if title.is_blank() { return }
+  heading = shown("### {title}", 60)
+  for reference in ["[[{title}]]", "[{title}](#a)"] {
+    var window = Window.new(reference, 60, 3)
+    expect window.text() == heading and window.underlined() == heading
+    window.press("/{heading}\r")
+    expect window.status().starts_with("Match 1 of 1")
+  }
+
+  expect opened("[[{title}]]", ["{heading.replace("`", "'").replace("*", "'")}?", title]) == heading
+}
