@@ -49,7 +49,9 @@ README.md gives their limits, which the owner has accepted.
 - A note's bar is red if its first word is Warning or Danger, and yellow for Caution or Important.
   Here a word is a run of letters.
 - Emphasis can nest. Asterisks close the nearest that are open and as many, and three can close one
-  and two together. A reference's text can have emphasis of its own, which is no part of its target.
+  and two together.
+- A reference's text can have emphasis and backticks of its own, which are no part of its target. All
+  of it has a reference's color. It can't have a square bracket, even in backticks.
 - For emphasis, a no-break space and 。 end a word, < and > are brackets, and a symbol such as ® is
   punctuation. An asterisk that's alone in quotes or brackets, as in (*), is never a mark.
 - In a stacked table, only the first stack's labels have the header's italics and colors.

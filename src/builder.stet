@@ -54,7 +54,9 @@ fn Builder.add_run(edit self, run: Run, outer: Emphasis, edit is_mid_word: Bool)
   var start: Size? = none
   for index, part in run.parts(outer) {
     if index > 0 { @change_emphasis(part.emphasis, is_mid_word) }
-    for spaces, piece in part.text.split(' ') {
+    is_reference = run.kind is some(:reference(_))
+    shown: Text = if is_reference { inline.without_backticks(part.text) } else { part.text }
+    for spaces, piece in shown.split(' ') {
       if spaces > 0 { is_mid_word = false }
       if piece.is_empty() { continue }
       if not is_mid_word { @begin_word(1) }

@@ -23,6 +23,9 @@ pub fn Run.parts(self, outer: Emphasis) -> List<Part> {
   [Part { text: @text, emphasis: outer }]
 }
 
+// A reference can have code too. Returns what's shown of one of its parts.
+pub fn without_backticks(part: Str) -> Text { runs(part).map(run => run.text).join("") }
+
 const openers = ascii_set("`[")
 const brackets = ascii_set("[]")
 const name_ends = ascii_set("[() ")
@@ -59,7 +62,7 @@ fn code(text: Str) -> Run? {
 fn heading_reference(text: Str) -> Run? {
   (title, rest) = try until_bracket(try text.strip_prefix("[["))
   after = try rest.strip_prefix("]]")
-  target = Target { text: parts(title.trim()).map(part => part.text).join("") }
+  target = Target { text: parts(title.trim()).map(part => without_backticks(part.text)).join("") }
   Run { text: title, size_in_file: text.size - after.size, kind: :reference(target) }
 }
 
