@@ -211,3 +211,30 @@ test "a reference's marks are read as a heading's are" (picks: List<u8>) {
 
   expect opened("[[{title}]]", ["{heading.replace("`", "'").replace("*", "'")}?", title]) == heading
 }
+
+const chapters = """
+  See [[Removal]] first.
+  # Pump
+  ## Removal
+  Drain it.
+  ## Fitting
+  Reverse [[Removal]].
+  # Motor
+  See [[removal]] or [this](#removal).
+  ## Removal
+  Lift it.
+  ## Fitting
+  Reverse [[Removal]].
+  # Index
+  [[Removal]]
+  """
+
+test "a title that several chapters have leads to the reference's own, except from a # target" {
+  expect followed(chapters)
+    == ["Pump", "Pump", "Motor", "Pump", "Motor", "Pump"].map(chapter => "{chapter} › Removal")
+}
+
+test "a better match beats a nearer one" {
+  sections = followed(chapters.replace("## Removal\nLift", "## REMOVAL\nLift"))
+  expect sections[2] == "Motor › REMOVAL" and sections[4] == "Pump › Removal"
+}
