@@ -1,3 +1,4 @@
+import ./manual { Level }
 import ./window { Window, shown }
 
 // Presses Enter on the reference, and returns the heading that it opens. One that opens none has to
@@ -237,4 +238,72 @@ test "a title that several chapters have leads to the reference's own, except fr
 test "a better match beats a nearer one" {
   sections = followed(chapters.replace("## Removal\nLift", "## REMOVAL\nLift"))
   expect sections[2] == "Motor › REMOVAL" and sections[4] == "Pump › Removal"
+}
+
+// Headings that match "Oil-cap", from the best match to none.
+table Likeness | heading: Str {
+  exact_name   | "x \{#Oil-cap}"
+  exact_title  | "Oil-cap"
+  folded_name  | "x \{#OIL-CAP}"
+  folded_title | "oil-cáp"
+  bare_title   | "Oil cap?"
+  unrelated    | "Seals"
+}
+
+data Section { level: Level, likeness: Likeness }
+
+// The headings that the one at this index is under, from itself outward.
+fn ancestors(sections: [Section], index: Size) -> List<Size> {
+  var found: List<Size> = [index]
+  for earlier in reverse 0..index {
+    if sections[earlier].level < sections[found[found.size - 1]].level { found.push(earlier) }
+  }
+
+  found
+}
+
+// README.md's rule, plainly. `own` is the heading that the reference is under, if that counts.
+fn plainly_opened(sections: [Section], own: Size?) -> Size? {
+  best = try sections.map(section => section.likeness).min_by(likeness => Int(likeness))
+  if best is :unrelated { return none }
+  indexes: List<Size> = List.filled_by(sections.size, index => index)
+  matches = indexes.filter(index => sections[index].likeness == best)
+  if own is some(index) {
+    for scope in ancestors(sections, index) {
+      if matches.first_where(at => ancestors(sections, at).has(scope)) is some(at) { return at }
+    }
+  }
+
+  matches[0]
+}
+
+test "in any outline, a reference opens the nearest of its best matches" (
+  drawn: List<(Level, Bool, Likeness)>,
+  usual: Likeness,
+) {
+  // Many headings are alike, so that there's a choice to make.
+  sections = drawn.first_items(12).map(((level, is_usual, other)) => {
+    Section { level, likeness: if is_usual or Int(other) < Int(usual) - 1 { usual } else { other } }
+  })
+
+  var source = "top [[Oil-cap]] [x](#Oil-cap)"
+  for index, section in sections {
+    source.add("\n{"#".repeat(section.level)} {section.likeness.heading}")
+    source.add("\n{index} [[Oil-cap]] [x](#Oil-cap)")
+  }
+
+  var window = Window.new(source, 60, 2)
+  for position in 0..=sections.size {
+    // It makes no difference where a # target is.
+    for own in [Size.of(position - 1), none] {
+      window.press("\t\r")
+      if plainly_opened(sections, own) is some(index) {
+        window.press("j")
+        expect window.word() == "{index}"
+        window.press("[")
+      } else {
+        expect window.status().starts_with("No such heading")
+      }
+    }
+  }
 }
