@@ -84,7 +84,7 @@ README.md gives their limits, which the owner has accepted.
 - All of a match is brought on screen if there are rows enough, but all of its first word comes first.
 - A reference's target is a heading's exact `{#name}`, or else its exact title, or else its name and
   then its title in any case and with any accents, or else its title without punctuation, as in
-  `#whats-inside`. Of two that match, the first wins. One that leads nowhere is red.
+  `#whats-inside`. One that leads nowhere is red.
 - Exact means the same letters, case, accents and punctuation, whatever the marks and the amount of
   space. How an accent is encoded doesn't count, nor does an invisible character other than a joiner.
 - A number in a title includes the punctuation between its digits, a minus sign or a point before

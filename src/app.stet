@@ -83,7 +83,8 @@ pub fn App.next_reference(edit self, direction: Direction) {
 // Follows the reference at the cursor. If there's none, it opens or closes the section.
 pub fn App.activate(edit self) {
   target = @reader.reference() else return @reader.toggle_section()
-  if @reader.manual.targets.find(target) is some(section) {
+  scopes = @reader.manual.scopes(@reader.cursor())
+  if @reader.manual.targets.find(target, scopes) is some(section) {
     @reader.jump_to_section(section)
   } else {
     @notice = "No such heading: {target.text}"

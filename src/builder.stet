@@ -187,7 +187,8 @@ pub fn Builder.finish(take self) -> Manual {
   claim if (old self).is_between_blocks() { result.is_sound() }
 
   for edit mark in @manual.marks {
-    mark.is_broken = mark.kind is :reference(target) and @manual.targets.find(target) is none
+    mark.is_broken =
+      mark.kind is :reference(target) and @manual.targets.best_matches(target).is_empty()
   }
 
   @manual.passages = Passages.of(@manual)

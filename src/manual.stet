@@ -173,18 +173,33 @@ pub fn Manual.text_of(self, words: Span) -> Str {
   @text[@words[words.start].start..@words[words.end - 1].end]
 }
 
-// Returns the titles of the headings that a place is under, from the outermost.
-pub fn Manual.trail(self, place: Size) -> List<Text> {
-  var titles = List<Text>(), inner: Level? = none, end = @block_at(place) + 1
+// Returns the section and the level of each heading that a place is under, from the innermost.
+fn Manual.headings_above(self, place: Size) -> List<(Size, Level)> {
+  var found = List<(Size, Level)>(), end = @block_at(place) + 1
   while end > 0 {
     end = @blocks[end - 1].section
-    if @blocks[end].shape is :heading(level) and (inner.map(last => level < last) else true) {
-      titles.insert(0, @text_of(@blocks[end].words))
-      inner = level
+    if @blocks[end].shape is :heading(level)
+        and (found.last().map(((_, inner)) => level < inner) else true) {
+      found.push((end, level))
     }
   }
 
-  titles
+  found
+}
+
+// Returns the titles of the headings that a place is under, from the outermost.
+pub fn Manual.trail(self, place: Size) -> List<Text> {
+  @headings_above(place).reversed().map(((section, _)) => "{@text_of(@blocks[section].words)}")
+}
+
+// Returns the blocks of each heading that a place is under, with all its subheadings, from the
+// innermost.
+pub fn Manual.scopes(self, place: Size) -> List<Span> {
+  @headings_above(place).map(((section, level)) => {
+    next =
+      @blocks[section + 1..].find_where(block => block.shape is :heading(other) and other <= level)
+    Span { start: section, end: next.map(skipped => section + 1 + skipped) else @blocks.size }
+  })
 }
 
 // Returns the marks that overlap this part of the text.

@@ -23,7 +23,7 @@ table role_style(role: Role) -> Style {
 // `bookmarked` is in order.
 pub fn text(edit frame: Frame, reader: Reader, bookmarked: [Span]) {
   // A lookup costs as much as its whole target, however little of the reference is on the screen.
-  claim Targets.find never called
+  claim Targets.best_matches never called
 
   Screen { pinned, lines } = reader.screen()
 

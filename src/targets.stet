@@ -1,50 +1,72 @@
 // Finds the section that a cross-reference means.
 import text_search
 import unicode
+import ./manual { Span }
 
 // What a reference names, as it was written. An *anchor* is a target that comes after `(#`.
 pub data Target { text: Text, is_anchor: Bool = false }
 
-// Each map leads to a section. They're tried in this order, so that "C" and "C++" can be told apart
-// though they have one slug. If two headings have the same key, the first keeps it.
+// Each map leads to the sections that have a key, in order. They're tried in this order, so that
+// "C" and "C++" can be told apart though they have one slug.
 pub type Targets {
-  by_exact_name: Map<Text, Size> = Map(),
-  by_exact_title: Map<Text, Size> = Map(),
-  by_name: Map<Text, Size> = Map(),
-  by_title: Map<Text, Size> = Map(),
-  by_bare_title: Map<BareTitle, Size> = Map(),
-  by_slug: Map<Text, Size> = Map(),
+  by_exact_name: Map<Text, List<Size>> = Map(),
+  by_exact_title: Map<Text, List<Size>> = Map(),
+  by_name: Map<Text, List<Size>> = Map(),
+  by_title: Map<Text, List<Size>> = Map(),
+  by_bare_title: Map<BareTitle, List<Size>> = Map(),
+  by_slug: Map<Text, List<Size>> = Map(),
 }
 
 pub fn Targets.new() -> Targets { Targets {} }
 
 pub fn Targets.add(edit self, section: Size, title: Str, name: Str?) {
   if name is some(given) {
-    _ = @by_exact_name.get_or_insert(exact_key(given), section)
-    _ = @by_name.get_or_insert(folded_key(given), section)
+    @by_exact_name.get_or_insert(exact_key(given), []).push(section)
+    @by_name.get_or_insert(folded_key(given), []).push(section)
   }
 
-  _ = @by_exact_title.get_or_insert(exact_key(title), section)
-  _ = @by_title.get_or_insert(folded_key(title), section)
+  @by_exact_title.get_or_insert(exact_key(title), []).push(section)
+  @by_title.get_or_insert(folded_key(title), []).push(section)
   bare = BareTitle.of(title)
-  _ = @by_bare_title.get_or_insert(bare, section)
-  _ = @by_bare_title.get_or_insert(bare.for_anchor(), section)
-  _ = @by_slug.get_or_insert(bare.slug, section)
+  @by_bare_title.get_or_insert(bare, []).push(section)
+  @by_bare_title.get_or_insert(bare.for_anchor(), []).push(section)
+  @by_slug.get_or_insert(bare.slug, []).push(section)
 }
 
-pub fn Targets.find(self, target: Target) -> Size? {
+// `scopes` is the sections that each heading above the reference takes in, from the innermost.
+pub fn Targets.find(self, target: Target, scopes: [Span]) -> Size? {
+  // Being near never makes up for being a worse match.
+  claim (result is none) == @best_matches(target).is_empty()
+  claim if result is some(section) { @best_matches(target).has(section) }
+
+  matches = @best_matches(target)
+  if not target.is_anchor {
+    for scope in scopes {
+      if matches.find_where(section => scope.has(section)) is some(at) { return matches[at] }
+    }
+  }
+
+  matches.get(0)
+}
+
+// Returns the sections that match best, all equally well.
+pub fn Targets.best_matches(self, target: Target) -> [Size] {
+  from self
+
   exact = exact_key(target.text)
-  if (@by_exact_name.get(exact) else @by_exact_title.get(exact)) is some(section) { return section }
+  if @by_exact_name.get(exact) is some(found) { return found }
+  if @by_exact_title.get(exact) is some(found) { return found }
   folded = folded_key(target.text)
-  if (@by_name.get(folded) else @by_title.get(folded)) is some(section) { return section }
+  if @by_name.get(folded) is some(found) { return found }
+  if @by_title.get(folded) is some(found) { return found }
   bare = BareTitle.of(target.text)
-  if bare.slug.is_empty() { return none }
-  if not target.is_anchor { return @by_bare_title.get(bare) }
-  if @by_bare_title.get(bare.for_anchor()) is some(section) { return section }
+  if bare.slug.is_empty() { return [] }
+  if not target.is_anchor { return @by_bare_title.get(bare) else [] }
+  if @by_bare_title.get(bare.for_anchor()) is some(found) { return found }
 
   // Markdown's own anchor for "11.2 Fuses" is #112-fuses, so here alone the numbers may differ.
   are_plain = bare.numbers.all(number => number.trim_prefix("-").chars.all(unicode.is_digit))
-  if are_plain { @by_slug.get(bare.slug) } else { none }
+  if are_plain { @by_slug.get(bare.slug) else [] } else { [] }
 }
 
 // A title without its punctuation, except for what belongs to its numbers.

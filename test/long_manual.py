@@ -77,6 +77,16 @@ reader.expect("", "Fastener")
 reader.quit()
 print(f"chart: the slowest step took {reader.slowest:.2f} s")
 
+# Every chapter has the same title, and a reference to its own.
+with open("units", "w", encoding="utf-8") as file:
+    file.write("".join(f"# Unit {n}\nSee [[Removal]].\n## Removal\n" for n in range(1, 50_001)))
+reader = Reader("units")
+reader.expect("", "Press ? for help")
+reader.expect("G\x1b[Z\r", "Unit 50000 › Removal")
+reader.expect("[", "Unit 50000 ─")
+reader.quit()
+print(f"units: the slowest step took {reader.slowest:.2f} s")
+
 # Most of these bookmarks are in passages that have 30,000 others like them.
 reader = Reader("chapters", "many")
 reader.expect("", "Press ? for help")
