@@ -25,3 +25,72 @@ test "an example can open on a bullet's line, or in a note" {
   expect shown(between_headings("> {steps.replace("\n", "\n> ")}"), 30)
     == "A\n\n▌ 1.\n▌\n▌   reboot\n▌\n▌ 2. Wait.\n\nB"
 }
+
+// What comes before the item, and how far that indents it.
+table Lead | lines: Str   | indent: Str {
+  nothing  | ""           | ""
+  prose    | "Do this:\n" | ""
+  step     | "1. First\n" | ""
+  bullet   | "- First\n"  | ""
+  nested   | "1. First\n" | "   "
+}
+
+table ItemMark | written: Str {
+  dash         | "- "
+  star         | "* "
+  plus         | "+   "
+  first        | "1. "
+  later        | "12) "
+  wide         | "2.\u{3000}"
+}
+
+table Label | written: Str        | is_caption: Bool {
+  nothing   | ""                  | false
+  language  | "sh"                | false
+  spaced    | " c++ "             | false
+  caption   | "Run it. *As* root" | true
+}
+
+const example_lines: List<Text> = ["a  b", "  c", "", "# d", "- e", "1. ```", "| f |", "```", "> g"]
+const endings: List<Text> = ["", "\n2. Wait.", "\n- Wait.", "\nWait.", "\n\n      Wait."]
+
+data ItemExample { lead: Lead, mark: ItemMark, label: Label, lines: List<u8>, ending: u8 }
+
+// Writes the example on its item's line, or else on the next, under an item that says "X" or the
+// caption.
+fn ItemExample.written(self, is_on_item: Bool) -> Text {
+  item = "{@lead.indent}{@mark.written}"
+  margin = " ".repeat(item.char_count() + item.count("\u{3000}"))
+  var text = if is_on_item {
+    "{@lead.lines}{item}````{@label.written}"
+  } else {
+    "{@lead.lines}\n{item}{if @label.is_caption { @label.written } else { "X" }}\n{margin}````"
+  }
+
+  for pick in @lines.first_items(4) {
+    text.add("\n{margin}{example_lines[pick % example_lines.size]}")
+  }
+
+  "{text}\n{margin}reboot\n{margin}````{endings[@ending % endings.size]}"
+}
+
+type Columns = Int where 16 <= it <= 40
+
+test "an example looks the same on its item's line as on the next, and so does all that follows" (
+  examples: List<(ItemExample, Bool)>,
+  columns: Columns,
+) {
+  var windows = [true, false].map(is_on_item => {
+    parts = examples.first_items(3).map(((example, is_in_note)) => {
+      text = example.written(is_on_item)
+      if is_in_note { "> {text.replace("\n", "\n> ")}" } else { text }
+    })
+
+    Window.new(between_headings(parts.join("\n### C\n")), columns, 100)
+  })
+
+  for keys in ["", "-", "-"] {
+    for edit window in windows { window.press(keys) }
+    expect windows[0].text() == windows[1].text().replace(" X", "")
+  }
+}
