@@ -45,7 +45,9 @@ README.md gives their limits, which the owner has accepted.
   characters of a script without spaces, such as Japanese or Thai, or beside wide punctuation. "pre-"
   before "and", "or" or "to" keeps its space.
 - A line that begins with a number other than 1 continues the text just above it, if it's outside a
-  list or is indented as far as its item's text.
+  list or is indented as far as its item's text, unless an example opens on it.
+- An example that opens on an item's line loses as much indentation as its opening backticks have. A
+  bullet with no caption and an empty example is left out. Steps that have only a number are all alike.
 - A note's bar is red if its first word is Warning or Danger, and yellow for Caution or Important.
   Here a word is a run of letters.
 - Emphasis can nest. Asterisks close the nearest that are open and as many, and three can close one

@@ -26,6 +26,7 @@ test "a place on a step's number follows it, and has changed if the number is go
   expect landing("^2. Undo it.", "13. Undo it.") == "13. Undo it."
   expect landing("100^. Undo it.", "9. Undo it.") == ". Undo it."
   expect landing("^2. Undo it.", "- Undo it.") == "changed: Undo it."
+  expect landing("^2. ```\n   go\n   ```", "1. Stop.\n3. ```\n   go\n   ```") == "3."
 }
 
 test "a changed place lands on its own section's heading, or else at the top" {

@@ -167,7 +167,7 @@ fn line_between(above: Block, below: Block, width: Width, scale: Zoom) -> Line? 
   }
 
   if above.note != below.note { return Line {} }
-  if above.shape is :item(..) and below.shape is :item(..) { return none }
+  if above.shape is :item(..) and below.shape is :item(..) | :example(_, some(_)) { return none }
   blank_line(below.note, width)
 }
 
@@ -228,7 +228,7 @@ fn shape_lines(manual: Manual, block: Block, width: Width) -> List<Line> {
       indent(flow(manual, block.words, width - margin, :body), margin)
     }
     :item(wanted, marker) => item_lines(manual, block.words, wanted, marker, width)
-    :example(lines) => example_lines(manual, lines, width)
+    :example(lines, bullet_indent) => example_lines(manual, lines, bullet_indent, width)
     :tabular(contents) => tables.table_lines(manual, contents, width)
   }
 }
@@ -268,6 +268,8 @@ fn outline_lines(
     else flow(manual, words, width, :heading)
 }
 
+fn bullet() -> Piece { ornament(0, "•", :marker) }
+
 fn item_lines(
   manual: Manual,
   words: Span,
@@ -278,7 +280,7 @@ fn item_lines(
   claim has_words(result, manual, words)
 
   (piece, text) = match marker {
-    :bullet => (ornament(0, "•", :marker), words)
+    :bullet => (bullet(), words)
     :number => (
       page.word_piece(0, manual.words[words.start], :marker),
       Span { ..words, start: words.start + 1 },
@@ -288,8 +290,7 @@ fn item_lines(
   hanging(manual, piece, text, wanted, width, :body) else flow(manual, words, width, :body)
 }
 
-// Hangs words beside a marker that's indented by `wanted`, or by less in a narrow window. Returns
-// none if the window can't even spare the marker's columns.
+// Hangs words beside a marker. Returns none if there's no room for it.
 fn hanging(
   manual: Manual,
   marker: Piece,
@@ -302,21 +303,38 @@ fn hanging(
     has_words(lines, manual, words) and carries(lines, [Line { pieces: [marker] }])
   }
 
-  hang = marker.width + 1
-  margin = affordable_margin(wanted + hang, width)
-  if margin < hang { return none }
-
+  column = try marker_column(marker, wanted, width)
+  margin = column + marker.width + 1
   var lines = indent(flow(manual, words, width - margin, role), margin)
-  lines[0].prepend(Piece { ..marker, column: margin - hang })
+
+  // A step has only its number if an example opens on its line.
+  if lines.is_empty() { lines.push(Line {}) }
+  lines[0].prepend(Piece { ..marker, column })
   lines
+}
+
+// Indents a marker by `wanted`, or by less in a narrow window. Returns none if the window can't
+// even spare the marker's columns.
+fn marker_column(marker: Piece, wanted: Size, width: Width) -> Size? {
+  hang = marker.width + 1
+  Size.of(affordable_margin(wanted + hang, width) - hang)
 }
 
 const example_margin = 2
 
-fn example_lines(manual: Manual, written: [Span], width: Width) -> List<Line> {
+fn example_lines(
+  manual: Manual,
+  written: [Span],
+  bullet_indent: Size?,
+  width: Width,
+) -> List<Line> {
   claim every words in written { has_words(result, manual, words) }
 
   var lines = List<Line>()
+  if bullet_indent is some(wanted) and marker_column(bullet(), wanted, width) is some(column) {
+    lines = [Line { pieces: [Piece { ..bullet(), column }] }, Line {}]
+  }
+
   for words in written { page.append(edit lines, example_line(manual, words, width)) }
 
   lines

@@ -38,12 +38,13 @@ pub type Align = left | center | right
 pub data Table { aligns: List<Align>, rows: List<List<Span>> }
 
 // `indent` is the columns that the list items around the block take. An example has the words of
-// each of its lines, and the first word's gap is that line's indentation.
+// each of its lines, and the first word's gap is that line's indentation. An item with no words
+// can't be a block, so if an example is all that a bullet has, it has that item's `bullet_indent`.
 pub type Shape =
   | heading(Level)
   | paragraph(indent: Size)
   | item(indent: Size, marker: Marker)
-  | example(lines: List<Span>)
+  | example(lines: List<Span>, bullet_indent: Size?)
   | tabular(Table)
 
 pub type Tone = plain | caution | warning
@@ -73,7 +74,7 @@ pub spec fn row_has(row: [Span], count: Int, word: Int) -> Bool {
 pub spec fn Shape.covers(self, words: Span) -> Bool {
   match self {
     :heading(_) | :paragraph(_) | :item(..) => true
-    :example(lines) => every word in words.start..words.end {
+    :example(lines, _) => every word in words.start..words.end {
       any line in lines { line.start <= word < line.end }
     }
     :tabular(contents) => every word in words.start..words.end {
@@ -86,7 +87,7 @@ pub spec fn Shape.covers(self, words: Span) -> Bool {
 pub spec fn Shape.ends_by(self, end: Int) -> Bool {
   match self {
     :heading(_) | :paragraph(_) | :item(..) => true
-    :example(lines) => every line in lines { line.end <= end }
+    :example(lines, _) => every line in lines { line.end <= end }
     :tabular(contents) => every row in contents.rows {
       every cell in row { cell.end <= end }
     }

@@ -11,7 +11,7 @@ pub fn end(manual: Manual, shape: Shape, words: Span) -> Size {
     :heading(_) => words.end
     :paragraph(_) | :item(_, :bullet) => sentence_end(manual, words)
     :item(_, :number) => sentence_end(manual, Span { ..words, start: words.start + 1 })
-    :example(lines) => lines[0].end
+    :example(lines, _) => lines[0].end
     :tabular(contents) => {
       // This is the header, unless that's blank.
       row = contents.rows.first_where(row => row[row.size - 1].end > words.start)

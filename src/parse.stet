@@ -70,8 +70,7 @@ fn kind_of(line: Str) -> LineKind {
   if cells.is_border(trimmed) { return :border }
   if trimmed[0] == '|' { return :table_row }
 
-  ticks = trimmed.bytes.skip(0, "`")
-  if ticks >= 3 and not trimmed[ticks..].has('`') { return :fence(trimmed[..ticks]) }
+  if fence(trimmed) is some(ticks) { return :fence(ticks) }
 
   hashes = line.bytes.skip(0, "#")
   if Level.of(hashes) is some(level) and after_space(line[hashes..]) is some(title) {
@@ -88,6 +87,21 @@ fn kind_of(line: Str) -> LineKind {
   }
 
   :text
+}
+
+// Returns the backticks at the start of this text, if they can open an example.
+fn fence(text: Str) -> Str? {
+  ticks = text.bytes.skip(0, "`")
+  if ticks >= 3 and not text[ticks..].has('`') { text[..ticks] } else { none }
+}
+
+// An example can open on an item's own line, just after its bullet or number.
+fn item_fence(line: Str) -> Str? { fence((try line.trim().cut(' ').1).trim()) }
+
+// Returns the caption on an example's opening line, or "". One word there is a language's name.
+fn caption(line: Str) -> Str {
+  words = line.cut_last('`').1 else panic("a fence has backticks")
+  if has_several_words(words) { words } else { "" }
 }
 
 // A mark counts only if a space and then some text follow it. Returns that text.
@@ -135,14 +149,23 @@ fn Parser.read_block(edit self, lines: [Str], written: [Str]) -> Size {
       marker_width = if marker is :bullet { 1 } else { text.find_or_end(' ') }
       source_indent = indentation(lines[0])
       @items.push(OpenItem { source_indent, marker_width, text_indent: indent + marker_width + 1 })
-      @read_prose(:item(indent, marker), text, lines)
+      ticks = item_fence(lines[0]) else return @read_prose(:item(indent, marker), text, lines)
+
+      // The item has only its number and the caption. With neither, the example takes its bullet.
+      own = "{if marker is :number { text[..marker_width] } else { "" }} {caption(lines[0])}"
+      _ = @read_prose(:item(indent, marker), own, lines[..1])
+      @read_example(
+        ticks,
+        lines,
+        written,
+        bullet_indent: if own.is_blank() { indent } else { none },
+      )
     }
     :note => @read_note(lines, written)
     :fence(ticks) => {
-      // One word here is a language's name.
-      caption = lines[0].trim()[ticks.size..]
-      if has_several_words(caption) {
-        _ = @read_prose(:paragraph(@close_items(lines[0])), caption, lines[..1])
+      words = caption(lines[0])
+      if not words.is_empty() {
+        _ = @read_prose(:paragraph(@close_items(lines[0])), words, lines[..1])
       }
 
       @read_example(ticks, lines, written)
@@ -229,8 +252,10 @@ fn Parser.continues_prose(self, line: Str) -> Bool {
     :text | :border => true
 
     // A sentence that ends in a number may have been wrapped just before it. So only the
-    // number 1 can interrupt it with a new list.
-    :item(:number, text) => @would_begin_list(line) and text[..text.bytes.skip(0, digits)] != "1"
+    // number 1, or a step that opens an example, can interrupt it with a new list.
+    :item(:number, text) if item_fence(line) is none => {
+      @would_begin_list(line) and text[..text.bytes.skip(0, digits)] != "1"
+    }
     else => false
   }
 }
@@ -242,21 +267,27 @@ fn Parser.would_begin_list(self, line: Str) -> Bool {
 }
 
 // An example ends at a line of as many backticks as began it, or more, or else where the lines do.
-fn Parser.read_example(edit self, ticks: Str, lines: [Str], written: [Str]) -> Size {
+fn Parser.read_example(
+  edit self,
+  ticks: Str,
+  lines: [Str],
+  written: [Str],
+  bullet_indent: Size? = none,
+) -> Size {
   closing = lines[1..].find_where(
     line => kind_of(line) is :fence(found) and found == line.trim() and found.size >= ticks.size
   )
   inside = if closing is some(count) { written[1..1 + count] } else { written[1..] }
   if inside.find_where(line => not line.is_blank()) is some(first)
       and inside.find_last_where(line => not line.is_blank()) is some(last) {
-    fence_indent = indentation(widened(written[0]))
+    fence_indent = widened(written[0]).find_or_end('`')
     var spans = List<Span>()
     for line in inside[first..last + 1] {
       spaced = widened(line)
       spans.push(@builder.add_spaced_words(spaced[min(fence_indent, indentation(spaced))..]))
     }
 
-    @builder.end_block(:example(spans))
+    @builder.end_block(:example(spans, bullet_indent))
   }
 
   inside.size + if closing is none { 1 } else { 2 }

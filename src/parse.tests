@@ -94,3 +94,22 @@ test "an example looks the same on its item's line as on the next, and so does a
     expect windows[0].text() == windows[1].text().replace(" X", "")
   }
 }
+
+test "a step keeps its number above its example at any width, even if that's empty or unclosed" {
+  columns = each(1..=12)
+  (source, text) = each(
+    ("12. ```\n    a\n    ```\nb", "12.ab"),
+    ("12. ```\n    ```\nb", "12.b"),
+    ("12. ```\n    a\n# b", "12.a#b"),
+    ("12. ```", "12."),
+  )
+
+  var window = Window.new(source, columns, 20)
+  expect window.text().replace("↪", "").words().list().join("") == text
+  window.press("G--++g")
+  expect window.word() == "12."
+}
+
+test "backticks that close on an item's own line open no example" {
+  expect shown("1. ```a``` b\n2. c ```\n# d", 30) == "1. ``a`` b\n2. c ```\n\nd\n━"
+}
