@@ -49,6 +49,14 @@ test "a changed bookmark colors no word, and works again when its passage comes 
   expect window.bookmarked() == "four|clear."
 }
 
+test "a bookmark keeps its word when the file is wrapped at a soft hyphen" {
+  var window = Window.open("Do the main\u{ad}tenance every week.")
+  window.press("Gm")
+  window.reload("Do the main\u{ad}\ntenance every week.")
+  expect window.status().starts_with("Reloaded ─")
+  expect window.word() == "week." and window.bookmarked() == "week."
+}
+
 test "m on the same word in two windows doesn't undo the first window's change" {
   var first = Window.open(pump_and_motor), second = Window.open(pump_and_motor)
   for (notice, bookmarked) in [("Bookmarked", "Pump"), ("Bookmark removed", "")] {

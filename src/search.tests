@@ -231,6 +231,15 @@ test "a soft hyphen, a variation selector or an Arabic letter mark doesn't hide 
   expect find(parse(source), phrase) == [Span { start: 0, end: source.size }]
 }
 
+test "a word is found, and shown whole, where the file's line ends at its soft hyphen" {
+  (first, later) = each(("", ""), ("1. ", "   "), ("> ", "> "))
+  var window = Window.new("{first}Do the main\u{ad}\n{later}tenance every week.", 40, 5)
+  expect window.text() == Window.new("{first}Do the main\u{ad}tenance every week.", 40, 5).text()
+  window.press("/{each("maintenance", "main-tenance")}\r")
+  expect window.status().starts_with("Match 1 of 1")
+  expect find(parse("Do the main\u{ad}\n\ntenance every week."), "maintenance").is_empty()
+}
+
 // Folding can change what kind of character it is, as from a full-width letter to a plain one.
 test "a phrase is found as it's written, whatever character it has" {
   for code in 0xa1..0x10000 {
