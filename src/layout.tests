@@ -160,6 +160,46 @@ test "where the file wraps its prose makes no difference to the screen" (
   expect shown(wrapped, 40) == shown(unwrapped, 40)
 }
 
+// A soft hyphen can come anywhere in these, even inside a mark.
+const hyphenable: List<Text> = [
+  "main",
+  "and",
+  "É",
+  "40",
+  "日",
+  "a-b",
+  "(c)",
+  "**do**",
+  "`ls`",
+  "[[Set]]",
+  "[e](#set)",
+  " ",
+  "\u{a0}",
+]
+
+test "a file that's wrapped at soft hyphens is read as the same manual as one that isn't" (
+  setting: Setting,
+  words: List<(u8, u8, Bool)>,
+  line_end: u8,
+) {
+  var wrapped = "# Set\n{setting.first}Go", unwrapped = "# Set\n{setting.first}Go"
+  line_break = ["\n", "\r\n", "  \n"][line_end % 3]
+  for (pick, cut, is_wrapped) in words {
+    word = hyphenable[pick % hyphenable.size]
+    before = word.first_bytes(cut % word.size)
+    after = word[before.size..]
+
+    // A line can't begin with a space that counts.
+    can_wrap = is_wrapped and after != " "
+    unwrapped.add("{before}\u{ad}{after}")
+    wrapped.add("{before}\u{ad}{if can_wrap { "{line_break}{setting.later}" } else { "" }}{after}")
+  }
+
+  (one, other) = (parse(wrapped), parse(unwrapped))
+  expect one.text == other.text and one.words == other.words and one.marks == other.marks
+  expect one.passages.all == other.passages.all and shown(wrapped, 20) == shown(unwrapped, 20)
+}
+
 test "a warning is red though a comma follows its first word" {
   expect Window.new("> Danger, high voltage", 30, 3).frame.runs()[0][0].style.color == :red
 }
