@@ -25,6 +25,7 @@ README.md gives their limits, which the owner has accepted.
 12. A pinned header belongs to the rows beneath it, and each of its labels stands over its own column.
 13. A reference that repeats a heading's name or title exactly never opens a heading that only
     resembles it.
+14. A phrase is found, and a bookmark keeps its word, whether or not the file wraps at a soft hyphen.
 
 ## Other rules
 - A word is what lies between spaces, and a letter after 。 begins one too. One that's wider than the
@@ -41,9 +42,10 @@ README.md gives their limits, which the owner has accepted.
   border may have colons, or mix its forms as in `|---+---|`. Only the line just under the header sets
   the alignment.
 - A line of an example that's too long wraps after an arrow. Tab stops are four columns apart.
-- Lines of a paragraph are joined by a space, except after a hyphen between letters, or between
-  characters of a script without spaces, such as Japanese or Thai, or beside wide punctuation. "pre-"
-  before "and", "or" or "to" keeps its space.
+- Lines of a paragraph are joined by a space, except after a soft hyphen or a hyphen between letters,
+  or between characters of a script without spaces, such as Japanese or Thai, or beside wide
+  punctuation. "pre-" before "and", "or" or "to" keeps its space. A mark that begins a line counts
+  even after a soft hyphen.
 - A line that begins with a number other than 1 continues the text just above it, if it's outside a
   list or is indented as far as its item's text, unless an example opens on it.
 - An example that opens on an item's line loses as much indentation as its opening backticks have. A

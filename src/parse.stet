@@ -219,12 +219,14 @@ fn Parser.read_prose(edit self, shape: Shape, first: Str, lines: [Str]) -> Size 
   1 + more
 }
 
-// A file may be wrapped after the hyphen in "anti-seize", or anywhere in a script without spaces.
-// But "pre- and post-wash" does need its space.
+const soft_hyphen = '\u{ad}'
+
+// A file may be wrapped after a soft hyphen or the hyphen in "anti-seize", or anywhere in a script
+// without spaces. But "pre- and post-wash" does need its space.
 fn is_split_word(before: Str, after: Str) -> Bool {
   last = before.last_bytes(4).chars.last() else return false
   next = after.chars.first() else return false
-  if is_wide_punctuation(last) or is_wide_punctuation(next) { return true }
+  if last == soft_hyphen or is_wide_punctuation(last) or is_wide_punctuation(next) { return true }
   if last != '-' { return is_unspaced(last) and is_unspaced(next) }
   before.last_bytes(5).trim_suffix("-").chars.last() is some(letter)
     and unicode.is_letter(letter)
