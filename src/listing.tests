@@ -166,3 +166,27 @@ test "bookmarks don't change where the manual's lines break" {
     expect marked.text() == plain.text()
   }
 }
+
+test "a bookmark on a lone no-break space is listed at every width" {
+  var window = Window.open(
+    "# Cylinder head bolts\n" + each(
+      "| Bolt | Note |\n|-|-|\n| M8 | \u{a0} |",
+      "Tighten them. \u{a0}",
+      "```\ntighten \u{a0}\n```",
+    )
+  )
+  window.resize(40, 12)
+  window.press("Gm")
+  place = window.app.reader.spot.place
+  window.press("g")
+  window.resize(21, 12)
+  window.press("'")
+  expect window.status().starts_with("Bookmark 1 of 1")
+  for columns in 1..=40 {
+    window.resize(columns, 12)
+    expect window.text().replace("\n", "").replace(" ", "").ends_with("bolts:")
+  }
+
+  window.press("\r")
+  expect window.app.reader.spot.place == place and window.bookmarked() == " "
+}
