@@ -1,4 +1,6 @@
 import system { FakeDisk, FakeEnv }
+import ./bookmarks { Bookmark }
+import ./parse { parse }
 import ./window { Window, pump_and_motor, visit }
 
 with Env = FakeEnv { vars: Map.of_pairs([("HOME", "/home/ann")]) },
@@ -189,4 +191,51 @@ test "a bookmark on a lone no-break space is listed at every width" {
 
   window.press("\r")
   expect window.app.reader.spot.place == place and window.bookmarked() == " "
+}
+
+const scraps: List<Text> = [
+  "a",
+  "bolts",
+  " ",
+  " ",
+  "\u{a0}",
+  "\u{a0}",
+  "\u{202f}",
+  "\u{200b}",
+  "\u{ad}",
+  "\u{301}",
+  "日",
+  "。",
+  "👍🏽",
+  "क्षि",
+  ":",
+  "\n# ",
+  "\n\n",
+  "\n| ",
+  "|",
+  "\n```\n",
+  "\n1. ",
+]
+
+type Rows = Int where 1 <= it <= 6
+
+test "any word that's bookmarked is listed at any size, with its start on the screen" (
+  picks: List<u8>,
+  is_changed: Bool,
+  rows: Rows,
+) {
+  manual = parse(picks.first_items(16).map(pick => scraps[pick % scraps.size]).join(""))
+  entries = manual.words.map(word => Entry {
+    bookmark: Bookmark.at(manual, word.start, word.start),
+    word: if is_changed { none } else { word.span() },
+  })
+
+  for selected, word in manual.words {
+    first = manual.text[word.start..].chars.first() else panic("a word has text")
+    for columns in 1..=24 {
+      row = screen(entries, selected, columns, rows)
+        .first_where(row => row.index == selected and not row.rest.is_empty())
+      expect row?.rest.chars.first() == first
+    }
+  }
 }
