@@ -26,6 +26,7 @@ README.md gives their limits, which the owner has accepted.
 13. A reference that repeats a heading's name or title exactly never opens a heading that only
     resembles it.
 14. A phrase is found, and a bookmark keeps its word, whether or not the file wraps at a soft hyphen.
+15. Every bookmark can be listed, at any size of window.
 
 ## Other rules
 - A word is what lies between spaces, and a letter after 。 begins one too. One that's wider than the

@@ -34,18 +34,21 @@ pub fn screen(entries: [Entry], selected: Size, width: Width, height: Height) ->
 fn entry_rows(entry: Entry, index: Size, width: Width) -> List<Row> {
   title: Text = if entry.bookmark.title.is_empty() { "" } else { "{entry.bookmark.title}: " }
   text = "{title}{entry.bookmark.excerpt}{if entry.word is none { " (changed)" } else { "" }}"
-  wrapped(text, width).map(line => {
+  wrapped(text, title.size, width).map(line => {
     cut = title.size.clamp(line.start, line.end)
     Row { index, title: text[line.start..cut], rest: text[cut..line.end] }
   })
 }
 
-// Returns the part of the text that goes on each line.
-fn wrapped(text: Str, width: Width) -> List<Span> {
+// Returns the part of the text that goes on each line. The bookmarked word begins at `word_start`.
+fn wrapped(text: Str, word_start: Size, width: Width) -> List<Span> {
   var words = List<Word>(), start: Size = 0
-  for word in text.split(' ') {
-    words.push(Word { start, end: start + word.size, width: wrap.text_width(word), gap: 1 })
-    start += word.size + 1
+  while start <= text.size {
+    // A space there was a no-break space, and may be all of the word, so a line can't drop it.
+    kept = if start == word_start { start + 1 } else { start }
+    end = kept + text.bytes[kept..].find_or_end(' ')
+    words.push(Word { start, end, width: wrap.text_width(text[start..end]), gap: 1 })
+    start = end + 1
   }
 
   parts = wrap.break_long_words(text, words, width)
