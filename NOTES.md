@@ -107,6 +107,9 @@ README.md gives their limits, which the owner has accepted.
 - "Before" a revision means the last time that the manual was opened or reloaded and the passage was
   found. A changed bookmark keeps the title and words that it had then, and the changed ones are listed
   in the order that they had.
+- A bookmark or a place that was saved while a reference's backticks were shown, or a space after a
+  line's last soft hyphen, keeps its word when the manual is opened. One that was saved while an example
+  swallowed its passage goes by the usual rules, so it may be called changed.
 - A place on a step's number follows it when it's renumbered. It has changed if the step has no number.
 - The open section is carried over with the zoom. If a revision leaves the zoom hiding a word that it
   showed, the word's section is opened.

@@ -1,6 +1,7 @@
 // The state of the interface around the reader, and what it tells the user.
 import file_details
 import ./bookmarks { Bookmark, Entry }
+import ./former
 import ./manual { Direction, Manual, Span }
 import ./parse { parse }
 import ./places { Places }
@@ -29,13 +30,16 @@ pub data App {
   notice: Text = "",
 }
 
-// Opens the manual that was read from this file, where it was last left.
-pub fn App.open(file: Path, take manual: Manual) -> App {
+// Opens the manual that was read from `source`, which is this file's contents, where it was last
+// left.
+pub fn App.open(file: Path, source: [u8], take manual: Manual) -> App {
   require manual.words.size > 0
   proved require manual.is_sound()
 
   var places = Places.new(Store.of(file)), spot = Spot {}, notice = "Press ? for help"
   if not places.read() { notice = "Can't read saved places" }
+  renewals = former.renewals(places.known, source, manual)
+  if not renewals.is_empty() { _ = places.change(renewals) }
   if places.known.position is some(position) {
     spot = position.spot_in(manual)
     if position.has_changed(manual) { notice = changed_notice }

@@ -11,15 +11,19 @@ import ./wrap
 
 pub const no_break_space = '\u{a0}'
 
-pub type Builder { manual: Manual = Manual {}, note: Note? = none }
+// The former edition of this program showed the backticks in a reference, and a space where a line
+// ended in a soft hyphen. A manual is read that way only to find what that edition saved.
+pub type Edition = current | former
+
+pub type Builder { pub readonly edition: Edition, manual: Manual = Manual {}, note: Note? = none }
   claim are_in_order(@manual.words, @manual.text.size)
   claim are_tiled(@manual.blocks, @pending_words().start)
     and @pending_words().start <= @manual.words.size
 
-pub fn Builder.new() -> Builder {
+pub fn Builder.new(edition: Edition) -> Builder {
   claim result.is_between_blocks()
 
-  Builder {}
+  Builder { edition }
 }
 
 // Every word so far is in a block.
@@ -51,11 +55,11 @@ pub fn Builder.add_words(edit self, text: Str) -> Span {
 }
 
 fn Builder.add_run(edit self, run: Run, outer: Emphasis, edit is_mid_word: Bool) {
+  may_have_code = run.kind is some(:reference(_)) and @edition is :current
   var start: Size? = none
   for index, part in run.parts(outer) {
     if index > 0 { @change_emphasis(part.emphasis, is_mid_word) }
-    is_reference = run.kind is some(:reference(_))
-    shown: Text = if is_reference { inline.without_backticks(part.text) } else { part.text }
+    shown: Text = if may_have_code { inline.without_backticks(part.text) } else { part.text }
     for spaces, piece in shown.split(' ') {
       if spaces > 0 { is_mid_word = false }
       if piece.is_empty() { continue }

@@ -44,7 +44,7 @@ fn main() -> u8 {
   manual = parse(source.utf8_lossy())
   if manual.words.is_empty() { return io.report(1, "reflow: there's no text in that file") }
 
-  var app = App.open(options.file.path(), manual)
+  var app = App.open(options.file.path(), source, manual)
   ending = run_on_screen(edit app) catch e {
     return io.report(1, "reflow: can't use the terminal: {e}")
   }

@@ -1,13 +1,13 @@
 // Reads a manual's marks. Any text is a valid manual: what isn't a mark is shown as it's written.
 import unicode
-import ./builder { Builder, has_several_words, no_break_space }
+import ./builder { Builder, Edition, has_several_words, no_break_space }
 import ./cells
 import ./manual { Level, Manual, Marker, Shape, Span, Tone }
 
-pub fn parse(source: Str) -> Manual {
+pub fn parse(source: Str, edition: Edition = :current) -> Manual {
   claim result.is_sound()
 
-  var parser = Parser { builder: Builder.new() }
+  var parser = Parser { builder: Builder.new(edition) }
   parser.read_blocks(clean(source))
   parser.builder.finish()
 }
@@ -210,7 +210,7 @@ fn Parser.read_prose(edit self, shape: Shape, first: Str, lines: [Str]) -> Size 
 
   var text: Text = first.trim()
   for line in lines[1..1 + more] {
-    if not is_split_word(text, line.trim()) { text.push(' ') }
+    if not is_split_word(text, line.trim(), @builder.edition) { text.push(' ') }
     text.add(line.trim())
   }
 
@@ -219,14 +219,15 @@ fn Parser.read_prose(edit self, shape: Shape, first: Str, lines: [Str]) -> Size 
   1 + more
 }
 
-const soft_hyphen = '\u{ad}'
+pub const soft_hyphen = '\u{ad}'
 
 // A file may be wrapped after a soft hyphen or the hyphen in "anti-seize", or anywhere in a script
 // without spaces. But "pre- and post-wash" does need its space.
-fn is_split_word(before: Str, after: Str) -> Bool {
+fn is_split_word(before: Str, after: Str, edition: Edition) -> Bool {
   last = before.last_bytes(4).chars.last() else return false
   next = after.chars.first() else return false
-  if last == soft_hyphen or is_wide_punctuation(last) or is_wide_punctuation(next) { return true }
+  if last == soft_hyphen and edition is :current { return true }
+  if is_wide_punctuation(last) or is_wide_punctuation(next) { return true }
   if last != '-' { return is_unspaced(last) and is_unspaced(next) }
   before.last_bytes(5).trim_suffix("-").chars.last() is some(letter)
     and unicode.is_letter(letter)

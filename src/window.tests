@@ -21,7 +21,7 @@ pub fn Window.new(source: Str, columns: Int, rows: Int) -> Window {
 // Writes manual.md, and opens it with whatever has been saved. The test provides a disk and HOME.
 pub fn Window.open(source: Str) -> Window {
   io.save("manual.md", source)
-  Window.showing(App.open("manual.md", parse(source)), 60, 30)
+  Window.showing(App.open("manual.md", source, parse(source)), 60, 30)
 }
 
 // A whole run, from opening to closing.
