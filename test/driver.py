@@ -52,5 +52,5 @@ class Reader:
         except OSError:  # This is how Linux reports that the other end has closed.
             pass
         _, status, usage = os.wait4(self.pid, 0)
-        assert status == 0 and b"panic" not in output, output[-2000:]
+        assert status == 0 and b"panic" not in output.lower(), output[-2000:]
         return usage

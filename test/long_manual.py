@@ -21,7 +21,7 @@ pumpctl start --unit {n}
 ```
 """
 
-# Each is several megabytes. All but the first are one enormous block.
+# Each is several megabytes. All but the first and the last are one enormous block.
 MANUALS = {
     "chapters": "".join(CHAPTER.format(n=n) for n in range(1, 30_001)),
     "paragraph": "some more wörds\n" * 200_000,
@@ -33,6 +33,8 @@ MANUALS = {
     "borders": "+---+---+\n" * 200_000 + "text\n" + "|---|---|\n" * 200_000 + "| a | b |",
     "emphasis": "*a **b** (*`c`*) " * 200_000,
     "asterisks": "*(" * 1_000_000 + "a",
+    "hyphens": "main\u00ad\ntenance [[`End`]] " * 100_000,
+    "steps": "1. ```sh\n   reboot\n   ```\n- ```\n  wait\n  ```\n" * 50_000,
 }
 ENDING = "\n\n# End\nThat is all. Finally fit the\nzirconium washer.\n"
 

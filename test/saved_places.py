@@ -72,3 +72,13 @@ for saved in Path("shared/.local/state/reflow").iterdir():
 reader = Reader("manual.md", "shared")
 reader.expect("", "Can't read saved places")
 reader.quit()
+
+# A bookmark on a blank cell is listed at the widths where a line ends just before it.
+Path("blank.md").write_text("# Cylinder head bolts\n| Bolt | Note |\n|-|-|\n| M8 | \u00a0 |\n", "utf-8")
+reader = opened("blank.md", "blank")
+reader.expect("Gm'", "Bookmark 1 of 1")
+for columns in [21, 12, 7]:
+    reader.resize(columns, 12)
+    reader.expect("", "bolts:")
+reader.expect("\r", "M8")
+reader.quit()
