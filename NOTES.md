@@ -1,8 +1,7 @@
 # Notes
 
 ## Open questions
-- Should a pinned header give way to a match that fits in the window, but not beneath the header? Today
-  it does, since rule 4 says that I'm shown the phrase.
+None.
 
 ## Rules that must always hold
 README.md gives their limits, which the owner has accepted.
