@@ -119,6 +119,22 @@ test "the help opens over the manual, and closing it returns to the same word" {
   expect window.word() == "lip"
 }
 
+test "the help has a search of its own, and keys that are typed at its prompt are only text" {
+  var window = Window.new("Oil the seal. Dry the seal.", 40, 24)
+  window.press("/seal\r?/mr'q")
+  expect window.status() == "/mr'q"
+  window.press("\x1b")
+  expect window.text().starts_with("Help")
+  window.press("/zoom\r")
+  expect window.status().starts_with("Match 1 of")
+  window.press("q")
+  expect window.text() == "Oil the seal. Dry the seal." and window.matched() == "sealseal"
+  for (key, notice) in [("n", "Match 2 of 2"), ("'", "No bookmarks")] {
+    window.press(key)
+    expect window.status().starts_with(notice)
+  }
+}
+
 const sample: [u8] = embed "../samples/pump.md"
 
 test "the arrows, Page Up, Page Down, Home, End and = do what their other keys do" {

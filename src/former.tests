@@ -1,8 +1,5 @@
-import codec
-import io
 import system { FakeDisk, FakeEnv }
-import ./store { Store }
-import ./window { Window, visit }
+import ./window { Window, restore_saved, visit }
 
 with Env = FakeEnv { vars: Map.of_pairs([("HOME", "/home/ann")]) },
   Fs, Disk, FileInfo, FileControl = FakeDisk.new()
@@ -33,11 +30,7 @@ const formerly_saved = """
   """
 
 test "the bookmarks and the place that the former edition saved are on their words" {
-  io.save("manual.md", pump)
-  folder: Path = "/home/ann/.local/state/reflow"
-  io.make_folders(folder)
-  store = Store.of("manual.md") else panic("there's a home")
-  io.save("{folder}/{store.name}", codec.from_base64(formerly_saved) else panic("it's base64"))
+  restore_saved(pump, formerly_saved)
 
   // They're saved anew, so they then follow a revision like any others.
   for source in [pump, pump.replace("\u{ad}\n", "\u{ad}")] {

@@ -110,6 +110,15 @@ test "a step keeps its number above its example at any width, even if that's emp
   expect window.word() == "12."
 }
 
+test "a bullet stands above its example if there's room, and is left out if that's empty" {
+  source = "- ```\n  ab\n  cd\n  ```\n- ```\n  ```\n- Go"
+  expect shown(source, each(20, 4)) == "•\n\n  ab\n  cd\n\n• Go"
+  expect shown(source, 3) == " ab\n cd\n\nGo"
+  var window = Window.new(source, 20, 24)
+  window.press("-")
+  expect window.text() == "•\n\n  ab …\n\n• Go"
+}
+
 test "backticks that close on an item's own line open no example" {
   expect shown("1. ```a``` b\n2. c ```\n# d", 30) == "1. ``a`` b\n2. c ```\n\nd\n━"
 }

@@ -1,6 +1,6 @@
 import io
 import system { FakeDisk, FakeEnv }
-import ./window { Window, pump_and_motor, visit }
+import ./window { Window, pump_and_motor, restore_saved, visit }
 
 with Env = FakeEnv { vars: Map.of_pairs([("HOME", "/home/ann")]) },
   Fs, Disk, FileInfo, FileControl = FakeDisk.new()
@@ -47,6 +47,51 @@ test "a place whose passage has changed opens on its heading, and says so" {
   window = Window.open(pump_and_motor.replace("four", "six"))
   expect window.word() == "Removal" and window.section() == "Pump › Removal"
   expect window.status().starts_with("That passage has changed")
+}
+
+test "if its heading has changed too, it opens at the top" {
+  visit("Read this first.\n# Pump\nDrain the casing.", "/casing\r")
+  window = Window.open("Read this first.\n# Motor\nLift the cover.", 40, 24)
+  expect window.word() == "Read" and window.status().starts_with("That passage has changed")
+}
+
+const wrapped_manual = """
+  # CP-40
+  2. Use anti-
+     seize on the CP-
+     40 inlet/
+     outlet.
+
+  ボルトを
+  外す。次へ
+
+  | M8 | 22\u{a0}Nm |
+
+  - ```
+    rm logs/ old
+    ```
+  """
+
+// The program wrote this at commit d95f140. Users have such files, so don't make it again to get
+// the test to pass.
+const saved_for_wrapped_manual = """
+  dTmmdZRg1+2C30lF3aQFngtsLdhdWYgq+kdvdXRsZXQuRUNQLTQwHyaedisjQ6oZg12Ii44Cx4W8MmLDF9JF5LP3AB+5zSVC
+  LxHBNQEBH7xlAf80mXUGhbwyYsMX0kXks/cAH7nNJUIvEcE1AQEfiSF0dJaCcGTB3mIYIhgtRuasoeOBuEVDUC00MB/dUfxb
+  fipxZoNdiIuOAseFvDJiwxfSReSz9wAfuc0lQi8RwTUBAR+8ZQH/NJl1BoW8MmLDF9JF5LP3AB+5zSVCLxHBNQEBH9IMXiTb
+  Ljwvwd5iFRhKRTIyIE5tRUNQLTQwHxTby0cjvo48g12Ii44Cx4W8MmLDF9JF5LP3AB+5zSVCLxHBNQEBH7xlAf80mXUGhbwy
+  YsMX0kXks/cAH7nNJUIvEcE1AQEfFwgrfgMVkEzB3mIDGFRDb2xkRUNQLTQwHyic8U+CXfseg12Ii44Cx4W8MmLDF9JF5LP3
+  AB+5zSVCLxHBNQEBH7xlAf80mXUGhbwyYsMX0kXks/cAH7nNJUIvEcE1AQEfntm7cv0BI2TB3mIJGGOFoD11WVmIEKHmvsDf
+  yAyDXYiLjgLHhbwyYsMX0kXks/cAH7nNJUIvEcE1AQEfvGUB/zSZdQaFvDJiwxfSReSz9wAfuc0lQi8RwTUBAR+e2bty/QEj
+  ZMHeYgngAQ==
+  """
+
+test "a file that an earlier program saved still gives the same place, zoom and bookmarks" {
+  restore_saved(wrapped_manual, saved_for_wrapped_manual)
+  var window = Window.open(wrapped_manual, 40, 24)
+  expect window.word() == "old" and window.app.reader.spot.detail.zoom is :sentences
+  expect window.status().starts_with("Press ? for help")
+  window.press("'")
+  expect window.text() == "CP-40: outlet.\nCP-40: 次へ\nCP-40: 22 Nm\nCP-40: old"
 }
 
 test "damaged data is kept aside each time, and the place is saved afresh" {

@@ -235,6 +235,25 @@ test "a title that several chapters have leads to the reference's own, except fr
     == ["Pump", "Pump", "Motor", "Pump", "Motor", "Pump"].map(chapter => "{chapter} › Removal")
 }
 
+test "when zoomed out, the nearest match is opened, and going back closes it" {
+  source = """
+    # Pump
+    ## Removal
+    Drain it.
+    # Motor
+    ## Fitting
+    > Reverse [[Removal]]. Then test.
+    ## Removal
+    Isolate it. Lift it.
+    """
+  var window = Window.new(source, 40, 24)
+  window.press("-\t\r")
+  expect window.status().starts_with("Motor › Removal")
+  expect window.text().ends_with("Isolate it. Lift it.")
+  window.press("[")
+  expect window.word() == "Removal." and window.text().ends_with("Isolate it. …")
+}
+
 test "a better match beats a nearer one" {
   sections = followed(chapters.replace("## Removal\nLift", "## REMOVAL\nLift"))
   expect sections[2] == "Motor › REMOVAL" and sections[4] == "Pump › Removal"

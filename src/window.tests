@@ -1,10 +1,12 @@
 // A helper for tests: the whole program in a window, with no terminal.
+import codec
 import io
 import extra/term_ui as ui
 import extra/tui { Frame }
 import ./app { App }
 import ./parse { parse }
 import ./reader { Reader }
+import ./store { Store }
 import ./view
 
 pub type Window { pub readonly app: App, session: ui.Session, pub readonly frame: Frame }
@@ -19,9 +21,18 @@ pub fn Window.new(source: Str, columns: Int, rows: Int) -> Window {
 }
 
 // Writes manual.md, and opens it with whatever has been saved. The test provides a disk and HOME.
-pub fn Window.open(source: Str) -> Window {
+pub fn Window.open(source: Str, columns: Int = 60, rows: Int = 30) -> Window {
   io.save("manual.md", source)
-  Window.showing(App.open("manual.md", source, parse(source)), 60, 30)
+  Window.showing(App.open("manual.md", source, parse(source)), columns, rows)
+}
+
+// Writes manual.md, and the file that an earlier program saved for it, which is given in base64.
+pub fn restore_saved(source: Str, encoded: Str) {
+  io.save("manual.md", source)
+  folder: Path = "/home/ann/.local/state/reflow"
+  io.make_folders(folder)
+  store = Store.of("manual.md") else panic("there's a home")
+  io.save("{folder}/{store.name}", codec.from_base64(encoded) else panic("it's base64"))
 }
 
 // A whole run, from opening to closing.
