@@ -2,8 +2,9 @@
 // differently. Those would otherwise seem to have changed, though the file hasn't.
 import ./anchor { Anchor }
 import ./bookmarks { Bookmark }
+import ./line_breaks { soft_hyphen }
 import ./manual { Manual }
-import ./parse { parse, soft_hyphen }
+import ./parse { parse }
 import ./position { Position }
 import ./saved { Change, Saved }
 

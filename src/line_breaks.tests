@@ -4,6 +4,21 @@ import ./window { Window }
 with Env = FakeEnv { vars: Map.of_pairs([("HOME", "/home/ann")]) },
   Fs, Disk, FileInfo, FileControl = FakeDisk.new()
 
+test "the three rules differ as the table in line_breaks.stet says" {
+  (before, after, answers) = each(
+    ("anti-", "seize", (true, true, true)),
+    ("CP-", "40", (false, true, true)),
+    ("a/", "b", (false, true, true)),
+    ("-", "5", (false, false, true)),
+    ("日", "本", (true, true, true)),
+    ("M8", "ボルト", (false, true, true)),
+  )
+
+  is_skipped = (before.chars.last() is some(last) and search_skips_space_after(last))
+    or (after.chars.first() is some(next) and search_skips_space_before(next))
+  expect (joins_lines(before, after), is_wording_joined(before, after), is_skipped) == answers
+}
+
 test "wrapping the file after a dash changes neither a passage nor what's found" {
   var window = Window.open("Hold it at 10–20 bar.", 40, 24)
   window.press("Gm")

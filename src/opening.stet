@@ -57,7 +57,7 @@ fn is_wrapper(char: Char) -> Bool { is_quote_or_bracket(char) or char is ' ' | '
 fn is_stop(char: Char) -> Bool { char is '.' | '!' | '?' | '।' | '؟' | '۔' | '。' }
 
 fn can_end(word: Str) -> Bool {
-  last = unicode.trim_where(word, is_wrapper).last_bytes(4).chars.last() else return false
+  last = unicode.trim_where(word, is_wrapper).chars.next_back() else return false
   is_stop(last) and not (last == '.' and abbreviations.has(bare(word)))
 }
 

@@ -2,6 +2,7 @@
 import unicode
 import ./builder { Builder, Edition, has_several_words, no_break_space }
 import ./cells
+import ./line_breaks
 import ./manual { Level, Manual, Marker, Shape, Span, Tone }
 
 pub fn parse(source: Str, edition: Edition = :current) -> Manual {
@@ -210,7 +211,7 @@ fn Parser.read_prose(edit self, shape: Shape, first: Str, lines: [Str]) -> Size 
 
   var text: Text = first.trim()
   for line in lines[1..1 + more] {
-    if not is_split_word(text, line.trim(), @builder.edition) { text.push(' ') }
+    if not @joins_lines(text, line.trim()) { text.push(' ') }
     text.add(line.trim())
   }
 
@@ -219,34 +220,10 @@ fn Parser.read_prose(edit self, shape: Shape, first: Str, lines: [Str]) -> Size 
   1 + more
 }
 
-pub const soft_hyphen = '\u{ad}'
-
-// A file may be wrapped after a soft hyphen or the hyphen in "anti-seize", or anywhere in a script
-// without spaces. But "pre- and post-wash" does need its space.
-fn is_split_word(before: Str, after: Str, edition: Edition) -> Bool {
-  last = before.last_bytes(4).chars.last() else return false
-  next = after.chars.first() else return false
-  if last == soft_hyphen and edition is :current { return true }
-  if is_wide_punctuation(last) or is_wide_punctuation(next) { return true }
-  if last != '-' { return is_unspaced(last) and is_unspaced(next) }
-  before.last_bytes(5).trim_suffix("-").chars.last() is some(letter)
-    and unicode.is_letter(letter)
-    and unicode.is_letter(next)
-    and after.cut(' ').0.trim_chars("*") is not "and" | "or" | "to"
-}
-
-// Such as 。 or （, which bring their own space.
-fn is_wide_punctuation(char: Char) -> Bool {
-  unicode.char_width(char) == 2
-    and unicode.category(char) is :open_punctuation | :close_punctuation | :other_punctuation
-}
-
-// Whether a character's script is written without spaces between its words.
-pub fn is_unspaced(char: Char) -> Bool {
-  match unicode.script(char) {
-    :thai | :lao | :khmer | :myanmar => true
-    :hangul => false
-    else => unicode.char_width(char) == 2
+fn Parser.joins_lines(self, before: Str, after: Str) -> Bool {
+  match @builder.edition {
+    :current => line_breaks.joins_lines(before, after)
+    :former => line_breaks.splits_visibly(before, after)
   }
 }
 

@@ -1,8 +1,8 @@
 // Divides a manual into passages, and recognizes them in another revision of it. A *passage* is a
 // heading, a paragraph, an item, a table's row or a line of an example.
 import ./digest { Digest, digest }
+import ./line_breaks { is_wording_joined }
 import ./manual { Block, Level, Manual, Span }
-import ./parse { is_unspaced }
 
 // `words` is a span of the manual's words. Passages are *alike* if they have the same `wording`,
 // which leaves out marks, wrapping and a step's number. `chain` stands for the titles above.
@@ -87,12 +87,13 @@ fn passage_spans(block: Block) -> List<Span> {
   spans.filter(words => words.size() > 0)
 }
 
-// Joins the words, and adds where each ends to `ends`.
+// Joins the words, and adds where each ends to `ends`. The result's digest is saved, so a change
+// here would lose users their bookmarks.
 fn wording_of(manual: Manual, words: Span, is_example: Bool, edit ends: List<Size>) -> Text {
   var wording = "", previous: Str? = none
   for word in manual.words_in(words) {
     text = manual.text[word.start..word.end]
-    if previous is some(before) and (is_example or not may_be_wrapped(before, text)) {
+    if previous is some(before) and (is_example or not is_wording_joined(before, text)) {
       wording.push(' ')
     }
 
@@ -102,15 +103,6 @@ fn wording_of(manual: Manual, words: Span, is_example: Bool, edit ends: List<Siz
   }
 
   wording
-}
-
-// Whether a space between these words may come and go with the file's wrapping, as in "CP- 40".
-fn may_be_wrapped(before: Str, after: Str) -> Bool {
-  last = before.last_bytes(4).chars.last() else panic("a word has text")
-  next = after.chars.first() else panic("a word has text")
-  (last is '-' | '/' | '\u{2010}'..='\u{2015}' and before.size > last.utf8_size())
-    or is_unspaced(last)
-    or is_unspaced(next)
 }
 
 // Returns the index of the passage that has the word at this index.

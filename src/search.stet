@@ -2,8 +2,8 @@
 // can hide one.
 import text_search
 import unicode
+import ./line_breaks { search_skips_space_after, search_skips_space_before }
 import ./manual { Direction, Manual, Span }
-import ./parse { is_unspaced }
 
 // Returns where the phrase is, in order, ignoring case, accents, the amount of space and hyphens
 // between letters.
@@ -121,7 +121,7 @@ fn is_inner_hyphen(text: Str, at: Size) -> Bool {
   if hyphen is not '-' | '\u{2010}' | '\u{2011}' | '\u{ff0d}' { return false }
   (before, _) = unicode.split_suffix_where(text[..at], is_attached)
   (_, after) = unicode.split_prefix_where(text[at + hyphen.utf8_size()..], is_attached)
-  before.last_bytes(4).chars.last() is some(last)
+  before.chars.next_back() is some(last)
     and after.chars.first() is some(next)
     and unicode.is_letter(last)
     and unicode.is_letter(next)
@@ -139,20 +139,19 @@ fn is_attached(char: Char) -> Bool {
 // that was left out, which is the offset in `text` that it came before.
 type Squeezed { text: Text, cuts: List<Size> }
 
-// A file may be wrapped after a dash or a slash, or beside a script that has no spaces. Whether a
-// space was meant there is only the parser's guess, so those spaces are left out.
+// Where the file may have been wrapped, a space is only the parser's guess, so it's left out too.
 fn squeeze(original: Str) -> Squeezed {
   var text = "", cuts = List<Size>(), last = '\n', is_after_space = false
   for char in original.chars {
     if char == ' ' { is_after_space = true }
     if unicode.is_default_ignorable(char)
         or (is_after_space and is_accent(char))
-        or (char == ' ' and (last == ' ' or can_wrap_after(last))) {
+        or (char == ' ' and (last == ' ' or search_skips_space_after(last))) {
       cuts.grow_by(char.utf8_size(), text.size)
       continue
     }
 
-    if last == ' ' and can_wrap_before(char) { cut_last_byte(edit text, edit cuts) }
+    if last == ' ' and search_skips_space_before(char) { cut_last_byte(edit text, edit cuts) }
     text.push_char(char)
     is_after_space = char == ' '
     if not is_accent(char) { last = char }
@@ -167,16 +166,6 @@ fn cut_last_byte(edit text: Text, edit cuts: List<Size>) {
   first_later = cuts.partition_point(cut => cut <= text.size)
   for edit cut in cuts[first_later..] { cut = text.size }
   cuts.push(text.size)
-}
-
-// These judge a character as it's folded, so that a text and a phrase lose the same spaces.
-fn can_wrap_after(char: Char) -> Bool {
-  folded(char).chars.last() is some(last)
-    and (last is '-' | '/' | '\u{2010}'..='\u{2015}' or is_unspaced(last))
-}
-
-fn can_wrap_before(char: Char) -> Bool {
-  folded(char).chars.first() is some(first) and is_unspaced(first)
 }
 
 fn folded(char: Char) -> Text { text_search.fold("{char}") }
