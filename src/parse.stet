@@ -128,17 +128,23 @@ fn Parser.kind_of(self, line: Str) -> LineKind {
   if @builder.is_in_note() and found is :heading(..) | :note { :text } else { found }
 }
 
+// A line of the file. `plain` is what marks and prose are read from, and has a plain space for each
+// ideographic one. `verbatim` still has those, since an example has to keep their width.
+data SourceLine { plain: Str, verbatim: Str }
+
 fn Parser.read_blocks(edit self, source: Str) {
-  plain = source.replace("{ideographic_space}", " ")
-  (lines, written) = (plain.lines(), source.lines())
+  plain_source = source.replace("{ideographic_space}", " ")
+  (plain, verbatim) = (plain_source.lines(), source.lines())
+  lines = List.filled_by(plain.size, at => SourceLine { plain: plain[at], verbatim: verbatim[at] })
   var at = 0
-  while at < lines.size { at += @read_block(lines[at..], written[at..]) }
+  while at < lines.size { at += @read_block(lines[at..]) }
 }
 
 // Each method that reads a block is given the lines from the block's first onward, and returns how
-// many of them it has used. `written` is the same lines with their ideographic spaces.
-fn Parser.read_block(edit self, lines: [Str], written: [Str]) -> Size {
-  match @kind_of(lines[0]) {
+// many of them it has used.
+fn Parser.read_block(edit self, lines: [SourceLine]) -> Size {
+  line = lines[0].plain
+  match @kind_of(line) {
     :blank => 1
     :heading(level, title) => {
       @items.clear()
@@ -146,46 +152,41 @@ fn Parser.read_block(edit self, lines: [Str], written: [Str]) -> Size {
       1
     }
     :item(marker, text) => {
-      indent = @close_items(lines[0])
+      indent = @close_items(line)
       marker_width = if marker is :bullet { 1 } else { text.find_or_end(' ') }
-      source_indent = indentation(lines[0])
+      source_indent = indentation(line)
       @items.push(OpenItem { source_indent, marker_width, text_indent: indent + marker_width + 1 })
-      ticks = item_fence(lines[0]) else return @read_prose(:item(indent, marker), text, lines)
+      ticks = item_fence(line) else return @read_prose(:item(indent, marker), text, lines)
 
       // The item has only its number and the caption. With neither, the example takes its bullet.
-      own = "{if marker is :number { text[..marker_width] } else { "" }} {caption(lines[0])}"
+      own = "{if marker is :number { text[..marker_width] } else { "" }} {caption(line)}"
       _ = @read_prose(:item(indent, marker), own, lines[..1])
-      @read_example(
-        ticks,
-        lines,
-        written,
-        bullet_indent: if own.is_blank() { indent } else { none },
-      )
+      @read_example(ticks, lines, bullet_indent: if own.is_blank() { indent } else { none })
     }
-    :note => @read_note(lines, written)
+    :note => @read_note(lines)
     :fence(ticks) => {
-      words = caption(lines[0])
+      words = caption(line)
       if not words.is_empty() {
-        _ = @read_prose(:paragraph(@close_items(lines[0])), words, lines[..1])
+        _ = @read_prose(:paragraph(@close_items(line)), words, lines[..1])
       }
 
-      @read_example(ticks, lines, written)
+      @read_example(ticks, lines)
     }
     :table_row => @read_table(lines)
     :border if begins_table(lines) => @read_table(lines)
-    :text | :border => @read_prose(:paragraph(@close_items(lines[0])), lines[0], lines)
+    :text | :border => @read_prose(:paragraph(@close_items(line)), line, lines)
   }
 }
 
 // A border belongs to a table only if it leads to a row.
-fn begins_table(lines: [Str]) -> Bool {
-  lines.first_where(line => kind_of(line) is not :border) is some(line)
-    and kind_of(line) is :table_row
+fn begins_table(lines: [SourceLine]) -> Bool {
+  lines.first_where(line => kind_of(line.plain) is not :border) is some(line)
+    and kind_of(line.plain) is :table_row
 }
 
-fn Parser.read_table(edit self, lines: [Str]) -> Size {
-  count = lines.find_where(line => kind_of(line) is not :table_row | :border) else lines.size
-  found = cells.read_table(edit @builder, lines[..count])
+fn Parser.read_table(edit self, lines: [SourceLine]) -> Size {
+  count = lines.find_where(line => kind_of(line.plain) is not :table_row | :border) else lines.size
+  found = cells.read_table(edit @builder, lines[..count].map(line => line.plain))
   @builder.end_block(:tabular(found))
   count
 }
@@ -200,19 +201,19 @@ fn Parser.close_items(edit self, line: Str) -> Size {
 }
 
 // `first` is the first line without its mark.
-fn Parser.read_prose(edit self, shape: Shape, first: Str, lines: [Str]) -> Size {
+fn Parser.read_prose(edit self, shape: Shape, first: Str, lines: [SourceLine]) -> Size {
   proved require shape is :paragraph(_) | :item(..)
 
-  var more = lines[1..].find_where(line => not @continues_prose(line)) else lines.size - 1
+  var more = lines[1..].find_where(line => not @continues_prose(line.plain)) else lines.size - 1
   if begins_table(lines[1 + more..]) {
     // The borders just above a table are its own.
-    while more > 0 and kind_of(lines[more]) is :border { more -= 1 }
+    while more > 0 and kind_of(lines[more].plain) is :border { more -= 1 }
   }
 
   var text: Text = first.trim()
   for line in lines[1..1 + more] {
-    if not @joins_lines(text, line.trim()) { text.push(' ') }
-    text.add(line.trim())
+    if not @joins_lines(text, line.plain.trim()) { text.push(' ') }
+    text.add(line.plain.trim())
   }
 
   _ = @builder.add_words(text)
@@ -246,24 +247,21 @@ fn Parser.would_begin_list(self, line: Str) -> Bool {
   indentation(line) > item.source_indent + item.marker_width
 }
 
-// An example ends at a line of as many backticks as began it, or more, or else where the lines do.
+// An example that's never closed runs to the end of the lines.
 fn Parser.read_example(
   edit self,
   ticks: Str,
-  lines: [Str],
-  written: [Str],
+  lines: [SourceLine],
   bullet_indent: Size? = none,
 ) -> Size {
-  closing = lines[1..].find_where(
-    line => kind_of(line) is :fence(found) and found == line.trim() and found.size >= ticks.size
-  )
-  inside = if closing is some(count) { written[1..1 + count] } else { written[1..] }
-  if inside.find_where(line => not line.is_blank()) is some(first)
-      and inside.find_last_where(line => not line.is_blank()) is some(last) {
-    fence_indent = widened(written[0]).find_or_end('`')
+  closing = lines[1..].find_where(line => closes(line.plain, ticks))
+  inside = if closing is some(count) { lines[1..1 + count] } else { lines[1..] }
+  if inside.find_where(line => not line.verbatim.is_blank()) is some(first)
+      and inside.find_last_where(line => not line.verbatim.is_blank()) is some(last) {
+    fence_indent = lines[0].widened().find_or_end('`')
     var spans = List<Span>()
     for line in inside[first..last + 1] {
-      spaced = widened(line)
+      spaced = line.widened()
       spans.push(@builder.add_spaced_words(spaced[min(fence_indent, indentation(spaced))..]))
     }
 
@@ -273,13 +271,18 @@ fn Parser.read_example(
   inside.size + if closing is none { 1 } else { 2 }
 }
 
-fn widened(line: Str) -> Text { line.replace("{ideographic_space}", "  ") }
+// An example ends at a line of as many backticks as began it, or more.
+fn closes(line: Str, ticks: Str) -> Bool {
+  kind_of(line) is :fence(found) and found == line.trim() and found.size >= ticks.size
+}
 
-fn Parser.read_note(edit self, lines: [Str], written: [Str]) -> Size {
-  count = lines.find_where(line => kind_of(line) is not :note) else lines.size
+fn SourceLine.widened(self) -> Text { @verbatim.replace("{ideographic_space}", "  ") }
+
+fn Parser.read_note(edit self, lines: [SourceLine]) -> Size {
+  count = lines.find_where(line => kind_of(line.plain) is not :note) else lines.size
   var inside = ""
-  for line in written[..count] {
-    rest = line.cut('>').1 else panic("a note has its mark")
+  for line in lines[..count] {
+    rest = line.verbatim.cut('>').1 else panic("a note has its mark")
     inside.add("{rest.strip_prefix(" ") else rest.trim_prefix("{ideographic_space}")}\n")
   }
 
