@@ -2,8 +2,8 @@
 import unicode
 import ./inline { Run }
 import ./manual {
-  Block, Emphasis, EmphasisChange, Level, Manual, Mark, Note, Shape, Span, Tone, Word, are_in_order,
-  are_tiled,
+  Block, Emphasis, EmphasisChange, Level, Manual, Mark, Nesting, Note, Shape, Span, Tone, Word,
+  are_in_order, are_tiled,
 }
 import ./opening
 import ./passages { Passages }
@@ -145,6 +145,13 @@ fn Builder.measure_from(edit self, first: Size) -> Span {
   Span { start: first, end: @manual.words.size }
 }
 
+pub fn Builder.add_prose(edit self, text: Str, nesting: Nesting) {
+  claim @is_between_blocks()
+
+  _ = @add_words(text)
+  @end_block(:prose, nesting)
+}
+
 pub fn Builder.add_heading(edit self, level: Level, heading: Str) {
   claim @is_between_blocks()
 
@@ -161,7 +168,7 @@ pub fn Builder.pending_words(self) -> Span {
 }
 
 // Makes a block of the words that have been added since the last one. One with none is left out.
-pub fn Builder.end_block(edit self, take shape: Shape) {
+pub fn Builder.end_block(edit self, take shape: Shape, nesting: Nesting = Nesting {}) {
   proved require shape.covers(@pending_words()) and shape.ends_by(@pending_words().end)
   claim @is_between_blocks()
 
@@ -174,8 +181,8 @@ pub fn Builder.end_block(edit self, take shape: Shape) {
     @manual.blocks.size
   }
 
-  opening_end = opening.end(@manual, shape, words)
-  @manual.blocks.push(Block { shape, words, opening_end, section, note: @note })
+  opening_end = opening.end(@manual, shape, nesting, words)
+  @manual.blocks.push(Block { shape, nesting, words, opening_end, section, note: @note })
 }
 
 // The blocks that are added from here until `end_note` make one note.

@@ -1,6 +1,6 @@
 // Decides how each kind of block looks at a given width.
 import ./columns
-import ./manual { Block, Level, Manual, Marker, Note, Span }
+import ./manual { Block, Level, Manual, Nesting, Note, Span }
 import ./page {
   GridLines, Line, Page, Piece, Role, affordable_margin, carries, flow, has_words, indent, ornament,
   overlays,
@@ -167,7 +167,8 @@ fn line_between(above: Block, below: Block, width: Width, scale: Zoom) -> Line? 
   }
 
   if above.note != below.note { return Line {} }
-  if above.shape is :item(..) and below.shape is :item(..) | :example(_, some(_)) { return none }
+  is_after_item = above.shape is :prose and above.nesting.marker is not none
+  if is_after_item and below.nesting.marker is not none { return none }
   blank_line(below.note, width)
 }
 
@@ -223,12 +224,8 @@ fn shape_lines(manual: Manual, block: Block, width: Width) -> List<Line> {
 
   match block.shape {
     :heading(level) => heading_lines(manual, block, level, width)
-    :paragraph(wanted) => {
-      margin = affordable_margin(wanted, width)
-      indent(flow(manual, block.words, width - margin, :body), margin)
-    }
-    :item(wanted, marker) => item_lines(manual, block.words, wanted, marker, width)
-    :example(lines, bullet_indent) => example_lines(manual, lines, bullet_indent, width)
+    :prose => prose_lines(manual, block.words, block.nesting, width)
+    :example(lines) => example_lines(manual, lines, block.nesting, width)
     :tabular(contents) => tables.table_lines(manual, contents, width)
   }
 }
@@ -268,29 +265,26 @@ fn outline_lines(
     else flow(manual, words, width, :heading)
 }
 
-fn bullet() -> Piece { ornament(0, "•", :marker) }
-
-fn item_lines(
-  manual: Manual,
-  words: Span,
-  wanted: Size,
-  marker: Marker,
-  width: Width,
-) -> List<Line> {
+// Lays out a paragraph, or an item's marker with its text. If there's no room for a bullet, it's
+// left out.
+fn prose_lines(manual: Manual, words: Span, nesting: Nesting, width: Width) -> List<Line> {
   claim has_words(result, manual, words)
 
-  (piece, text) = match marker {
-    :bullet => (bullet(), words)
-    :number => (
-      page.word_piece(0, manual.words[words.start], :marker),
-      Span { ..words, start: words.start + 1 },
-    )
+  marker = match nesting.marker {
+    some(:bullet) => ornament(0, "•", :marker)
+    some(:number) => page.word_piece(0, manual.words[words.start], :marker)
+    none => {
+      margin = affordable_margin(nesting.indent, width)
+      return indent(flow(manual, words, width - margin, :body), margin)
+    }
   }
 
-  hanging(manual, piece, text, wanted, width, :body) else flow(manual, words, width, :body)
+  hanging(manual, marker, nesting.after_number(words), nesting.indent, width, :body)
+    else flow(manual, words, width, :body)
 }
 
-// Hangs words beside a marker. Returns none if there's no room for it.
+// Hangs words beside a marker, which is indented by `wanted`, or by less in a narrow window.
+// Returns none if the window can't even spare the marker's columns.
 fn hanging(
   manual: Manual,
   marker: Piece,
@@ -303,38 +297,25 @@ fn hanging(
     has_words(lines, manual, words) and carries(lines, [Line { pieces: [marker] }])
   }
 
-  column = try marker_column(marker, wanted, width)
-  margin = column + marker.width + 1
+  hang = marker.width + 1
+  margin = affordable_margin(wanted + hang, width)
+  column = try Size.of(margin - hang)
   var lines = indent(flow(manual, words, width - margin, role), margin)
 
-  // A step has only its number if an example opens on its line.
+  // An item may have only its marker, if an example opens on its line.
   if lines.is_empty() { lines.push(Line {}) }
   lines[0].prepend(Piece { ..marker, column })
   lines
 }
 
-// Indents a marker by `wanted`, or by less in a narrow window. Returns none if the window can't
-// even spare the marker's columns.
-fn marker_column(marker: Piece, wanted: Size, width: Width) -> Size? {
-  hang = marker.width + 1
-  Size.of(affordable_margin(wanted + hang, width) - hang)
-}
-
 const example_margin = 2
 
-fn example_lines(
-  manual: Manual,
-  written: [Span],
-  bullet_indent: Size?,
-  width: Width,
-) -> List<Line> {
+fn example_lines(manual: Manual, written: [Span], nesting: Nesting, width: Width) -> List<Line> {
   claim every words in written { has_words(result, manual, words) }
 
-  var lines = List<Line>()
-  if bullet_indent is some(wanted) and marker_column(bullet(), wanted, width) is some(column) {
-    lines = [Line { pieces: [Piece { ..bullet(), column }] }, Line {}]
-  }
-
+  // The item that it begins, if any, is set out above it like an item with no text.
+  var lines = prose_lines(manual, Span { start: 0, end: 0 }, nesting, width)
+  if not lines.is_empty() { lines.push(Line {}) }
   for words in written { page.append(edit lines, example_line(manual, words, width)) }
 
   lines

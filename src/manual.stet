@@ -31,21 +31,27 @@ pub type Level = Int where 1 <= it <= 6
 // A numbered item's first word is its number, so that it can be searched for and is never left out.
 pub type Marker = bullet | number
 
+// Where a block stands in a list. `indent` is the columns that the items around it take, and
+// `marker` is that of the item that it begins. That block is prose, or an example if a bullet has
+// no text.
+pub data Nesting { indent: Size = 0, marker: Marker? = none }
+
+pub fn Nesting.has_number(self) -> Bool { @marker == :number }
+
+// Returns a block's words without the step's number, if it has one.
+pub fn Nesting.after_number(self, words: Span) -> Span {
+  Span { ..words, start: words.start + if @has_number() { 1 } else { 0 } }
+}
+
 pub type Align = left | center | right
 
 // `aligns` has an item for each column. The first row is the header. A row has the words of each of
 // its cells, and may stop short of the last columns.
 pub data Table { aligns: List<Align>, rows: List<List<Span>> }
 
-// `indent` is the columns that the list items around the block take. An example has the words of
-// each of its lines, and the first word's gap is that line's indentation. An item with no words
-// can't be a block, so if an example is all that a bullet has, it has that item's `bullet_indent`.
-pub type Shape =
-  | heading(Level)
-  | paragraph(indent: Size)
-  | item(indent: Size, marker: Marker)
-  | example(lines: List<Span>, bullet_indent: Size?)
-  | tabular(Table)
+// Prose is a paragraph or an item's text. An example has the words of each of its lines, and the
+// first word's gap is that line's indentation.
+pub type Shape = heading(Level) | prose | example(lines: List<Span>) | tabular(Table)
 
 pub type Tone = plain | caution | warning
 
@@ -57,6 +63,7 @@ pub data Note { first: Size, tone: Tone }
 // heading is a section too.
 pub data Block {
   shape: Shape,
+  nesting: Nesting,
   words: Span,
   opening_end: Size,  // the first word that's hidden by zooming out once
   section: Size,
@@ -73,8 +80,8 @@ pub spec fn row_has(row: [Span], count: Int, word: Int) -> Bool {
 // An example's lines, or a table's cells, have each of these words.
 pub spec fn Shape.covers(self, words: Span) -> Bool {
   match self {
-    :heading(_) | :paragraph(_) | :item(..) => true
-    :example(lines, _) => every word in words.start..words.end {
+    :heading(_) | :prose => true
+    :example(lines) => every word in words.start..words.end {
       any line in lines { line.start <= word < line.end }
     }
     :tabular(contents) => every word in words.start..words.end {
@@ -86,8 +93,8 @@ pub spec fn Shape.covers(self, words: Span) -> Bool {
 // None of an example's lines, or of a table's cells, goes beyond this word.
 pub spec fn Shape.ends_by(self, end: Int) -> Bool {
   match self {
-    :heading(_) | :paragraph(_) | :item(..) => true
-    :example(lines, _) => every line in lines { line.end <= end }
+    :heading(_) | :prose => true
+    :example(lines) => every line in lines { line.end <= end }
     :tabular(contents) => every row in contents.rows {
       every cell in row { cell.end <= end }
     }

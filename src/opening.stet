@@ -1,17 +1,16 @@
 // Finds a block's opening, which is what's left of it when the user zooms out once.
 import unicode
 import ./emphasis { is_quote_or_bracket }
-import ./manual { Manual, Shape, Span }
+import ./manual { Manual, Nesting, Shape, Span }
 
 // Returns the index of the word after the opening.
-pub fn end(manual: Manual, shape: Shape, words: Span) -> Size {
+pub fn end(manual: Manual, shape: Shape, nesting: Nesting, words: Span) -> Size {
   claim if shape.ends_by(words.end) { result <= words.end }
 
   match shape {
     :heading(_) => words.end
-    :paragraph(_) | :item(_, :bullet) => sentence_end(manual, words)
-    :item(_, :number) => sentence_end(manual, Span { ..words, start: words.start + 1 })
-    :example(lines, _) => lines[0].end
+    :prose => sentence_end(manual, nesting.after_number(words))
+    :example(lines) => lines[0].end
     :tabular(contents) => {
       // This is the header, unless that's blank.
       row = contents.rows.first_where(row => row[row.size - 1].end > words.start)

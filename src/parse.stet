@@ -3,7 +3,7 @@ import unicode
 import ./builder { Builder, Edition, has_several_words, no_break_space }
 import ./cells
 import ./line_breaks
-import ./manual { Level, Manual, Marker, Shape, Span, Tone }
+import ./manual { Level, Manual, Marker, Nesting, Span, Tone }
 
 pub fn parse(source: Str, edition: Edition = :current) -> Manual {
   claim result.is_sound()
@@ -151,31 +151,45 @@ fn Parser.read_block(edit self, lines: [SourceLine]) -> Size {
       @builder.add_heading(level, title)
       1
     }
-    :item(marker, text) => {
-      indent = @close_items(line)
-      marker_width = if marker is :bullet { 1 } else { text.find_or_end(' ') }
-      source_indent = indentation(line)
-      @items.push(OpenItem { source_indent, marker_width, text_indent: indent + marker_width + 1 })
-      ticks = item_fence(line) else return @read_prose(:item(indent, marker), text, lines)
-
-      // The item has only its number and the caption. With neither, the example takes its bullet.
-      own = "{if marker is :number { text[..marker_width] } else { "" }} {caption(line)}"
-      _ = @read_prose(:item(indent, marker), own, lines[..1])
-      @read_example(ticks, lines, bullet_indent: if own.is_blank() { indent } else { none })
-    }
+    :item(marker, text) => @read_item(marker, text, lines)
     :note => @read_note(lines)
-    :fence(ticks) => {
-      words = caption(line)
-      if not words.is_empty() {
-        _ = @read_prose(:paragraph(@close_items(line)), words, lines[..1])
-      }
-
-      @read_example(ticks, lines)
-    }
+    :fence(ticks) => @read_example(ticks, caption(line), none, lines)
     :table_row => @read_table(lines)
     :border if begins_table(lines) => @read_table(lines)
-    :text | :border => @read_prose(:paragraph(@close_items(line)), line, lines)
+    :text | :border => @read_prose(line, @close_items(line), lines)
   }
+}
+
+fn Parser.read_item(edit self, marker: Marker, text: Str, lines: [SourceLine]) -> Size {
+  line = lines[0].plain
+  item = @open_item(marker, text, line)
+  if item_fence(line) is some(ticks) {
+    number = if marker is :number { number_of(text) } else { "" }
+    @read_example(ticks, "{number} {caption(line)}", item, lines)
+  } else {
+    @read_prose(text, item, lines)
+  }
+}
+
+// Returns the number at the start of a numbered item's text, with its full stop or bracket.
+fn number_of(text: Str) -> Str { text.cut(' ').0 }
+
+// Opens the item that this line begins, and returns the nesting of its first block.
+fn Parser.open_item(edit self, marker: Marker, text: Str, line: Str) -> Nesting {
+  indent = @close_items(line).indent
+  marker_width = if marker is :number { number_of(text).size } else { 1 }
+  text_indent = indent + marker_width + 1
+  @items.push(OpenItem { source_indent: indentation(line), marker_width, text_indent })
+  Nesting { indent, marker }
+}
+
+// Closes the items that this line isn't indented under, and returns its nesting in the rest.
+fn Parser.close_items(edit self, line: Str) -> Nesting {
+  while @items.last() is some(item) and indentation(line) < item.source_indent + 2 {
+    _ = @items.pop()
+  }
+
+  Nesting { indent: @items.last()?.text_indent else 0 }
 }
 
 // A border belongs to a table only if it leads to a row.
@@ -191,19 +205,8 @@ fn Parser.read_table(edit self, lines: [SourceLine]) -> Size {
   count
 }
 
-// Closes the items that this line isn't indented under, and returns the indent of what's left.
-fn Parser.close_items(edit self, line: Str) -> Size {
-  while @items.last() is some(item) and indentation(line) < item.source_indent + 2 {
-    _ = @items.pop()
-  }
-
-  @items.last()?.text_indent else 0
-}
-
 // `first` is the first line without its mark.
-fn Parser.read_prose(edit self, shape: Shape, first: Str, lines: [SourceLine]) -> Size {
-  proved require shape is :paragraph(_) | :item(..)
-
+fn Parser.read_prose(edit self, first: Str, nesting: Nesting, lines: [SourceLine]) -> Size {
   var more = lines[1..].find_where(line => not @continues_prose(line.plain)) else lines.size - 1
   if begins_table(lines[1 + more..]) {
     // The borders just above a table are its own.
@@ -216,8 +219,7 @@ fn Parser.read_prose(edit self, shape: Shape, first: Str, lines: [SourceLine]) -
     text.add(line.plain.trim())
   }
 
-  _ = @builder.add_words(text)
-  @builder.end_block(shape)
+  @builder.add_prose(text, nesting)
   1 + more
 }
 
@@ -247,28 +249,41 @@ fn Parser.would_begin_list(self, line: Str) -> Bool {
   indentation(line) > item.source_indent + item.marker_width
 }
 
-// An example that's never closed runs to the end of the lines.
+// `lead` is the prose that goes above the example: its caption, after any step's number. `item` is
+// the item on whose line it opens. An example that's never closed runs to the end of the lines.
 fn Parser.read_example(
   edit self,
   ticks: Str,
+  lead: Str,
+  item: Nesting?,
   lines: [SourceLine],
-  bullet_indent: Size? = none,
 ) -> Size {
-  closing = lines[1..].find_where(line => closes(line.plain, ticks))
-  inside = if closing is some(count) { lines[1..1 + count] } else { lines[1..] }
-  if inside.find_where(line => not line.verbatim.is_blank()) is some(first)
-      and inside.find_last_where(line => not line.verbatim.is_blank()) is some(last) {
-    fence_indent = lines[0].widened().find_or_end('`')
-    var spans = List<Span>()
-    for line in inside[first..last + 1] {
-      spaced = line.widened()
-      spans.push(@builder.add_spaced_words(spaced[min(fence_indent, indentation(spaced))..]))
-    }
-
-    @builder.end_block(:example(spans, bullet_indent))
+  // The item begins with whichever block comes first.
+  var nesting = Nesting {}
+  if lead.is_blank() {
+    nesting = item else Nesting {}
+  } else {
+    @builder.add_prose(lead.trim(), item else @close_items(lines[0].plain))
   }
 
+  closing = lines[1..].find_where(line => closes(line.plain, ticks))
+  inside = if closing is some(count) { lines[1..1 + count] } else { lines[1..] }
+  @add_example(inside, lines[0].widened().find_or_end('`'), nesting)
   inside.size + if closing is none { 1 } else { 2 }
+}
+
+// The lines lose as much indentation as the opening backticks have, and blank ones at either end
+// are left out. If all are blank, there's no block.
+fn Parser.add_example(edit self, lines: [SourceLine], fence_indent: Size, nesting: Nesting) {
+  first = lines.find_where(line => not line.verbatim.is_blank()) else return
+  last = lines.find_last_where(line => not line.verbatim.is_blank()) else first
+  var spans = List<Span>()
+  for line in lines[first..last + 1] {
+    spaced = line.widened()
+    spans.push(@builder.add_spaced_words(spaced[min(fence_indent, indentation(spaced))..]))
+  }
+
+  @builder.end_block(:example(spans), nesting)
 }
 
 // An example ends at a line of as many backticks as began it, or more.

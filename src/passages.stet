@@ -50,11 +50,11 @@ pub fn Passages.new() -> Passages { Passages {} }
 pub fn Passages.of(manual: Manual) -> Passages {
   var all = List<Passage>(), word_ends = List<Size>(), headings = List<(Level, Digest)>()
   for block in manual.blocks {
-    has_number = block.shape is :item(_, :number)
+    has_number = block.nesting.has_number()
     for words in passage_spans(block) {
-      text = Span { ..words, start: words.start + if has_number { 1 } else { 0 } }
+      text = block.nesting.after_number(words)
       if has_number { word_ends.push(0) }
-      wording = digest(wording_of(manual, text, block.shape is :example(..), edit word_ends))
+      wording = digest(wording_of(manual, text, block.shape is :example(_), edit word_ends))
       if block.shape is :heading(level) {
         headings.retain(((outer, _)) => outer < level)
         headings.push((level, digest(u64.wrap(wording).le_bytes(), before: chain_of(headings))))
@@ -79,8 +79,8 @@ fn chain_of(headings: [(Level, Digest)]) -> Digest { headings.last()?.1 else 0 }
 
 fn passage_spans(block: Block) -> List<Span> {
   spans: List<Span> = match block.shape {
-    :heading(_) | :paragraph(_) | :item(..) => return [block.words]
-    :example(lines, _) => lines
+    :heading(_) | :prose => return [block.words]
+    :example(lines) => lines
     :tabular(contents) => contents.rows.map(row => Span { ..row[0], end: row[row.size - 1].end })
   }
 

@@ -30,9 +30,8 @@ pub fn shortened(block: Block, end: Size) -> Block {
   }
 
   shape = match block.shape {
-    :heading(_) | :paragraph(_) | :item(..) => block.shape
-    :example(lines, bullet_indent) =>
-      :example(lines.filter(line => line.start < end), bullet_indent)
+    :heading(_) | :prose => block.shape
+    :example(lines) => :example(lines.filter(line => line.start < end))
     :tabular(contents) => :tabular(Table {
       aligns: contents.aligns,
       rows: contents.rows.filter(row => row[0].start < end),
