@@ -1,7 +1,7 @@
 // The state of the interface around the reader, and what it tells the user.
 import file_details
 import ./bookmarks { Bookmark, Entry }
-import ./former
+import ./first_edition
 import ./manual { Direction, Manual, Span }
 import ./parse { parse }
 import ./places { Places }
@@ -38,7 +38,7 @@ pub fn App.open(file: Path, source: [u8], take manual: Manual) -> App {
 
   var places = Places.new(Store.of(file)), spot = Spot {}, notice = "Press ? for help"
   if not places.read() { notice = "Can't read saved places" }
-  renewals = former.renewals(places.known, source, manual)
+  renewals = first_edition.renewals(places.known, source, manual)
   if not renewals.is_empty() { _ = places.change(renewals) }
   if places.known.position is some(position) {
     spot = position.spot_in(manual)

@@ -11,19 +11,16 @@ import ./wrap
 
 pub const no_break_space = '\u{a0}'
 
-// The former edition of this program showed the backticks in a reference, and a space where a line
-// ended in a soft hyphen. A manual is read that way only to find what that edition saved.
-pub type Edition = current | former
-
-pub type Builder { pub readonly edition: Edition, manual: Manual = Manual {}, note: Note? = none }
+// `reference_text` returns what's shown of a part of a reference.
+pub type Builder { reference_text: fn(Str) -> Text, manual: Manual = Manual {}, note: Note? = none }
   claim are_in_order(@manual.words, @manual.text.size)
   claim are_tiled(@manual.blocks, @pending_words().start)
     and @pending_words().start <= @manual.words.size
 
-pub fn Builder.new(edition: Edition) -> Builder {
+pub fn Builder.new(take reference_text: fn(Str) -> Text) -> Builder {
   claim result.is_between_blocks()
 
-  Builder { edition }
+  Builder { reference_text }
 }
 
 // Every word so far is in a block.
@@ -55,11 +52,11 @@ pub fn Builder.add_words(edit self, text: Str) -> Span {
 }
 
 fn Builder.add_run(edit self, run: Run, outer: Emphasis, edit is_mid_word: Bool) {
-  may_have_code = run.kind is some(:reference(_)) and @edition is :current
+  is_reference = run.kind is some(:reference(_))
   var start: Size? = none
   for index, part in run.parts(outer) {
     if index > 0 { @change_emphasis(part.emphasis, is_mid_word) }
-    shown: Text = if may_have_code { inline.without_backticks(part.text) } else { part.text }
+    shown: Text = if is_reference { @reference_text(part.text) } else { part.text }
     for spaces, piece in shown.split(' ') {
       if spaces > 0 { is_mid_word = false }
       if piece.is_empty() { continue }

@@ -11,7 +11,7 @@
 //
 // Take care: the first two decide a passage's wording, whose digest is saved with each bookmark. If
 // either gives another answer, or a helper of theirs does, saved places seem to have changed though
-// their file hasn't. former.stet shows what it takes to regain them.
+// their file hasn't. first_edition.stet shows what it takes to regain them.
 import text_search
 import unicode
 

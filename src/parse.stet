@@ -1,14 +1,22 @@
 // Reads a manual's marks. Any text is a valid manual: what isn't a mark is shown as it's written.
 import unicode
-import ./builder { Builder, Edition, has_several_words, no_break_space }
+import ./builder { Builder, has_several_words, no_break_space }
 import ./cells
+import ./inline
 import ./line_breaks
 import ./manual { Level, Manual, Marker, Nesting, Span, Tone }
 
-pub fn parse(source: Str, edition: Edition = :current) -> Manual {
+// Today's rules are the defaults. Only first_edition.stet passes others, to regain old saved
+// places.
+pub data Rules {
+  joins_lines: fn(Str, Str) -> Bool = line_breaks.joins_lines,
+  reference_text: fn(Str) -> Text = inline.without_backticks,
+}
+
+pub fn parse(source: Str, rules: Rules = Rules {}) -> Manual {
   claim result.is_sound()
 
-  var parser = Parser { builder: Builder.new(edition) }
+  var parser = Parser { builder: Builder.new(rules.reference_text), joins_lines: rules.joins_lines }
   parser.read_blocks(clean(source))
   parser.builder.finish()
 }
@@ -117,7 +125,7 @@ fn indentation(line: Str) -> Size { line.bytes.skip(0, " ") }
 type OpenItem { source_indent: Size, marker_width: Size, text_indent: Size }
 
 // `items` goes from the outermost to the innermost.
-type Parser { builder: Builder, items: List<OpenItem> = [] }
+type Parser { builder: Builder, joins_lines: fn(Str, Str) -> Bool, items: List<OpenItem> = [] }
   claim @builder.is_between_blocks()
 
 // A note can't hold a heading or another note.
@@ -221,13 +229,6 @@ fn Parser.read_prose(edit self, first: Str, nesting: Nesting, lines: [SourceLine
 
   @builder.add_prose(text, nesting)
   1 + more
-}
-
-fn Parser.joins_lines(self, before: Str, after: Str) -> Bool {
-  match @builder.edition {
-    :current => line_breaks.joins_lines(before, after)
-    :former => line_breaks.splits_visibly(before, after)
-  }
 }
 
 fn Parser.continues_prose(self, line: Str) -> Bool {

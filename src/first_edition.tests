@@ -16,9 +16,9 @@ const pump = """
   | M8 | \u{a0} |
   """
 
-// The former edition's own file for that manual. It has a bookmark in each block but the heading,
+// The first edition's own file for that manual. It has a bookmark in each block but the heading,
 // and was left on "week.".
-const formerly_saved = """
+const saved_by_first_edition = """
   WnvX9uRWPTmC30lF3aQFngtsLdhdWYgq+k90ZXJtaW5hbCBmaXJzdC5EUHVtcB+8fmixHsEnCYNdiIuOAseFvDJiwxfSReSz
   9wA/qZYTb//L1zwBAT8jM+GVPjc6T4W8MmLDF9JF5LP3AD+plhNv/8vXPAEBP0A7rSAqondWwd5iCQ5TdGVuYW5jZSBldmVy
   eSB3ZWVrLkRQdW1wH6c6OcLhOSobg12Ii44Cx4W8MmLDF9JF5LP3AD+plhNv/8vXPAEBPyMz4ZU+NzpPhbwyYsMX0kXks/cA
@@ -29,8 +29,8 @@ const formerly_saved = """
   P6mWE2//y9c8AQE/4miLn6Pl037B3mIYHOAB
   """
 
-test "the bookmarks and the place that the former edition saved are on their words" {
-  restore_saved(pump, formerly_saved)
+test "the bookmarks and the place that the first edition saved are on their words" {
+  restore_saved(pump, saved_by_first_edition)
 
   // They're saved anew, so they then follow a revision like any others.
   for source in [pump, pump.replace("\u{ad}\n", "\u{ad}")] {
@@ -40,7 +40,7 @@ test "the bookmarks and the place that the former edition saved are on their wor
   }
 }
 
-test "a passage that gains a twin has changed, though the former edition could tell them apart" {
+test "a passage that gains a twin has changed, though the first edition could tell them apart" {
   visit("Oil the bear\u{ad}ings.", "lm")
   window = Window.open("Oil the bear\u{ad}\nings.\n\nOil the bear\u{ad}ings.")
   expect window.status().starts_with("That passage has changed") and window.bookmarked() == ""
@@ -67,7 +67,7 @@ const scraps: List<Text> = [
   "\n# W",
 ]
 
-test "every word that the former edition could bookmark is regained" (picks: List<u8>) {
+test "every word that the first edition could bookmark is regained" (picks: List<u8>) {
   var source = ""
   for index, part in picks.first_items(12)
       .map(pick => scraps[pick % scraps.size])
@@ -76,10 +76,10 @@ test "every word that the former edition could bookmark is regained" (picks: Lis
     source.add(if index == 0 { "w0x{part}" } else { "w{index}x{part}" })
   }
 
-  (former, manual) = (parse(source, :former), parse(source))
-  for word in former.words {
-    text = former.text[word.start..word.end].replace("`", "")
-    var saved = Saved { bookmarks: [Bookmark.at(former, word.start, 1)] }
+  (earlier, manual) = (parse_as_first_edition(source), parse(source))
+  for word in earlier.words {
+    text = earlier.text[word.start..word.end].replace("`", "")
+    var saved = Saved { bookmarks: [Bookmark.at(earlier, word.start, 1)] }
     saved.apply(renewals(saved, source, manual))
 
     // A backtick that stood alone may be gone.
@@ -89,4 +89,10 @@ test "every word that the former edition could bookmark is regained" (picks: Lis
       expect manual.text[span.start..span.end].replace("`", "").contains(text)
     }
   }
+}
+
+test size_today {
+  "See `B-` ", "See B- terminal"     => 7
+  "main\u{ad} ", "main\u{ad}tenance" => 6
+  "Oil it ", "Dry it now"            => none
 }
