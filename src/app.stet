@@ -14,18 +14,21 @@ const help: [u8] = embed "help.md"
 const changed_notice = "That passage has changed"
 pub const no_bookmarks = "No bookmarks"
 
+// What the window shows above its status line.
+pub type Mode =
+  | reading
+  | help(own: Reader)     // The help is a manual too. The user's own waits here meanwhile.
+  | list(selected: Size)  // of bookmarks
+
 pub data App {
   file: Path,
   reader: Reader,
   places: Places = Places.new(none),
   // The bookmarks, as they are in the user's own manual.
   entries: List<Entry> = [],
-  // The help is a manual too, and takes the reader's place. Meanwhile the user's own waits here.
-  set_aside: Reader? = none,
-  // What has been typed after the slash, while a search is being entered.
+  mode: Mode = :reading,
+  // What has been typed after the slash, while a search of the manual or the help is being entered.
   query: Text? = none,
-  // The index of the selected entry, while the list of bookmarks is open.
-  selected: Size? = none,
   // Shown on the status line until the next key.
   notice: Text = "",
 }
@@ -53,16 +56,17 @@ pub fn App.open(file: Path, source: [u8], take manual: Manual) -> App {
 
 // Saves the position in the user's own manual, and never that in the help.
 pub fn App.save_position(edit self) {
-  position = @set_aside?.position() else @reader.position()
+  position = if @mode is :help(own) { own.position() } else { @reader.position() }
   _ = @places.change([:leave(position)])
 }
 
 pub fn App.toggle_help(edit self) {
-  if @set_aside.take() is some(own) {
+  if @mode is :help(own) {
     @reader = own
+    @mode = :reading
   } else {
     help_reader = Reader.new(parse(help.utf8_lossy()), @reader.width, @reader.height)
-    @set_aside = replace(edit @reader, help_reader)
+    @mode = :help(replace(edit @reader, help_reader))
   }
 }
 
@@ -146,7 +150,7 @@ fn App.list_entries(edit self) {
 
 // The words to color, in order. The help has none.
 pub fn App.bookmarked_words(self) -> List<Span> {
-  if @set_aside is none { @entries.filter_map(entry => entry.word) } else { [] }
+  if @mode is :help(_) { [] } else { @entries.filter_map(entry => entry.word) }
 }
 
 // It goes by what this window shows, or else it could undo a change that the user hasn't seen.
@@ -187,11 +191,13 @@ fn App.change_bookmarks(edit self, changes: [Change], success: Str) {
 pub fn App.open_list(edit self) {
   _ = @places.read()
   @list_entries()
-  if @entries.is_empty() { @notice = no_bookmarks } else { @selected = 0 }
+  if @entries.is_empty() { @notice = no_bookmarks } else { @mode = :list(0) }
 }
 
+pub fn App.close_list(edit self) { @mode = :reading }
+
 // Selects the nearest entry to this index.
-pub fn App.select(edit self, index: Int) { @selected = max(min(index, @entries.size - 1), 0) }
+pub fn App.select(edit self, index: Int) { @mode = :list(max(min(index, @entries.size - 1), 0)) }
 
 pub fn App.remove_entry(edit self, index: Size) {
   entry = @entries.get(index) else return
@@ -201,7 +207,7 @@ pub fn App.remove_entry(edit self, index: Size) {
 
 pub fn App.go_to_entry(edit self, index: Size) {
   entry = @entries.get(index) else return
-  @selected = none
+  @close_list()
   if entry.word is none { @notice = changed_notice }
   @reader.jump_to_word(entry.word?.start else entry.bookmark.anchor.fallback(@reader.manual.value))
 }

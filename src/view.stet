@@ -34,7 +34,7 @@ pub fn show(edit app: App) {
 
 fn paint_body(edit frame: Frame, app: App) {
   reader = app.reader
-  selected = app.selected else return paint.text(edit frame, reader, app.bookmarked_words())
+  :list(selected) = app.mode else return paint.text(edit frame, reader, app.bookmarked_words())
   if app.entries.is_empty() { return frame.put(0, 0, no_bookmarks, Style {}) }
   rows = listing.screen(app.entries, selected, reader.width, reader.height)
   paint.list(edit frame, rows, selected)
@@ -42,7 +42,7 @@ fn paint_body(edit frame: Frame, app: App) {
 
 // Under the list, the titles above the reading position would seem to be an entry's.
 fn notice(app: App) -> Text {
-  if app.selected is some(index) and app.notice.is_empty() {
+  if app.mode is :list(index) and app.notice.is_empty() {
     return if app.entries.is_empty() {
       "Esc closes"
     } else {
@@ -66,7 +66,7 @@ fn search_prompt(edit app: App) {
 fn press(edit app: App, key: Key, mods: Mods) -> Bool {
   if mods is not :plain | :shift { return false }
   app.notice.clear()
-  if app.selected is some(index) { return press_in_list(edit app, key, index) }
+  if app.mode is :list(index) { return press_in_list(edit app, key, index) }
   edit reader = app.reader
   match key {
     :down | :char('j') => reader.move_by_line(:forward)
@@ -87,11 +87,11 @@ fn press(edit app: App, key: Key, mods: Mods) -> Bool {
     :char('n') => app.next_match(:forward)
     :char('N') => app.next_match(:backward)
     :escape => reader.clear_search()
-    :char('m') if app.set_aside is none => app.toggle_bookmark()
-    :char('\'') if app.set_aside is none => app.open_list()
-    :char('r') if app.set_aside is none => app.reload()
+    :char('m') if app.mode is :reading => app.toggle_bookmark()
+    :char('\'') if app.mode is :reading => app.open_list()
+    :char('r') if app.mode is :reading => app.reload()
     :char('?') => app.toggle_help()
-    :char('q') if app.set_aside is not none => app.toggle_help()
+    :char('q') if app.mode is :help(_) => app.toggle_help()
     :char('q') => ui.quit()
     else => return false
   }
@@ -105,7 +105,7 @@ fn press_in_list(edit app: App, key: Key, selected: Size) -> Bool {
     :up | :char('k') => app.select(selected - 1)
     :enter => app.go_to_entry(selected)
     :char('d') => app.remove_entry(selected)
-    :escape | :char('q') => app.selected = none
+    :escape | :char('q') => app.close_list()
     else => return false
   }
 
