@@ -1,4 +1,5 @@
-// A place, described so that it can be found again in another revision of the manual.
+// A place, described so that it can be found again in another revision of the manual. The top of
+// position.stet sets it beside the other ways to say where the user is.
 import ./manual { Manual }
 import ./passages { Identity }
 

@@ -4,9 +4,10 @@ import ./bookmarks { Bookmark, Entry }
 import ./first_edition
 import ./manual { Direction, Manual, Span }
 import ./parse { parse }
-import ./places { Places }
-import ./reader { Reader, Spot }
+import ./position { Spot }
+import ./reader { Reader }
 import ./saved { Change }
+import ./saved_copy { SavedCopy }
 import ./store { Store }
 
 const help: [u8] = embed "help.md"
@@ -23,7 +24,7 @@ pub type Mode =
 pub data App {
   file: Path,
   reader: Reader,
-  places: Places = Places.new(none),
+  places: SavedCopy = SavedCopy.new(none),
   // The bookmarks, as they are in the user's own manual.
   entries: List<Entry> = [],
   mode: Mode = :reading,
@@ -39,7 +40,7 @@ pub fn App.open(file: Path, source: [u8], take manual: Manual) -> App {
   require manual.words.size > 0
   proved require manual.is_sound()
 
-  var places = Places.new(Store.of(file)), spot = Spot {}, notice = "Press ? for help"
+  var places = SavedCopy.new(Store.of(file)), spot = Spot {}, notice = "Press ? for help"
   if not places.read() { notice = "Can't read saved places" }
   renewals = first_edition.renewals(places.known, source, manual)
   if not renewals.is_empty() { _ = places.change(renewals) }
@@ -119,7 +120,7 @@ pub fn App.reload(edit self) {
   // A link that has been pointed at another file leads to another manual's saved places.
   if Store.of(@file) is some(store) and not @places.is_in(store) {
     @save_position()
-    @places = Places.new(store)
+    @places = SavedCopy.new(store)
   }
 
   // In a narrow window the end of a notice is cut off, so the warning comes first.

@@ -71,8 +71,8 @@ fn named_reference(text: Str) -> Run? {
   target = try rest.strip_prefix("](#")
   name_end = try target.bytes.find_in(name_ends)
   after = try target[name_end..].strip_prefix(")")
-  anchor = Target { text: target[..name_end], is_anchor: true }
-  Run { text: shown, size_in_file: text.size - after.size, kind: :reference(anchor) }
+  fragment = Target { text: target[..name_end], is_fragment: true }
+  Run { text: shown, size_in_file: text.size - after.size, kind: :reference(fragment) }
 }
 
 // Stopping at either bracket keeps a line full of unclosed ones from being scanned again and again.

@@ -18,28 +18,28 @@ pub data Identity {
 }
 
 // `index` is that of a passage with this wording and chain.
-data Entry { wording: Digest, chain: Digest, index: Size }
+data SortKey { wording: Digest, chain: Digest, index: Size }
 
 pub type Passages {
   pub readonly all: List<Passage> = [],
   // Where each of the manual's words ends in its passage's wording. A step's number ends at 0.
   pub readonly word_ends: List<Size> = [],
-  // An entry for each passage, sorted by its fields. A map would take twice the memory.
-  entries: List<Entry> = [],
+  // A key for each passage, sorted by its fields. A map would take twice the memory.
+  keys: List<SortKey> = [],
 }
-  claim every entry in @entries {
-    entry.index < @all.size and entry == entry_for(@all[entry.index], entry.index)
+  claim every key in @keys {
+    key.index < @all.size and key == key_for(@all[key.index], key.index)
   }
-  claim every index, passage in @all { @entries.has(entry_for(passage, index)) }
-  claim every j in 0..@entries.size {
-    every i in 0..j { @entries[i].is_before(@entries[j]) }
+  claim every index, passage in @all { @keys.has(key_for(passage, index)) }
+  claim every j in 0..@keys.size {
+    every i in 0..j { @keys[i].is_before(@keys[j]) }
   }
 
-fn entry_for(passage: Passage, index: Size) -> Entry {
-  Entry { wording: passage.wording, chain: passage.chain, index }
+fn key_for(passage: Passage, index: Size) -> SortKey {
+  SortKey { wording: passage.wording, chain: passage.chain, index }
 }
 
-spec fn Entry.is_before(self, other: Entry) -> Bool {
+spec fn SortKey.is_before(self, other: SortKey) -> Bool {
   @wording < other.wording
     or (@wording == other.wording
       and (@chain < other.chain or (@chain == other.chain and @index < other.index)))
@@ -68,10 +68,10 @@ pub fn Passages.of(manual: Manual) -> Passages {
 }
 
 fn Passages.indexed(take all: List<Passage>, take word_ends: List<Size>) -> Passages {
-  var entries = List.filled_by(all.size, index => entry_for(all[index], index))
-  entries.sort_by_int(entry => entry.chain)
-  entries.sort_by_int(entry => entry.wording)
-  Passages { all, word_ends, entries }
+  var keys = List.filled_by(all.size, index => key_for(all[index], index))
+  keys.sort_by_int(key => key.chain)
+  keys.sort_by_int(key => key.wording)
+  Passages { all, word_ends, keys }
 }
 
 // Each heading has the chain that ends with it.
@@ -110,15 +110,15 @@ pub fn Passages.index_of(self, word: Size) -> Size {
   @all.partition_point(passage => passage.words.start <= word) - 1
 }
 
-fn Passages.alike(self, wording: Digest) -> [Entry] {
-  later = @entries[@entries.partition_point(entry => entry.wording < wording)..]
-  later[..later.partition_point(entry => entry.wording <= wording)]
+fn Passages.alike(self, wording: Digest) -> [SortKey] {
+  later = @keys[@keys.partition_point(key => key.wording < wording)..]
+  later[..later.partition_point(key => key.wording <= wording)]
 }
 
 // Of passages that are alike, returns those under this chain of titles.
-fn under(alike: [Entry], chain: Digest) -> [Entry] {
-  later = alike[alike.partition_point(entry => entry.chain < chain)..]
-  later[..later.partition_point(entry => entry.chain <= chain)]
+fn under(alike: [SortKey], chain: Digest) -> [SortKey] {
+  later = alike[alike.partition_point(key => key.chain < chain)..]
+  later[..later.partition_point(key => key.chain <= chain)]
 }
 
 spec fn Passages.is_unique(self, index: Size) -> Bool {

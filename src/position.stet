@@ -1,9 +1,28 @@
-// A Spot, described so that it can be carried into another revision of the manual.
+// Four things say where the user is. Two are only good in one revision of the manual, and each of
+// those has a counterpart that can be saved, and found again in another.
+//
+//                                        in one revision   in any revision
+//   a point in the text                  a place           an Anchor
+//   that, with the zoom and screen row   a Spot            a Position
+//
+// A place is a plain offset in the manual's text. The user's own is the *reading position*.
 import ./anchor { Anchor }
-import ./manual { Manual }
-import ./reader { Spot }
+import ./manual { Manual, Span }
 import ./zoom { Detail, Zoom }
 
+// `place` is inside a word. `row` is the screen row that it's on when the window allows, so a
+// window that shrinks and grows again looks as it did. `tall_match` is the match that was gone to,
+// if a pinned header would have hidden part of it.
+pub data Spot {
+  place: Size = 0,
+  row: Size = 0,
+  detail: Detail = Detail {},
+  tall_match: Span? = none,
+}
+
+pub fn Spot.moved(self, place: Size, row: Size) -> Spot { Spot { place, row, detail: @detail } }
+
+// A Spot, described so that it can be saved or carried into another revision.
 pub data Position {
   anchor: Anchor,
   row: Size,

@@ -3,8 +3,8 @@
 import ./layout { has_blocks, is_one_table, keeps_columns, lay_out }
 import ./manual { Direction, Manual, Mark, Span, Word }
 import ./page { Line, Page, has_word }
-import ./pinning { View }
-import ./position { Position }
+import ./pinning { Visible }
+import ./position { Position, Spot }
 import ./search
 import ./targets { Target }
 import ./viewport { Height }
@@ -13,18 +13,6 @@ import ./zoom { Detail, Zoom }
 
 // How many lines stay in sight beyond the reading position as it moves.
 const scroll_margin = 2
-
-// Where the user is. `place` is an offset in the manual's text, inside a word. `row` is the screen
-// row that it's on when the window allows, so a window that shrinks and grows again looks as it
-// did. `tall_match` is the match that was gone to, if a pinned header would have hidden part of it.
-pub data Spot {
-  place: Size = 0,
-  row: Size = 0,
-  detail: Detail = Detail {},
-  tall_match: Span? = none,
-}
-
-fn Spot.moved(self, place: Size, row: Size) -> Spot { Spot { place, row, detail: @detail } }
 
 // The large fields are Frozen because the state is copied for each key.
 pub type Reader {
@@ -160,11 +148,11 @@ fn Reader.word_lines(self) -> Span {
   Span { start: @line_of(word.start), end: @line_of(word.end - 1) + 1 }
 }
 
-fn Reader.view(self) -> View {
+fn Reader.visible(self) -> Visible {
   line = @line()
   plain = viewport.visible_lines(@page.lines.size, @height, line, @spot.row, @word_lines())
-  if @spot.tall_match is some(text) and @is_crowded_out(text) { return View { lines: plain } }
-  pinning.view(@page.value, @height, plain, line)
+  if @spot.tall_match is some(text) and @is_crowded_out(text) { return Visible { lines: plain } }
+  pinning.pin_header(@page.value, @height, plain, line)
 }
 
 fn Reader.headroom(self, line: Int) -> Size { pinning.headroom(@page.value, @height, line) }
@@ -187,14 +175,14 @@ pub fn Reader.screen(self) -> Screen {
   claim result.pinned.is_empty() or any grid in @page.grids {
     is_one_table(@page.lines, grid, @manual.value, @width, @spot.detail)
       and result.pinned == @page.lines[grid.start..grid.body]
-      and grid.body <= @view().lines.start < grid.end
-      and result.lines == @page.lines[@view().lines.start..@view().lines.end]
+      and grid.body <= @visible().lines.start < grid.end
+      and result.lines == @page.lines[@visible().lines.start..@visible().lines.end]
   }
 
-  view = @view()
+  visible = @visible()
   Screen {
-    pinned: @page.lines[view.pinned.start..view.pinned.end],
-    lines: @page.lines[view.lines.start..view.lines.end],
+    pinned: @page.lines[visible.pinned.start..visible.pinned.end],
+    lines: @page.lines[visible.lines.start..visible.lines.end],
   }
 }
 
@@ -219,15 +207,15 @@ pub fn Reader.move_by_line(edit self, direction: Direction) {
 
 // Moves to a place nearby, and scrolls as little as it can.
 fn Reader.step_to(edit self, place: Size) {
-  view = @view()
-  margin = min(scroll_margin, (@height - view.pinned.size() - 1) / 2)
+  visible = @visible()
+  margin = min(scroll_margin, (@height - visible.pinned.size() - 1) / 2)
   line = @line_of(place)
   row = if line > @line() {
-    min(view.row_of(line), @height - 1 - margin)
+    min(visible.row_of(line), @height - 1 - margin)
   } else if line < @line() {
-    max(view.row_of(line), @headroom(line - margin) + margin)
+    max(visible.row_of(line), @headroom(line - margin) + margin)
   } else {
-    view.row_of(line)
+    visible.row_of(line)
   }
 
   @spot = @spot.moved(place, row)
@@ -235,12 +223,12 @@ fn Reader.step_to(edit self, place: Size) {
 
 // Turns the page, with a line of overlap. The reading position goes to where reading continues.
 pub fn Reader.move_by_page(edit self, direction: Direction) {
-  view = @view()
+  visible = @visible()
 
   // Going forward, `top` is to be just beneath any pinned header. Going back, that may cover it.
   top = match direction {
-    :forward => view.lines.start + max(@height - view.pinned.size() - 1, 1)
-    :backward => view.lines.start - max(@height - 1, 1)
+    :forward => visible.lines.start + max(@height - visible.pinned.size() - 1, 1)
+    :backward => visible.lines.start - max(@height - 1, 1)
   }
 
   line = match direction {
@@ -430,13 +418,13 @@ fn Reader.bring_into_view(edit self, text: Span) {
 
   var spot = @spot.moved(text.start, @spot.row)
   if not @exposes(text) { spot.detail.opened = @manual.section_at(text.start) }
-  before: View? = if spot.detail == @spot.detail { @view() } else { none }
+  before: Visible? = if spot.detail == @spot.detail { @visible() } else { none }
   @go_to(spot)
 
   line = @line_of(text.start)
   lines = @lines_of(text)
-  wanted = if before is some(view) and view.lines.includes(lines) {
-    view.row_of(line)
+  wanted = if before is some(visible) and visible.lines.includes(lines) {
+    visible.row_of(line)
   } else {
     @landing_row()
   }
@@ -455,7 +443,7 @@ pub fn Reader.next_reference(edit self, direction: Direction) -> Bool {
   }
 
   claim @spot.detail == old @spot.detail and (result or @spot == old @spot)
-  claim if result and @view() != (old self).view() {
+  claim if result and @visible() != (old self).visible() {
     @can_return(old self)
   } else {
     @has_history_of(old self)
@@ -464,11 +452,11 @@ pub fn Reader.next_reference(edit self, direction: Direction) -> Bool {
   shown = @manual.marks.filter(mark => @offers(mark)).map(mark => mark.span)
   index = search.next(shown, @cursor(), direction) else return false
   origin = @spot
-  before = @view()
+  before = @visible()
   @bring_into_view(shown[index])
 
   // Picking a reference on the screen is a step, like an arrow key's. Leaving the screen is a jump.
-  if @view() != before { @remember(origin) }
+  if @visible() != before { @remember(origin) }
   true
 }
 

@@ -3,8 +3,9 @@ import text_search
 import unicode
 import ./manual { Span }
 
-// What a reference names, as it was written. An *anchor* is a target that comes after `(#`.
-pub data Target { text: Text, is_anchor: Bool = false }
+// What a reference names, as it was written. A *fragment* is a target that comes after `(#`, as in
+// a URL.
+pub data Target { text: Text, is_fragment: Bool = false }
 
 // Each map leads to the sections that have a key, in order. They're tried in this order, so that
 // "C" and "C++" can be told apart though they have one slug.
@@ -29,7 +30,7 @@ pub fn Targets.add(edit self, section: Size, title: Str, name: Str?) {
   @by_title.get_or_insert(folded_key(title), []).push(section)
   bare = BareTitle.of(title)
   @by_bare_title.get_or_insert(bare, []).push(section)
-  @by_bare_title.get_or_insert(bare.for_anchor(), []).push(section)
+  @by_bare_title.get_or_insert(bare.as_fragment(), []).push(section)
   @by_slug.get_or_insert(bare.slug, []).push(section)
 }
 
@@ -40,7 +41,7 @@ pub fn Targets.find(self, target: Target, scopes: [Span]) -> Size? {
   claim if result is some(section) { @best_matches(target).has(section) }
 
   matches = @best_matches(target)
-  if not target.is_anchor {
+  if not target.is_fragment {
     for scope in scopes {
       if matches.find_where(section => scope.has(section)) is some(at) { return matches[at] }
     }
@@ -61,24 +62,24 @@ pub fn Targets.best_matches(self, target: Target) -> [Size] {
   if @by_title.get(folded) is some(found) { return found }
   bare = BareTitle.of(target.text)
   if bare.slug.is_empty() { return [] }
-  if not target.is_anchor { return @by_bare_title.get(bare) else [] }
-  if @by_bare_title.get(bare.for_anchor()) is some(found) { return found }
+  if not target.is_fragment { return @by_bare_title.get(bare) else [] }
+  if @by_bare_title.get(bare.as_fragment()) is some(found) { return found }
 
-  // Markdown's own anchor for "11.2 Fuses" is #112-fuses, so here alone the numbers may differ.
+  // Markdown's own fragment for "11.2 Fuses" is #112-fuses, so here alone the numbers may differ.
   are_plain = bare.numbers.all(number => number.trim_prefix("-").chars.all(unicode.is_digit))
   if are_plain { @by_slug.get(bare.slug) else [] } else { [] }
 }
 
 // A title without its punctuation, except for what belongs to its numbers.
-data BareTitle { slug: Text, numbers: List<Text>, is_anchor: Bool = false }
+data BareTitle { slug: Text, numbers: List<Text>, is_fragment: Bool = false }
 
 fn BareTitle.of(title: Str) -> BareTitle {
   BareTitle { slug: slug(title), numbers: numbers(title) + roman_numbers(title) }
 }
 
-// An anchor has hyphens for spaces, so it can't tell the number "1-5" from the two in "1 5".
-fn BareTitle.for_anchor(self) -> BareTitle {
-  BareTitle { slug: @slug, numbers: [@numbers.join("-")], is_anchor: true }
+// A fragment has hyphens for spaces, so it can't tell the number "1-5" from the two in "1 5".
+fn BareTitle.as_fragment(self) -> BareTitle {
+  BareTitle { slug: @slug, numbers: [@numbers.join("-")], is_fragment: true }
 }
 
 // Texts have the same one if they have the same letters, case, accents and punctuation.

@@ -164,9 +164,9 @@ test "a reference that repeats a title opens it, however either is written" (
 test "among any lookalikes, an exact name comes first and then an exact title" (
   drawn: List<(Lookalike, Lookalike?)>,
   wanted: Lookalike,
-  is_anchor: Bool,
+  is_fragment: Bool,
 ) {
-  var source = if is_anchor { "[x](#{lookalikes[wanted]})" } else { "[[{lookalikes[wanted]}]]" }
+  var source = if is_fragment { "[x](#{lookalikes[wanted]})" } else { "[[{lookalikes[wanted]}]]" }
   for index, (title, name) in drawn {
     source.add("\n# {lookalikes[title]}")
     if name is some(given) { source.add(" \{#{lookalikes[given]}}") }

@@ -6,7 +6,8 @@ import ./layout { lay_out }
 import ./manual { Span }
 import ./page { Line }
 import ./parse { parse }
-import ./reader { Reader, Spot }
+import ./position { Spot }
+import ./reader { Reader }
 import ./window { Window }
 import ./zoom { Detail, Zoom }
 

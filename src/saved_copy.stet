@@ -2,19 +2,19 @@
 import ./saved { Change, Saved }
 import ./store { Store }
 
-pub type Places {
+pub type SavedCopy {
   store: Store?,
   // What was last read or written, with the unsaved changes made to it.
   pub readonly known: Saved = Saved {},
   unsaved: List<Change> = [],
 }
 
-pub fn Places.new(take store: Store?) -> Places { Places { store } }
+pub fn SavedCopy.new(take store: Store?) -> SavedCopy { SavedCopy { store } }
 
-pub fn Places.is_in(self, store: Store) -> Bool { @store?.name == store.name }
+pub fn SavedCopy.is_in(self, store: Store) -> Bool { @store?.name == store.name }
 
 // Takes in what other windows have saved. Returns false if that's damaged or can't be read.
-pub fn Places.read(edit self) -> Bool {
+pub fn SavedCopy.read(edit self) -> Bool {
   store = @store else return true
   match store.read() catch _ { return false } {
     :missing => {}
@@ -29,7 +29,7 @@ pub fn Places.read(edit self) -> Bool {
 }
 
 // Makes the changes, and saves them with any earlier ones that weren't. Returns false if it can't.
-pub fn Places.change(edit self, changes: [Change]) -> Bool {
+pub fn SavedCopy.change(edit self, changes: [Change]) -> Bool {
   @known.apply(changes)
   @unsaved.extend(changes)
   store = @store else return false
