@@ -1,13 +1,10 @@
 // The state of the interface around the reader, and what it tells the user.
 import file_details
-import ./bookmarks { Bookmark, Entry }
-import ./first_edition
+import ./keeper { Keeper, Outcome }
 import ./manual { Direction, Manual, Span }
 import ./parse { parse }
 import ./position { Spot }
 import ./reader { Reader }
-import ./saved { Change }
-import ./saved_copy { SavedCopy }
 import ./store { Store }
 
 const help: [u8] = embed "help.md"
@@ -24,9 +21,7 @@ pub type Mode =
 pub data App {
   file: Path,
   reader: Reader,
-  places: SavedCopy = SavedCopy.new(none),
-  // The bookmarks, as they are in the user's own manual.
-  entries: List<Entry> = [],
+  keeper: Keeper = Keeper.new(none),
   mode: Mode = :reading,
   // What has been typed after the slash, while a search of the manual or the help is being entered.
   query: Text? = none,
@@ -40,25 +35,22 @@ pub fn App.open(file: Path, source: [u8], take manual: Manual) -> App {
   require manual.words.size > 0
   proved require manual.is_sound()
 
-  var places = SavedCopy.new(Store.of(file)), spot = Spot {}, notice = "Press ? for help"
-  if not places.read() { notice = "Can't read saved places" }
-  renewals = first_edition.renewals(places.known, source, manual)
-  if not renewals.is_empty() { _ = places.change(renewals) }
-  if places.known.position is some(position) {
+  var keeper = Keeper.new(Store.of(file)), spot = Spot {}
+  loaded = keeper.load(source, manual)
+  var notice = if loaded.is_readable { "Press ? for help" } else { "Can't read saved places" }
+  if loaded.position is some(position) {
     spot = position.spot_in(manual)
     if position.has_changed(manual) { notice = changed_notice }
   }
 
   // The view gives it the window's real size.
-  var app = App { file, reader: Reader.new(manual, 80, 24, spot), places, notice }
-  app.carry_bookmarks()
-  app
+  App { file, reader: Reader.new(manual, 80, 24, spot), keeper, notice }
 }
 
 // Saves the position in the user's own manual, and never that in the help.
 pub fn App.save_position(edit self) {
   position = if @mode is :help(own) { own.position() } else { @reader.position() }
-  _ = @places.change([:leave(position)])
+  @keeper.save_position(position)
 }
 
 pub fn App.toggle_help(edit self) {
@@ -117,97 +109,48 @@ pub fn App.reload(edit self) {
     return
   }
 
-  // A link that has been pointed at another file leads to another manual's saved places.
-  if Store.of(@file) is some(store) and not @places.is_in(store) {
-    @save_position()
-    @places = SavedCopy.new(store)
-  }
-
   // In a narrow window the end of a notice is cut off, so the warning comes first.
-  has_changed = @reader.position().has_changed(manual)
-  @notice = if has_changed { "{changed_notice} · Reloaded" } else { "Reloaded" }
+  position = @reader.position()
+  @notice = if position.has_changed(manual) { "{changed_notice} · Reloaded" } else { "Reloaded" }
   @reader = @reader.revised(manual)
-  _ = @places.read()
-  @carry_bookmarks()
-}
-
-// Saves the bookmarks as they are in this revision, so that the next is compared with it. This is
-// only for a file that has just been read, since a window can have an older one than they came
-// from.
-fn App.carry_bookmarks(edit self) {
-  var changes = List<Change>()
-  for bookmark in @places.known.bookmarks {
-    carried = bookmark.carried(@reader.manual.value) else continue
-    if carried != bookmark { changes.push(:carry(carried)) }
-  }
-
-  if not changes.is_empty() { _ = @places.change(changes) }
-  @list_entries()
-}
-
-fn App.list_entries(edit self) {
-  @entries = bookmarks.entries(@places.known.bookmarks, @reader.manual.value)
+  @keeper.reload(Store.of(@file), position, @reader.manual.value)
 }
 
 // The words to color, in order. The help has none.
 pub fn App.bookmarked_words(self) -> List<Span> {
-  if @mode is :help(_) { [] } else { @entries.filter_map(entry => entry.word) }
+  if @mode is :help(_) { [] } else { @keeper.words() }
 }
 
-// It goes by what this window shows, or else it could undo a change that the user hasn't seen.
+table notice_of(outcome: Outcome) -> Str {
+  :added   => "Bookmarked"
+  :removed => "Bookmark removed"
+  :unsaved => "Can't save"
+}
+
 pub fn App.toggle_bookmark(edit self) {
-  word = @reader.word().span()
-  if @entries.first_where(entry => entry.word == word) is some(entry) {
-    return @remove_bookmark(entry)
-  }
-
-  var changes = List<Change>()
-  if @read_bookmarks_on(word).is_empty() {
-    id = Random.below(Int.max_value())
-    changes.push(:add(Bookmark.at(@reader.manual.value, word.start, id)))
-  }
-
-  @change_bookmarks(changes, "Bookmarked")
-}
-
-fn App.remove_bookmark(edit self, entry: Entry) {
-  var ids: List<Int> = [entry.bookmark.id]
-  if entry.word is some(word) { ids.append(@read_bookmarks_on(word)) }
-  @change_bookmarks(ids.map(id => Change.remove(id)), "Bookmark removed")
-}
-
-// Returns the ids of the bookmarks that are on a word now, whichever windows made them.
-fn App.read_bookmarks_on(edit self, word: Span) -> List<Int> {
-  _ = @places.read()
-  @places.known.bookmarks
-    .filter(bookmark => bookmark.entry(@reader.manual.value).word == word)
-    .map(bookmark => bookmark.id)
-}
-
-fn App.change_bookmarks(edit self, changes: [Change], success: Str) {
-  @notice = if @places.change(changes) { success } else { "Can't save" }
-  @list_entries()
+  @notice = notice_of(@keeper.toggle(@reader.word().span(), @reader.manual.value))
 }
 
 pub fn App.open_list(edit self) {
-  _ = @places.read()
-  @list_entries()
-  if @entries.is_empty() { @notice = no_bookmarks } else { @mode = :list(0) }
+  @keeper.refresh(@reader.manual.value)
+  if @keeper.entries.is_empty() { @notice = no_bookmarks } else { @mode = :list(0) }
 }
 
 pub fn App.close_list(edit self) { @mode = :reading }
 
 // Selects the nearest entry to this index.
-pub fn App.select(edit self, index: Int) { @mode = :list(max(min(index, @entries.size - 1), 0)) }
+pub fn App.select(edit self, index: Int) {
+  @mode = :list(max(min(index, @keeper.entries.size - 1), 0))
+}
 
 pub fn App.remove_entry(edit self, index: Size) {
-  entry = @entries.get(index) else return
-  @remove_bookmark(entry)
+  entry = @keeper.entries.get(index) else return
+  @notice = notice_of(@keeper.remove(entry, @reader.manual.value))
   @select(index)
 }
 
 pub fn App.go_to_entry(edit self, index: Size) {
-  entry = @entries.get(index) else return
+  entry = @keeper.entries.get(index) else return
   @close_list()
   if entry.word is none { @notice = changed_notice }
   @reader.jump_to_word(entry.word?.start else entry.bookmark.anchor.fallback(@reader.manual.value))

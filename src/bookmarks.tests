@@ -70,7 +70,7 @@ test "m on the same word in two windows doesn't undo the first window's change" 
 test "two bookmarks that wrapping puts on one word are removed together" {
   visit("The CP-\n40 pump", "lmlm")
   var window = Window.open("The CP-40 pump")
-  expect window.word() == "CP-40" and window.app.entries.size == 1
+  expect window.word() == "CP-40" and window.app.keeper.entries.size == 1
   window.press("m")
   expect Window.open("The CP-\n40 pump").bookmarked() == ""
 }
@@ -95,7 +95,7 @@ test "a passage that moved isn't taken for a new one where it used to be" {
   look_at(edit window, "# Pump\n# Motor\nDrain it.", is_reload)
   look_at(edit window, "# Pump\nDrain it.\n# Motor\nDrain it.", is_reload)
   window.press("Gh")
-  expect window.bookmarked() == "Drain" and window.app.entries[0].bookmark.title == "Motor"
+  expect window.bookmarked() == "Drain" and window.app.keeper.entries[0].bookmark.title == "Motor"
 }
 
 test "a window on an old revision can remove a bookmark that has been carried beyond it" {

@@ -35,18 +35,18 @@ pub fn show(edit app: App) {
 fn paint_body(edit frame: Frame, app: App) {
   reader = app.reader
   :list(selected) = app.mode else return paint.text(edit frame, reader, app.bookmarked_words())
-  if app.entries.is_empty() { return frame.put(0, 0, no_bookmarks, Style {}) }
-  rows = listing.screen(app.entries, selected, reader.width, reader.height)
+  if app.keeper.entries.is_empty() { return frame.put(0, 0, no_bookmarks, Style {}) }
+  rows = listing.screen(app.keeper.entries, selected, reader.width, reader.height)
   paint.list(edit frame, rows, selected)
 }
 
 // Under the list, the titles above the reading position would seem to be an entry's.
 fn notice(app: App) -> Text {
   if app.mode is :list(index) and app.notice.is_empty() {
-    return if app.entries.is_empty() {
+    return if app.keeper.entries.is_empty() {
       "Esc closes"
     } else {
-      "Bookmark {index + 1} of {app.entries.size}"
+      "Bookmark {index + 1} of {app.keeper.entries.size}"
     }
   }
 
