@@ -259,14 +259,12 @@ fn Parser.read_example(
   item: Nesting?,
   lines: [SourceLine],
 ) -> Size {
-  // The item begins with whichever block comes first.
-  var nesting = Nesting {}
-  if lead.is_blank() {
-    nesting = item else Nesting {}
-  } else {
+  if not lead.is_empty() {
     @builder.add_prose(lead.trim(), item else @close_items(lines[0].plain))
   }
 
+  // A bullet with nothing to see beside it goes to the example.
+  nesting = if item is some(bullet) and lead.is_blank() { bullet } else { Nesting {} }
   closing = lines[1..].find_where(line => closes(line.plain, ticks))
   inside = if closing is some(count) { lines[1..1 + count] } else { lines[1..] }
   @add_example(inside, lines[0].widened().find_or_end('`'), nesting)

@@ -119,6 +119,10 @@ test "a bullet stands above its example if there's room, and is left out if that
   expect window.text() == "•\n\n  ab …\n\n• Go"
 }
 
+test "a caption of only invisible words still has its words" {
+  expect parse("{each("", "- ")}```\u{200b} \u{200b}\na").text == "\u{200b} \u{200b}\na\n"
+}
+
 test "backticks that close on an item's own line open no example" {
   expect shown("1. ```a``` b\n2. c ```\n# d", 30) == "1. ``a`` b\n2. c ```\n\nd\n━"
 }
