@@ -1,3 +1,4 @@
+import ./sources { sample }
 import ./window { Window }
 
 const linked = """
@@ -134,8 +135,6 @@ test "the help has a search of its own, and keys that are typed at its prompt ar
     expect window.status().starts_with(notice)
   }
 }
-
-const sample: [u8] = embed "../samples/pump.md"
 
 test "the arrows, Page Up, Page Down, Home, End and = do what their other keys do" {
   (before, key, other) = each(

@@ -2,7 +2,8 @@ import clock { FakeRandom }
 import file_details
 import io
 import system { FakeDisk, FakeEnv }
-import ./window { Window, pump_and_motor, visit }
+import ./sources { pump_and_motor }
+import ./window { Window, visit }
 
 with Env = FakeEnv { vars: Map.of_pairs([("HOME", "/home/ann")]) },
   Fs, Disk, FileInfo, FileControl = FakeDisk.new(),

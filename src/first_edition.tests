@@ -1,4 +1,5 @@
 import system { FakeDisk, FakeEnv }
+import ./sources { jumble }
 import ./window { Window, restore_saved, visit }
 
 with Env = FakeEnv { vars: Map.of_pairs([("HOME", "/home/ann")]) },
@@ -69,10 +70,7 @@ const scraps: List<Text> = [
 
 test "every word that the first edition could bookmark is regained" (picks: List<u8>) {
   var source = ""
-  for index, part in picks.first_items(12)
-      .map(pick => scraps[pick % scraps.size])
-      .join("")
-      .split('W') {
+  for index, part in jumble(scraps, picks.first_items(12)).split('W') {
     source.add(if index == 0 { "w0x{part}" } else { "w{index}x{part}" })
   }
 

@@ -1,12 +1,11 @@
 import system { FakeDisk, FakeEnv }
 import ./bookmarks { Bookmark }
 import ./parse { parse }
-import ./window { Window, pump_and_motor, visit }
+import ./sources { jumble, pump_and_motor, sample }
+import ./window { Window, visit }
 
 with Env = FakeEnv { vars: Map.of_pairs([("HOME", "/home/ann")]) },
   Fs, Disk, FileInfo, FileControl = FakeDisk.new()
-
-const sample: [u8] = embed "../samples/pump.md"
 
 test "the list is in the manual's order, and Enter is a jump that opens the section" {
   var window = Window.open(sample.utf8_lossy())
@@ -224,7 +223,7 @@ test "any word that's bookmarked is listed at any size, with its start on the sc
   is_changed: Bool,
   rows: Rows,
 ) {
-  manual = parse(picks.first_items(16).map(pick => scraps[pick % scraps.size]).join(""))
+  manual = parse(jumble(scraps, picks.first_items(16)))
   entries = manual.words.map(word => Entry {
     bookmark: Bookmark.at(manual, word.start, word.start),
     word: if is_changed { none } else { word.span() },

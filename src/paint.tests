@@ -1,3 +1,4 @@
+import ./sources { picked }
 import ./window { Window }
 
 test "the status line has as many of the headings above as fit, and the progress" {
@@ -23,7 +24,7 @@ test "a match or a word that begins inside a cluster of letters is highlighted" 
 const letters: List<Text> = ["a", " ", "क", "\u{94d}", "\u{93f}", "ป", "\u{e34}", "👍", "\u{1f3fd}"]
 
 test "whatever is found is highlighted" (picks: List<u8>, part: (u8, u8)) {
-  written = picks.first_items(12).map(pick => letters[pick % letters.size])
+  written = picked(letters, picks.first_items(12))
   phrase = written[part.0 % (written.size + 1)..].first_items(1 + part.1 % 4).join("")
   if phrase.is_blank() { return }
   var window = Window.new("z{written.join("")}", 40, 3)

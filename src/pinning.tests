@@ -309,13 +309,10 @@ test "a table's rows are beneath its own header at every line, down and up" (
   var window = Window.new(manual_of(tables), size.0, size.1)
   wholes = [shown(tables[0].source('a'), size.0), shown(tables[1].source('b'), size.0)]
   for key in ["j", "k"] {
-    loop {
-      check_table(window, 'a', wholes[0].lines())
-      check_table(window, 'b', wholes[1].lines())
-      before = window.app.reader.spot
-      window.press(key)
-      if window.app.reader.spot == before { break }
-    }
+    window.press_until_still(key, now => {
+      check_table(now, 'a', wholes[0].lines())
+      check_table(now, 'b', wholes[1].lines())
+    })
   }
 }
 
@@ -344,12 +341,9 @@ test "turning the pages hides no row behind a header" (
   source = manual_of(tables)
   var window = Window.new(source, size.0, size.1), seen = Set<Text>()
   if not is_forward { window.press("G") }
-  loop {
-    for word in window.text().replace("│", " ").words() { seen.add(word) }
-    before = window.app.reader.spot
-    window.press(if is_forward { " " } else { "b" })
-    if window.app.reader.spot == before { break }
-  }
+  window.press_until_still(if is_forward { " " } else { "b" }, now => {
+    for word in now.text().replace("│", " ").words() { seen.add(word) }
+  })
 
   for word in window.app.reader.manual.text.words() { expect seen.has(word) }
 }

@@ -1,5 +1,6 @@
 import system { FakeDisk }
-import ./window { Window, pump_and_motor }
+import ./sources { pump_and_motor }
+import ./window { Window }
 
 with Fs, Disk, FileInfo, FileControl = FakeDisk.new()
 

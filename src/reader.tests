@@ -1,4 +1,5 @@
-import ./window { Window, numbered_words }
+import ./sources { numbered_words }
+import ./window { Window }
 
 test "the keys move by words and lines, and stop at the ends" {
   var window = Window.new("one two three\n\nfour five", 9, 10)

@@ -5,9 +5,7 @@ import extra/term_ui as ui
 import extra/tui
 import server/scenarios { HostProcess, becomes_true, main_host, start_command, write_file }
 import ./main
-import ./window { pump_and_motor }
-
-const sample: [u8] = embed "../samples/pump.md"
+import ./sources { pump_and_motor, sample }
 
 fn screen(reader: HostProcess) -> tui.Frame {
   var pane = tui.Pane.new(80, 24, 0)

@@ -1,6 +1,7 @@
 import io
 import system { FakeDisk, FakeEnv }
-import ./window { Window, pump_and_motor, restore_saved, visit }
+import ./sources { pump_and_motor }
+import ./window { Window, restore_saved, visit }
 
 with Env = FakeEnv { vars: Map.of_pairs([("HOME", "/home/ann")]) },
   Fs, Disk, FileInfo, FileControl = FakeDisk.new()

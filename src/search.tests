@@ -1,5 +1,6 @@
 import ./parse { parse }
-import ./window { Window, numbered_words }
+import ./sources { jumble, numbered_words }
+import ./window { Window }
 
 test "a phrase is found across lines, whatever its case, accents and spacing" {
   var window = Window.new("First close the\nInlet válve now.", 16, 5)
@@ -113,8 +114,6 @@ const scraps: List<Text> = [
   "`",
 ]
 
-fn jumble(picks: [u8]) -> Text { picks.map(pick => scraps[pick % scraps.size]).join("") }
-
 // Returns a jumble without its case, its accents, what's invisible, the spaces beside Japanese, and
 // all but one of each other run of spaces.
 fn simplified(text: Str) -> Text {
@@ -147,13 +146,13 @@ fn plain_search(text: Str, phrase: Str) -> List<Span> {
 }
 
 test "the matches are those of a plain search" (picks: List<u8>, typed: List<u8>) {
-  manual = parse(jumble(picks.first_items(60)))
-  phrase = jumble(typed.first_items(4)).replace("\n", " ")
+  manual = parse(jumble(scraps, picks.first_items(60)))
+  phrase = jumble(scraps, typed.first_items(4)).replace("\n", " ")
   expect find(manual, phrase) == plain_search(manual.text, phrase)
 }
 
 test "any part of a block is found, as a plain search finds it" (picks: List<u8>, part: (u8, u8)) {
-  manual = parse(jumble(picks.first_items(60)))
+  manual = parse(jumble(scraps, picks.first_items(60)))
   chars = manual.text.char_list()
   taken = chars[part.0 % (chars.size + 1)..].first_items(1 + part.1 % 8)
   phrase: Text = taken.map(char => "{char}").join("").cut('\n').0
@@ -348,7 +347,7 @@ test "a match can begin or end inside a letter such as ß, as the library's can"
   picks: List<u8>,
   part: (u8, u8),
 ) {
-  text = picks.map(pick => folding[pick % folding.size]).join("")
+  text = jumble(folding, picks)
   letters = text_search.fold(text)
   phrase = letters[part.0 % (letters.size + 1)..].first_bytes(1 + part.1 % 4)
   first = text_search.find_all(text, phrase).first()

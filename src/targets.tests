@@ -1,4 +1,5 @@
 import ./manual { Level }
+import ./sources { jumble }
 import ./window { Window, shown }
 
 // Presses Enter on the reference, and returns the heading that it opens. One that opens none has to
@@ -200,7 +201,7 @@ test "backticks in a reference aren't shown, searched or part of its target" {
 const scraps: List<Text> = ["`", "`", "`a`", "*", "**", " ", " ", "a", "B-", "+", ">", "(", "Go. "]
 
 test "a reference's marks are read as a heading's are" (picks: List<u8>) {
-  title = picks.first_items(12).map(pick => scraps[pick % scraps.size]).join("")
+  title = jumble(scraps, picks.first_items(12))
   if title.is_blank() { return }
   heading = shown("### {title}", 60)
   for reference in ["[[{title}]]", "[{title}](#a)"] {

@@ -8,6 +8,7 @@ import ./page { Line }
 import ./parse { parse }
 import ./position { Spot }
 import ./reader { Reader }
+import ./sources { jumble }
 import ./window { Window }
 import ./zoom { Detail, Zoom }
 
@@ -110,19 +111,15 @@ test "turning the pages passes over no line of text" (
   source = Draft.of(parts.first_items(4)).source
   var window = Window.new(source, columns, rows), seen = Set<Size>()
   if not is_forward { window.press("G") }
-  loop {
-    before = window.app.reader.spot
-    for line in window.app.reader.screen().lines {
+  window.press_until_still(if is_forward { " " } else { "b" }, now => {
+    for line in now.app.reader.screen().lines {
       for piece in line.pieces {
         if piece.content is :text(span) {
           seen.extend(List.filled_by(span.size(), i => span.start + i))
         }
       }
     }
-
-    window.press(if is_forward { " " } else { "b" })
-    if window.app.reader.spot == before { break }
-  }
+  })
 
   for word in parse(source).words {
     for place in word.start..word.end { expect seen.has(place) }
@@ -148,12 +145,9 @@ test "every word of very long and very wide blocks is drawn" {
   )
 
   var window = Window.new(source, each(12, 400), 100), seen = Set<Text>()
-  loop {
-    for word in window.text().replace("│", " ").words() { seen.add(word) }
-    before = window.app.reader.spot
-    window.press(" ")
-    if window.app.reader.spot == before { break }
-  }
+  window.press_until_still(" ", now => {
+    for word in now.text().replace("│", " ").words() { seen.add(word) }
+  })
 
   for word in source.words() { expect not word.starts_with("w") or seen.has(word) }
 }
@@ -266,10 +260,10 @@ test "reloading a file that's the same leaves the spot and every step as they we
 type Action = press(Press) | resize(Columns, Rows) | back | forward
 
 // The screen is only expected to look the same again in a window of the same size.
-data Visit { spot: Spot, size: (Int, Int), text: Text, word: Text }
+data Snapshot { spot: Spot, size: (Int, Int), text: Text, word: Text }
 
-fn visit(window: Window) -> Visit {
-  Visit {
+fn snapshot(window: Window) -> Snapshot {
+  Snapshot {
     spot: window.app.reader.spot,
     size: (window.frame.columns, window.frame.rows),
     text: window.text(),
@@ -278,15 +272,15 @@ fn visit(window: Window) -> Visit {
 }
 
 // Presses the key that retraces the last of `steps`, and notes where that was pressed.
-fn retrace(edit window: Window, key: Str, edit steps: List<Visit>, edit undone: List<Visit>) {
-  here = visit(window)
+fn retrace(edit window: Window, key: Str, edit steps: List<Snapshot>, edit undone: List<Snapshot>) {
+  here = snapshot(window)
   window.press(key)
   if steps.pop() is some(there) {
     undone.push(here)
     expect window.app.reader.spot == there.spot
-    if there.size == here.size { expect visit(window) == there }
+    if there.size == here.size { expect snapshot(window) == there }
   } else {
-    expect visit(window) == here
+    expect snapshot(window) == here
   }
 }
 
@@ -309,14 +303,14 @@ test "going back and forward agrees with two plain lists of places" (
 ) {
   linked = links.first_items(4).map(((phrase, heading)) => Part.body(:link(none, phrase, heading)))
   var window = Window.new(Draft.of(linked + parts).source, columns, rows)
-  var past = List<Visit>(), future = List<Visit>()
+  var past = List<Snapshot>(), future = List<Snapshot>()
   for action in actions {
     match action {
       :resize(width, height) => window.resize(width, height)
       :back | :press(:back) => retrace(edit window, "[", edit past, edit future)
       :forward | :press(:forward) => retrace(edit window, "]", edit future, edit past)
       :press(press) => {
-        (here, before) = (visit(window), window.app.reader)
+        (here, before) = (snapshot(window), window.app.reader)
         window.press(press.key)
         after = window.app.reader
         has_moved = after.spot.place != before.spot.place or after.spot.detail != before.spot.detail
@@ -440,7 +434,7 @@ test "no jumble of marks and odd characters stops the reader" (
   rows: Rows,
   phrase: (u8, u8),
 ) {
-  source = picks.map(pick => scraps[pick % scraps.size]).join("")
+  source = jumble(scraps, picks)
   if parse(source).words.is_empty() { return }
   var window = after_pressing(source, columns, rows, presses)
   var reader = copy window.app.reader
@@ -460,7 +454,7 @@ fn ink(text: Str) -> List<Char> {
 }
 
 test "all of a jumble's text reaches the screen" (picks: List<u8>, columns: Columns) {
-  source = picks.first_items(40).map(pick => scraps[pick % scraps.size]).join("")
+  source = jumble(scraps, picks.first_items(40))
   manual = parse(source)
   if manual.words.is_empty() or columns == 1 { return }
   screen = Window.new(source, columns, 200).text()

@@ -71,6 +71,16 @@ pub fn Window.press(edit self, keys: Str) {
   @render()
 }
 
+// Presses the key until the spot stops moving. `look` is given the window before each press.
+pub fn Window.press_until_still(edit self, key: Str, look: fn(Window)) {
+  loop {
+    look(self)
+    before = @app.reader.spot
+    @press(key)
+    if @app.reader.spot == before { return }
+  }
+}
+
 pub fn Window.resize(edit self, columns: Int, rows: Int) {
   @session.resize((columns, rows))
   @render()
@@ -112,20 +122,5 @@ pub fn Window.bookmarked(self) -> Text {
 // The whole manual as it looks at this width.
 pub fn shown(source: Str, columns: Int) -> Text { Window.new(source, columns, 100).text() }
 
-// A paragraph of the words w1, w2 and so on.
-pub fn numbered_words(count: Size) -> Text { List.filled_by(count, i => "w{i + 1}").join(" ") }
-
 // The titles above the reading position.
 pub fn Window.section(self) -> Text { @app.reader.manual.trail(@app.reader.spot.place).join(" › ") }
-
-// Two procedures with the same title, and a step in common.
-pub const pump_and_motor = """
-  # Pump
-  ## Removal
-  1. Drain it.
-  2. Undo the four bolts.
-  # Motor
-  ## Removal
-  1. Drain it.
-  2. Lift it clear.
-  """
