@@ -12,6 +12,8 @@ const linked = """
   Gears.
   """
 
+// Following references
+
 test "Tab and Shift-Tab visit the references, and go round at the ends" {
   var window = Window.new(linked, 30, 5)
   for (keys, word) in [("\t", "lip"), ("\t", "(the"), ("\t\t\t", "lip"), ("\x1b[Z", "this.")] {
@@ -47,17 +49,7 @@ test "when zoomed out, Tab passes over hidden references, and Enter opens the ta
   expect window.status().starts_with("No references")
 }
 
-test "an opening sentence doesn't end inside a reference" {
-  var window = Window.new("See [[4. Seals]] now. Go.", 30, 5)
-  window.press("-")
-  expect window.text() == "See 4. Seals now. …"
-}
-
-test "an exact title beats a similar one, and the first of two equal ones wins" {
-  var window = Window.new("[[C++]]\n# C\n# C++\nfirst\n# C++\nsecond", 30, 3)
-  window.press("\rj")
-  expect window.word() == "first"
-}
+// Going back and forward
 
 test "going back retraces each jump to the same screen, and going forward repeats it" {
   var window = Window.new(linked, 24, 6), screens = List<(Text, Text)>()
@@ -109,6 +101,8 @@ test "moving, zooming and opening a section keep the steps that were undone" {
   expect window.word() == "Gears."
 }
 
+// The help
+
 test "the help opens over the manual, and closing it returns to the same word" {
   var window = Window.new(linked, 60, 20)
   window.press("\t?")
@@ -135,6 +129,8 @@ test "the help has a search of its own, and keys that are typed at its prompt ar
     expect window.status().starts_with(notice)
   }
 }
+
+// Other keys
 
 test "the arrows, Page Up, Page Down, Home, End and = do what their other keys do" {
   (before, key, other) = each(

@@ -75,25 +75,6 @@ test "other asterisks, and all underscores, stay as they're written" {
   expect shown("| *a | b* |\n```\n*c*", 20) == "*a │ b*\n\n  *c*"
 }
 
-test "a target is what its reference shows" {
-  var window = Window.new("[[**C++**]]\n# C\n# *C++*", 30, 2)
-  window.press("\r")
-  expect window.text() == "C++"
-}
-
-test "a sentence can end inside emphasis, and before any word that opens it" {
-  (source, opening) = each(
-    ("**Stop it. Then wait.**", "Stop it. …"),
-    ("*Set 1.5 in. or less.* Go.", "Set 1.5 in. or less. …"),
-    ("Stop it. *pumpctl* can.", "Stop it. …"),
-    ("Stop it. **10** s will do.", "Stop it. …"),
-  )
-
-  var window = Window.new(source, 40, 3)
-  window.press("-")
-  expect window.text() == opening
-}
-
 const phrases: List<Text> = [
   "A", "Do not", "É b. C", "日本", "`X *y*`", "[[A]]", "[B c](#a)", "“D”",
 ]

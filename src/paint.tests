@@ -1,16 +1,7 @@
 import ./sources { picked }
 import ./window { Window }
 
-test "the status line has as many of the headings above as fit, and the progress" {
-  var window = Window.new("# Pump\n## Motor\n### Fan\n## Seals\n### Lip seals\nOil them.", 34, 5)
-  expect window.status() == "Pump ──────────────────────── 12%"
-  window.press("G")
-  expect window.status() == "Pump › Seals › Lip seals ─── 100%"
-  window.resize(20, 5)
-  expect window.status() == "Lip seals ──── 100%"
-  window.resize(14, 5)
-  expect window.status() == "Lip s… ─ 100%"
-}
+// The text
 
 test "a match or a word that begins inside a cluster of letters is highlighted" {
   var hindi = Window.new("स्त्री", 20, 3)
@@ -36,6 +27,19 @@ test "whatever is found is highlighted" (picks: List<u8>, part: (u8, u8)) {
 test "only a reference that leads nowhere is red" {
   runs = Window.new("[[Later]] `a` [[Nowhere]]\n# Later", 30, 5).frame.runs()[0]
   expect runs.filter(run => run.style.color is :red).map(run => run.text) == ["Nowhere"]
+}
+
+// The status line
+
+test "the status line has as many of the headings above as fit, and the progress" {
+  var window = Window.new("# Pump\n## Motor\n### Fan\n## Seals\n### Lip seals\nOil them.", 34, 5)
+  expect window.status() == "Pump ──────────────────────── 12%"
+  window.press("G")
+  expect window.status() == "Pump › Seals › Lip seals ─── 100%"
+  window.resize(20, 5)
+  expect window.status() == "Lip seals ──── 100%"
+  window.resize(14, 5)
+  expect window.status() == "Lip s… ─ 100%"
 }
 
 test "the progress is left out at four columns, and not cut to 00%" {

@@ -66,7 +66,8 @@ test "a passage is never taken for the same words in another procedure" {
   expect carried(before, 2, after) is none and carried(before, 5, after) == 5
 }
 
-// The ticket's two rules, plainly. So few words make many passages alike.
+// README.md's two rules for how a place keeps its word, plainly. So few words make many passages
+// alike.
 type Name = pump | motor | drain
 type Depth = Int where 0 <= it <= 3
 

@@ -2,6 +2,89 @@ import ./parse { parse }
 import ./sources { jumble, numbered_words }
 import ./window { Window }
 
+// Going to a match, and showing it
+
+test "n and N visit every match, and go round at the ends" {
+  var window = Window.new("oil1 x oil2 x oil3", 30, 5)
+  for (keys, word) in [
+    ("ll/oil\r", "oil2"),
+    ("n", "oil3"),
+    ("n", "oil1"),
+    ("N", "oil3"),
+    ("N", "oil2"),
+  ] {
+    window.press(keys)
+    expect window.word() == word
+  }
+}
+
+test "the last of thousands of matches can be reached" {
+  var window = Window.new(numbered_words(5000), 30, 5)
+  window.press("/w\rN")
+  expect window.word() == "w5000" and window.status().starts_with("Match 5000 of 5000")
+}
+
+test "a search that fails or is canceled leaves the place alone" {
+  var window = Window.new("one two\n\nthree", 30, 5)
+  window.press("l/two three\r")
+  expect window.word() == "two" and window.status().starts_with("Not found: two three")
+  window.press("/quit")
+  expect window.status() == "/quit"
+  window.press("\x1b")
+  window.press("/\r/\u{301}\rn")
+  expect window.word() == "two" and window.status().starts_with("No matches")
+}
+
+test "Escape takes the highlights away" {
+  var window = Window.new("one two", 30, 5)
+  window.press("/two\r\x1b")
+  expect window.underlined() == "" and window.word() == "two"
+}
+
+test "a match in a collapsed section opens just that section" {
+  var window = Window.new("# A\nOne. Red wire.\n# B\nTwo. Red wire.\n# C\nThree.", 20, 10)
+  window.press("--/red wire\r")
+  expect window.text() == "▾ A\n\nOne. Red wire.\n\n▸ B\n▸ C" and window.word() == "Red"
+  window.press("n")
+  expect window.text() == "▸ A\n▾ B\n\nTwo. Red wire.\n\n▸ C"
+}
+
+test "a match that runs past an opening sentence opens its section" {
+  var window = Window.new("Stop it. Then wait.", 30, 10)
+  window.press("-/stop\r")
+  expect window.text() == "Stop it. …"
+  window.press("/it. then\r")
+  expect window.underlined() == "it. Then"
+}
+
+test "the screen scrolls to show all of a match, and only if it has to" {
+  var window = Window.new(numbered_words(50), 3, 7)
+  window.press("/w5 w6\r")
+  expect window.text().starts_with("w1\n")
+  window.press("/w20 w21 w22 w23 w24 w25\r")
+  expect window.underlined() == "w20|w21|w22|w23|w24|w25"
+}
+
+test "all of a match is shown when it goes on in the next cell, higher up" {
+  var window = Window.new("| a b c d e f | g |\n\n{numbered_words(9)}", 3, 8)
+  window.press("G/f g\r")
+  expect window.underlined() == "g|f"
+}
+
+test "all of a match is shown when its middle is lower than its ends" {
+  var window = Window.new("{numbered_words(9)}\n\n| a | b c d e f g | h |", 5, 8)
+  window.press("/a b c d e f g h\r")
+  expect window.matched() == "abhcdefg"
+}
+
+test "all of a match's first word comes before the rest of the match" {
+  var window = Window.new("aaaabbbc dd", 4, 3)
+  window.press("/c dd\r")
+  expect window.text() == "aaaa\nbbbc"
+}
+
+// Case, accents, spaces and invisible characters
+
 test "a phrase is found across lines, whatever its case, accents and spacing" {
   var window = Window.new("First close the\nInlet válve now.", 16, 5)
   window.press("/the  inlet VALVE \r")
@@ -26,61 +109,6 @@ test "a phrase is found in a wrapped cell, an example, a broken word or a list's
   }
 }
 
-test "a match in a collapsed section opens just that section" {
-  var window = Window.new("# A\nOne. Red wire.\n# B\nTwo. Red wire.\n# C\nThree.", 20, 10)
-  window.press("--/red wire\r")
-  expect window.text() == "▾ A\n\nOne. Red wire.\n\n▸ B\n▸ C" and window.word() == "Red"
-  window.press("n")
-  expect window.text() == "▸ A\n▾ B\n\nTwo. Red wire.\n\n▸ C"
-}
-
-test "a match that runs past an opening sentence opens its section" {
-  var window = Window.new("Stop it. Then wait.", 30, 10)
-  window.press("-/stop\r")
-  expect window.text() == "Stop it. …"
-  window.press("/it. then\r")
-  expect window.underlined() == "it. Then"
-}
-
-test "n and N visit every match, and go round at the ends" {
-  var window = Window.new("oil1 x oil2 x oil3", 30, 5)
-  for (keys, word) in [
-    ("ll/oil\r", "oil2"),
-    ("n", "oil3"),
-    ("n", "oil1"),
-    ("N", "oil3"),
-    ("N", "oil2"),
-  ] {
-    window.press(keys)
-    expect window.word() == word
-  }
-}
-
-test "the screen scrolls to show all of a match, and only if it has to" {
-  var window = Window.new(numbered_words(50), 3, 7)
-  window.press("/w5 w6\r")
-  expect window.text().starts_with("w1\n")
-  window.press("/w20 w21 w22 w23 w24 w25\r")
-  expect window.underlined() == "w20|w21|w22|w23|w24|w25"
-}
-
-test "a search that fails or is canceled leaves the place alone" {
-  var window = Window.new("one two\n\nthree", 30, 5)
-  window.press("l/two three\r")
-  expect window.word() == "two" and window.status().starts_with("Not found: two three")
-  window.press("/quit")
-  expect window.status() == "/quit"
-  window.press("\x1b")
-  window.press("/\r/\u{301}\rn")
-  expect window.word() == "two" and window.status().starts_with("No matches")
-}
-
-test "Escape takes the highlights away" {
-  var window = Window.new("one two", 30, 5)
-  window.press("/two\r\x1b")
-  expect window.underlined() == "" and window.word() == "two"
-}
-
 test "a no-break space or an invisible character doesn't hide a phrase" {
   between = each("\u{a0} ", "\u{a0}\u{a0}", " \u{a0} ", " \u{301} ", "\u{200b} ", " \u{200e}")
   var window = Window.new("Now\u{a0} stop.{between}Then wait.", 40, 5)
@@ -89,10 +117,49 @@ test "a no-break space or an invisible character doesn't hide a phrase" {
   expect window.matched().starts_with("stop.") and window.matched().ends_with("wait")
 }
 
-test "the last of thousands of matches can be reached" {
-  var window = Window.new(numbered_words(5000), 30, 5)
-  window.press("/w\rN")
-  expect window.word() == "w5000" and window.status().starts_with("Match 5000 of 5000")
+test "a soft hyphen, a variation selector or an Arabic letter mark doesn't hide a phrase" {
+  (source, phrase) = each(
+    ("main\u{ad}tenance", "maintenance"),
+    ("⚠\u{fe0f} Hot", "⚠ hot"),
+    ("to \u{61c}10", "to 10"),
+  )
+
+  expect find(parse(source), phrase) == [Span { start: 0, end: source.size }]
+}
+
+test "a phrase is found beside full-width letters and punctuation" {
+  (source, phrase) = each(("Ｍ８ bolt", "m8 bolt"), ("ボルト（\nM8\n）", "ボルト（M8）"))
+  expect find(parse(source), phrase).size == 1
+}
+
+test "each ASCII character finds itself" {
+  for code in 0x21..0x7f {
+    phrase = "a{Char(u8(code))}"
+    expect (phrase, find(parse(phrase), phrase).size) == (phrase, 1)
+  }
+}
+
+// Folding can change what kind of character it is, as from a full-width letter to a plain one.
+test "a phrase is found as it's written, whatever character it has" {
+  for code in 0xa1..0x10000 {
+    char = Char.of(u32(code)) else continue
+    phrase = "a {char} b{char} {char}c- {char}{char} {char}-{char} 日"
+    expect (char, find(parse(phrase), phrase).size) == (char, 1)
+  }
+}
+
+const folding: List<Text> = ["s", "S", "ß", "e", "æ", "a", "f", "i", "ﬃ", "é", "e\u{301}"]
+
+test "a match can begin or end inside a letter such as ß, as the library's can" (
+  picks: List<u8>,
+  part: (u8, u8),
+) {
+  text = jumble(folding, picks)
+  letters = text_search.fold(text)
+  phrase = letters[part.0 % (letters.size + 1)..].first_bytes(1 + part.1 % 4)
+  first = text_search.find_all(text, phrase).first()
+  expect find(parse(text), phrase).first().map(found => (found.start, found.end))
+    == first.map(found => (found.start, found.end))
 }
 
 // There are few letters, so that a phrase is often there, and often overlaps itself.
@@ -160,17 +227,7 @@ test "any part of a block is found, as a plain search finds it" (picks: List<u8>
   expect find(manual, phrase).is_empty() == simplified(phrase).is_blank()
 }
 
-test "all of a match is shown when it goes on in the next cell, higher up" {
-  var window = Window.new("| a b c d e f | g |\n\n{numbered_words(9)}", 3, 8)
-  window.press("G/f g\r")
-  expect window.underlined() == "g|f"
-}
-
-test "all of a match is shown when its middle is lower than its ends" {
-  var window = Window.new("{numbered_words(9)}\n\n| a | b c d e f g | h |", 5, 8)
-  window.press("/a b c d e f g h\r")
-  expect window.matched() == "abhcdefg"
-}
+// Where the file was wrapped
 
 test "a phrase is found where the file was wrapped without a space, or seems to have been" {
   (source, phrase) = each(
@@ -186,6 +243,15 @@ test "a phrase is found where the file was wrapped without a space, or seems to 
   var window = Window.new(source, 30, 5)
   window.press("/{phrase}\r")
   expect window.matched().replace(" ", "") == phrase.replace(" ", "")
+}
+
+test "a word is found, and shown whole, where the file's line ends at its soft hyphen" {
+  (first, later) = each(("", ""), ("1. ", "   "), ("> ", "> "))
+  var window = Window.new("{first}Do the main\u{ad}\n{later}tenance every week.", 40, 5)
+  expect window.text() == Window.new("{first}Do the main\u{ad}tenance every week.", 40, 5).text()
+  window.press("/{each("maintenance", "main-tenance")}\r")
+  expect window.status().starts_with("Match 1 of 1")
+  expect find(parse("Do the main\u{ad}\n\ntenance every week."), "maintenance").is_empty()
 }
 
 // An editor may end a line at a space, after a dash or a slash, or beside a script without spaces.
@@ -220,44 +286,7 @@ test "a phrase is found wherever the file's lines end" (items: List<Written>, pa
   expect not find(parse(source), phrase).is_empty()
 }
 
-test "a soft hyphen, a variation selector or an Arabic letter mark doesn't hide a phrase" {
-  (source, phrase) = each(
-    ("main\u{ad}tenance", "maintenance"),
-    ("⚠\u{fe0f} Hot", "⚠ hot"),
-    ("to \u{61c}10", "to 10"),
-  )
-
-  expect find(parse(source), phrase) == [Span { start: 0, end: source.size }]
-}
-
-test "a word is found, and shown whole, where the file's line ends at its soft hyphen" {
-  (first, later) = each(("", ""), ("1. ", "   "), ("> ", "> "))
-  var window = Window.new("{first}Do the main\u{ad}\n{later}tenance every week.", 40, 5)
-  expect window.text() == Window.new("{first}Do the main\u{ad}tenance every week.", 40, 5).text()
-  window.press("/{each("maintenance", "main-tenance")}\r")
-  expect window.status().starts_with("Match 1 of 1")
-  expect find(parse("Do the main\u{ad}\n\ntenance every week."), "maintenance").is_empty()
-}
-
-// Folding can change what kind of character it is, as from a full-width letter to a plain one.
-test "a phrase is found as it's written, whatever character it has" {
-  for code in 0xa1..0x10000 {
-    char = Char.of(u32(code)) else continue
-    phrase = "a {char} b{char} {char}c- {char}{char} {char}-{char} 日"
-    expect (char, find(parse(phrase), phrase).size) == (char, 1)
-  }
-}
-
-test "a phrase is found beside full-width letters and punctuation" {
-  (source, phrase) = each(("Ｍ８ bolt", "m8 bolt"), ("ボルト（\nM8\n）", "ボルト（M8）"))
-  expect find(parse(source), phrase).size == 1
-}
-
-test "all of a match's first word comes before the rest of the match" {
-  var window = Window.new("aaaabbbc dd", 4, 3)
-  window.press("/c dd\r")
-  expect window.text() == "aaaa\nbbbc"
-}
+// Hyphens
 
 test "a hyphen between two letters is ignored, and any other in a phrase is matched" {
   (phrase, marked) = each(
@@ -275,6 +304,25 @@ test "a hyphen between two letters is ignored, and any other in a phrase is matc
   var window = Window.new(source, 80, 5)
   window.press("/{phrase}\r")
   expect window.status().starts_with("Match 1 of 1") and window.matched() == marked
+}
+
+test "a hyphen is ignored in any script, but a dash or a hyphen before a space isn't" {
+  (source, phrase, count) = each(
+    ("operat-\nor", "operator", 1),
+    ("main-\n**tenance**", "maintenance", 1),
+    ("anti\u{2011}seize anti\u{2010}seize", "antiseize", 2),
+    ("antiseize", "anti\u{2011}seize", 1),
+    ("pre\u{301}-e\u{301}tabli", "PREETABLI", 1),
+    ("पानी-पंप", "पानीपंप", 1),
+    ("main-tenance-free", "mainte-nance-", 1),
+    ("stop—then stop–then", "stopthen", 0),
+    ("stopthen", "stop—then", 0),
+    ("stop—then", "stop-then", 1),
+    ("preand", "pre- and", 0),
+    ("main-\n\ntenance", "maintenance", 0),
+  )
+
+  expect find(parse(source), phrase).size == count
 }
 
 // Whether the byte here is a hyphen between two letters.
@@ -313,44 +361,4 @@ test "every short phrase has just the matches that its hyphens allow, in every s
 
     expect (phrase, find(manual, phrase) == expected) == (phrase, true)
   }
-}
-
-test "a hyphen is ignored in any script, but a dash or a hyphen before a space isn't" {
-  (source, phrase, count) = each(
-    ("operat-\nor", "operator", 1),
-    ("main-\n**tenance**", "maintenance", 1),
-    ("anti\u{2011}seize anti\u{2010}seize", "antiseize", 2),
-    ("antiseize", "anti\u{2011}seize", 1),
-    ("pre\u{301}-e\u{301}tabli", "PREETABLI", 1),
-    ("पानी-पंप", "पानीपंप", 1),
-    ("main-tenance-free", "mainte-nance-", 1),
-    ("stop—then stop–then", "stopthen", 0),
-    ("stopthen", "stop—then", 0),
-    ("stop—then", "stop-then", 1),
-    ("preand", "pre- and", 0),
-    ("main-\n\ntenance", "maintenance", 0),
-  )
-
-  expect find(parse(source), phrase).size == count
-}
-
-test "each ASCII character finds itself" {
-  for code in 0x21..0x7f {
-    phrase = "a{Char(u8(code))}"
-    expect (phrase, find(parse(phrase), phrase).size) == (phrase, 1)
-  }
-}
-
-const folding: List<Text> = ["s", "S", "ß", "e", "æ", "a", "f", "i", "ﬃ", "é", "e\u{301}"]
-
-test "a match can begin or end inside a letter such as ß, as the library's can" (
-  picks: List<u8>,
-  part: (u8, u8),
-) {
-  text = jumble(folding, picks)
-  letters = text_search.fold(text)
-  phrase = letters[part.0 % (letters.size + 1)..].first_bytes(1 + part.1 % 4)
-  first = text_search.find_all(text, phrase).first()
-  expect find(parse(text), phrase).first().map(found => (found.start, found.end))
-    == first.map(found => (found.start, found.end))
 }

@@ -8,6 +8,8 @@ const bolts = """
   | M10  | 45 Nm  | Feet          |
   """
 
+// Grids and stacks
+
 test "a table that fits is a grid" {
   expect shown(bolts, 80) == """
     Bolt │ Torque │ Where it goes
@@ -39,12 +41,13 @@ test "a stack has its labels beside the values if there's room, and else above t
   expect shown(source, 8).starts_with("Part\nimpeller\n")
 }
 
-test "the reading position stays on a header's word when the table is stacked" {
-  var window = Window.new(bolts, 80, 3)
-  window.press("lll")
-  window.resize(12, 3)
-  expect window.word() == "it"
+test "a note's bar never makes a table stack" {
+  expect shown("> | ab | cd |", 7) == "▌ ab│cd"
+  expect shown("> | ab | cd |", 6) == "ab│cd"
+  expect shown("> | ab | cd |", 4) == "▌ ab\n▌ cd"
 }
+
+// Rows and cells
 
 test "rows may be ragged, and cells may be empty or hold a bar" {
   expect shown("| a | b\n| :-: |\n| x\\|y | | z |\n| c", 20) == """
@@ -57,16 +60,24 @@ test "rows may be ragged, and cells may be empty or hold a bar" {
   expect shown("| | |\n|-|-|\na", 6) == "a"
 }
 
-test "a note's bar never makes a table stack" {
-  expect shown("> | ab | cd |", 7) == "▌ ab│cd"
-  expect shown("> | ab | cd |", 6) == "ab│cd"
-  expect shown("> | ab | cd |", 4) == "▌ ab\n▌ cd"
-}
-
 test "a cell of invisible characters takes a column like any other" {
   for columns in 1..=6 {
     expect shown("| \u{200b} \u{200b} | a |", columns).contains("a")
   }
+}
+
+test "a cell of Japanese wraps between its sentences, and has no space there otherwise" {
+  expect shown("| 止める。待つ。 | a |", 30) == "止める。待つ。 │ a"
+  expect shown("| 止める。待つ。 | a |", 10) == "止める。│a\n待つ。  │"
+}
+
+// The reading position
+
+test "the reading position stays on a header's word when the table is stacked" {
+  var window = Window.new(bolts, 80, 3)
+  window.press("lll")
+  window.resize(12, 3)
+  expect window.word() == "it"
 }
 
 test "the end of a manual is its last line, even if a later word in the file is above that" {
@@ -78,10 +89,7 @@ test "the end of a manual is its last line, even if a later word in the file is 
   expect grid.word() == "def"
 }
 
-test "a cell of Japanese wraps between its sentences, and has no space there otherwise" {
-  expect shown("| 止める。待つ。 | a |", 30) == "止める。待つ。 │ a"
-  expect shown("| 止める。待つ。 | a |", 10) == "止める。│a\n待つ。  │"
-}
+// Borders
 
 test "a table's borders aren't shown, searched or measured" {
   border = each("|--------------------|--------------------|", "+-----+-----+")

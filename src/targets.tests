@@ -30,6 +30,8 @@ fn followed(source: Str) -> List<Text> {
   sections
 }
 
+// Numbers and punctuation
+
 test "leaving out punctuation doesn't turn one number into another" {
   headings = ["11.2 Fuses", "Step 1.5", "What's inside?"]
   expect opened(each("[[1.12 Fuses]]", "[a](#1.12-fuses)", "[[Step 15]]"), headings) is none
@@ -85,6 +87,8 @@ test "punctuation that's no part of a number can be left out" {
 
   expect opened(reference, [heading]) == heading
 }
+
+// Exact matches before loose ones
 
 test "a heading's name outranks another's title" {
   expect opened("[x](#seals)", ["Seals", "Gaskets \{#seals}"]) == "Gaskets"
@@ -182,6 +186,14 @@ test "among any lookalikes, an exact name comes first and then an exact title" (
   expect window.word() == "{exact}"
 }
 
+// Marks in a reference
+
+test "a target is what its reference shows" {
+  var window = Window.new("[[**C++**]]\n# C\n# *C++*", 30, 2)
+  window.press("\r")
+  expect window.text() == "C++"
+}
+
 test "backticks in a reference aren't shown, searched or part of its target" {
   source = """
     See [[`B-` terminal]], [[`--force`]] and [[`>`]].
@@ -214,6 +226,8 @@ test "a reference's marks are read as a heading's are" (picks: List<u8>) {
   expect opened("[[{title}]]", ["{heading.replace("`", "'").replace("*", "'")}?", title]) == heading
 }
 
+// The nearest of equal matches
+
 const chapters = """
   See [[Removal]] first.
   # Pump
@@ -234,6 +248,12 @@ const chapters = """
 test "a title that several chapters have leads to the reference's own, except from a # target" {
   expect followed(chapters)
     == ["Pump", "Pump", "Motor", "Pump", "Motor", "Pump"].map(chapter => "{chapter} › Removal")
+}
+
+test "a reference under no heading passes a similar title, and opens the first exact one" {
+  var window = Window.new("[[C++]]\n# C\n# C++\nfirst\n# C++\nsecond", 30, 3)
+  window.press("\rj")
+  expect window.word() == "first"
 }
 
 test "when zoomed out, the nearest match is opened, and going back closes it" {

@@ -19,6 +19,8 @@ const pump = """
   ```
   """
 
+// What each zoom shows
+
 test "zooming out leaves opening sentences, and then headings" {
   var window = Window.new(pump, 30, 30)
   window.press("-")
@@ -46,6 +48,37 @@ test "zooming out leaves opening sentences, and then headings" {
   expect window.text() == "  Pump\n  ▸ Draining\n  ▸ Bolts"
   expect window.status().contains("headings")
 }
+
+test "text that has no heading keeps its opening sentence in the outline" {
+  var window = Window.new("Read this. All of it.\n\nAnd this.", 20, 10)
+  window.press("G--")
+  expect window.text() == "Read this. …" and window.word() == "Read"
+}
+
+test "an ellipsis on a line of its own has its note's bar" {
+  var window = Window.new("> Warning: unscrew it. More.", 22, 5)
+  window.press("-")
+  expect window.text() == "▌ Warning: unscrew it.\n▌                    …"
+  expect window.frame.runs()[1][0].style.color == :red
+}
+
+test "every line of a note has its bar, at any width and zoom" {
+  inside = each(
+    "Unscrew it. More.",
+    "Stop it. Go.\n\n- Undo it. Go.\n1. Refit it. Go.",
+    "```As root. Go.\nreboot now\nwait",
+    "| a b c d |\n| e |",
+  )
+
+  var window = Window.new("> {inside.replace("\n", "\n> ")}", 30, 60)
+  window.press(each("", "-", "--"))
+  for columns in 4..=24 {
+    window.resize(columns, 60)
+    for line in window.text().lines() { expect line.starts_with("▌") }
+  }
+}
+
+// Moving while zoomed out
 
 test "zooming out and back in returns to the same word and the same screen" {
   var window = Window.new(pump, 20, 6)
@@ -91,11 +124,7 @@ test "Enter opens one section at a time, and closes it" {
   expect window.text() == "▸ A\n▸ B" and window.word() == "B"
 }
 
-test "text that has no heading keeps its opening sentence in the outline" {
-  var window = Window.new("Read this. All of it.\n\nAnd this.", 20, 10)
-  window.press("G--")
-  expect window.text() == "Read this. …" and window.word() == "Read"
-}
+// Where an opening sentence ends
 
 test "an abbreviation or a number doesn't end a sentence" {
   for (opening, rest) in [
@@ -146,25 +175,21 @@ test "no quotes, brackets or emphasis change where a sentence ends" {
   expect window.text() == "{opening.replace("\u{a0}", " ").replace("**", "")} …"
 }
 
-test "an ellipsis on a line of its own has its note's bar" {
-  var window = Window.new("> Warning: unscrew it. More.", 22, 5)
+test "an opening sentence doesn't end inside a reference" {
+  var window = Window.new("See [[4. Seals]] now. Go.", 30, 5)
   window.press("-")
-  expect window.text() == "▌ Warning: unscrew it.\n▌                    …"
-  expect window.frame.runs()[1][0].style.color == :red
+  expect window.text() == "See 4. Seals now. …"
 }
 
-test "every line of a note has its bar, at any width and zoom" {
-  inside = each(
-    "Unscrew it. More.",
-    "Stop it. Go.\n\n- Undo it. Go.\n1. Refit it. Go.",
-    "```As root. Go.\nreboot now\nwait",
-    "| a b c d |\n| e |",
+test "a sentence can end inside emphasis, and before any word that opens it" {
+  (source, opening) = each(
+    ("**Stop it. Then wait.**", "Stop it. …"),
+    ("*Set 1.5 in. or less.* Go.", "Set 1.5 in. or less. …"),
+    ("Stop it. *pumpctl* can.", "Stop it. …"),
+    ("Stop it. **10** s will do.", "Stop it. …"),
   )
 
-  var window = Window.new("> {inside.replace("\n", "\n> ")}", 30, 60)
-  window.press(each("", "-", "--"))
-  for columns in 4..=24 {
-    window.resize(columns, 60)
-    for line in window.text().lines() { expect line.starts_with("▌") }
-  }
+  var window = Window.new(source, 40, 3)
+  window.press("-")
+  expect window.text() == opening
 }
