@@ -160,3 +160,57 @@ test "Escape abandons a search that's being typed" {
   for keys in ["/seal", "\x1b", "l"] { window.press(keys) }
   expect not window.status().starts_with("/") and window.matched() == "" and window.word() == "the"
 }
+
+// README.md's example
+
+test "the sample's screens are as README.md shows them" {
+  var window = Window.new(sample.utf8_lossy(), 44, 12)
+  window.press("/ten drops\r")
+  expect window.word() == "ten" and window.frame.text().trim() == """
+    Replacing the shaft seal
+
+    Replace the seal if it leaks more than ten
+    drops a minute. Begin by Draining the pump.
+
+    1. Remove the four casing bolts. Support the
+       casing as the last comes out.
+    2. Unscrew the impeller, which has a
+       left-hand thread.
+    3. Slide the new seal on with soapy water.
+    Match 1 of 1 ───────────────────────────────
+    """
+
+  window.press("-")
+  expect window.word() == "ten" and window.frame.text().trim() == """
+    Replacing the shaft seal
+
+    Replace the seal if it leaks more than ten
+    drops a minute. …
+
+    1. Remove the four casing bolts. …
+    2. Unscrew the impeller, which has a
+       left-hand thread.
+    3. Slide the new seal on with soapy water. …
+    4. Refit the parts, and tighten them as the
+    Replacing the shaft seal ── sentences · 45%
+    """
+
+  window.press("+\t\r")
+  expect window.word() == "Draining" and window.frame.text().trim() == """
+    Draining
+
+    1. Close the inlet valve, and then the
+       outlet valve. The other order can burst
+       the return hose.
+    2. Put a tray under the casing. It needs to
+       hold approx. 3 liters.
+       • Use a steel tray if the coolant is hot.
+       • Keep a sample if you suspect
+         contamination.
+    3. Remove the drain plug. Let the casing
+    Service › Draining ──────────────────── 23%
+    """
+
+  window.press("[")
+  expect window.word() == "Draining" and window.status().starts_with("Service › Replacing the")
+}
